@@ -1,0 +1,87 @@
+// How one member makes up their mind, and how the votes are counted.
+import json { Json }
+import ./members { Interest, Member }
+
+pub const project_sway = 2
+
+// How much every member holds against a bill, whatever their interests.
+pub type Burden = Int where 0 <= it <= 2
+
+// A bill that passes cheers one party and sours another, for the session's next vote.
+pub data Mood { cheered: Interest, sore: Interest }
+
+// What the House is asked to vote on.
+pub data Motion { helps: Interest, hurts: Interest, burden: Burden, mood: Mood? = none }
+
+// What the Speaker brings to bear on one member. There's no way to write two favors at once.
+pub data Offer { favor: Bool = false, project: Bool = false }
+
+pub table Vote | label: Str {
+  aye          | "Aye"
+  abstain      | "Abstain"
+  no           | "No"
+}
+
+pub data Tally { ayes: Size, abstentions: Size, noes: Size }
+
+pub Mood is Json
+pub Offer is Json
+
+pub fn mood_of(member: Member, mood: Mood?) -> Int {
+  known = mood else return 0
+  if member.loves == known.cheered { return 1 }
+  if member.loves == known.sore { return -1 }
+  0
+}
+
+pub fn opinion(member: Member, motion: Motion, offer: Offer) -> Int {
+  interests = member.regard_for(motion.helps) - member.regard_for(motion.hurts)
+  project = if offer.project { project_sway } else { 0 }
+  favor: Int = if offer.favor { member.limit } else { 0 }
+  interests - motion.burden + mood_of(member, motion.mood) + project + favor
+}
+
+pub fn vote_for(score: Int) -> Vote {
+  claim (result == :aye) == (score > 0)
+  claim (result == :no) == (score < 0)
+
+  if score > 0 { :aye } else if score < 0 { :no } else { :abstain }
+}
+
+pub fn count(opinions: [Int]) -> Tally {
+  claim result.ayes == opinions.count(score => score > 0)
+  claim result.noes == opinions.count(score => score < 0)
+  claim result.ayes + result.abstentions + result.noes == opinions.size
+
+  Tally {
+    ayes: opinions.count(score => vote_for(score) == :aye),
+    abstentions: opinions.count(score => vote_for(score) == :abstain),
+    noes: opinions.count(score => vote_for(score) == :no),
+  }
+}
+
+pub fn Tally.passes(self) -> Bool {
+  // A bill needs more than half of the votes cast, and an abstention isn't cast.
+  claim result == (2 * @ayes > @ayes + @noes)
+
+  @ayes > @noes
+}
+
+pub fn Tally.margin(self) -> Int { Int(@ayes) - @noes }
+
+// Two members who show the same interests and limit think alike, whatever else differs.
+pub proof fn nothing_hidden_sways(one: Member, other: Member, motion: Motion, offer: Offer) {
+  require one.loves == other.loves and one.likes == other.likes and one.dislikes == other.dislikes
+  require one.limit == other.limit or not offer.favor
+  claim opinion(one, motion, offer) == opinion(other, motion, offer)
+}
+
+pub proof fn a_favor_has_its_limit(member: Member, motion: Motion, project: Bool) {
+  spec unasked = opinion(member, motion, Offer { favor: false, project })
+  spec asked = opinion(member, motion, Offer { favor: true, project })
+  claim asked == unasked + member.limit
+
+  // Nobody who objects by more than their limit is moved, and asking never loses a supporter.
+  claim if unasked < -member.limit { vote_for(asked) == :no }
+  claim if vote_for(unasked) == :aye { vote_for(asked) == :aye }
+}

@@ -1,0 +1,95 @@
+// The forty members, and the account of every favor that they've given.
+import json { Json }
+import ./members { Member, max_favors, safer }
+import ./voting { Motion, Offer, opinion }
+
+pub const seat_count = 40
+
+pub type Seat = Int where 0 <= it < seat_count
+pub type Members = List<Member> where it.size == seat_count
+
+// The offer that's made to each seat, for one bill.
+pub type Deal = List<Offer> where it.size == seat_count
+
+pub fn no_deal() -> Deal { List.filled(seat_count, Offer {}) }
+
+pub type House {
+  pub readonly members: Members,
+  pub readonly earned: Int,
+  pub readonly redeemed: Int = 0,
+  pub readonly lapsed: Int = 0,
+}
+  // Every favor ever earned is still owed, was redeemed, or left with its giver. None is in two
+  // places.
+  claim @earned == @members.sum(member => Int(member.favors)) + @redeemed + @lapsed
+
+pub House is Json
+
+pub fn House.new(take members: Members) -> House {
+  earned = members.sum(member => Int(member.favors))
+  House { members, earned }
+}
+
+pub fn House.owed(self) -> Int { @members.sum(member => Int(member.favors)) }
+
+pub fn House.opinions(self, motion: Motion, deal: Deal) -> List<Int> {
+  claim result.size == seat_count
+  claim every seat in 0..seat_count { result[seat] == opinion(@members[seat], motion, deal[seat]) }
+
+  List.filled_by(seat_count, seat => opinion(@members[seat], motion, deal[seat]))
+}
+
+// A favor has to be owed, and a project has to be wanted.
+pub fn can_accept(member: Member, offer: Offer) -> Bool {
+  (member.favors > 0 or not offer.favor) and (member.wish is not none or not offer.project)
+}
+
+pub fn House.can_honor(self, deal: Deal) -> Bool {
+  every seat in 0..seat_count { can_accept(@members[seat], deal[seat]) }
+}
+
+// What the deal's projects will cost if the bill passes.
+pub fn House.cost_of(self, deal: Deal) -> Int {
+  List.filled_by(seat_count, seat => price(@members[seat], deal[seat])).sum()
+}
+
+fn price(member: Member, offer: Offer) -> Int {
+  if offer.project and member.wish is some(project) { project.cost } else { 0 }
+}
+
+// Uses up one favor from each member whom the deal calls on.
+pub fn House.redeem(edit self, deal: Deal) {
+  require @can_honor(deal)
+  claim every seat, before in old @members {
+    @members[seat] == Member { ..before, favors: before.favors - Int(deal[seat].favor) }
+  }
+
+  for seat, offer in deal {
+    if offer.favor {
+      @members[seat].favors -= 1
+      @redeemed += 1
+    }
+  }
+}
+
+// Puts a member one favor further in debt, unless they're as grateful as anyone can be.
+pub fn House.oblige(edit self, seat: Seat) {
+  if @members[seat].favors == max_favors { return }
+  @members[seat].favors += 1
+  @earned += 1
+}
+
+// The member's voters are pleased with the project, and so is the member.
+pub fn House.build_project(edit self, seat: Seat) {
+  @members[seat].wish = none
+  @members[seat].footing = safer(@members[seat].footing)
+  @oblige(seat)
+}
+
+pub fn House.unseat(edit self, seat: Seat, take newcomer: Member) {
+  claim @members[seat].favors == 0
+  claim @lapsed == old @lapsed + old @members[seat].favors
+
+  @lapsed += @members[seat].favors
+  @members[seat] = Member { ..newcomer, favors: 0 }
+}

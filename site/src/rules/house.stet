@@ -11,6 +11,8 @@ pub type Members = List<Member> where it.size == seat_count
 // The offer that's made to each seat, for one bill.
 pub type Deal = List<Offer> where it.size == seat_count
 
+pub fn all_seats() -> List<Seat> { List.filled_by(seat_count, seat => Seat(seat)) }
+
 pub fn no_deal() -> Deal { List.filled(seat_count, Offer {}) }
 
 pub type House {

@@ -1,0 +1,101 @@
+// Invents the members and deals the bills. The same seed always gives the same parliament.
+import json { Json }
+import random { Rng }
+import ./bills { Bill, Kind }
+import ./house { House, Seat, all_seats, seat_count }
+import ./members { Footing, Interest, Limit, Member, Project }
+import ./voting { Mood, Motion, Offer, opinion }
+
+pub const first_debtors = 3
+
+// Each party is sure of this many seats in the first House, and the rest fall by chance.
+const least_party_size = 7
+
+const limits: List<Limit> = [1, 2, 2, 3, 3, 3, 4, 4]
+const footings: List<Footing> = [:safe, :safe, :safe, :shaky, :shaky, :perilous]
+
+const first_names = """
+  Agatha Ambrose Barnaby Beatrix Clement Cordelia Dorcas Edmund Effie Fergus Gideon Hester Horace
+  Ida Idris Jasper Juno Kofi Lavinia Lemuel Mabel Mungo Nell Noor Octavia Osric Priya Prudence
+  Quentin Rosalind Rufus Silas Tabitha Tobias Ursula Vera Wilbur Winifred Yusuf Zelda
+  """
+
+const surnames = """
+  Addle Applejohn Bellwether Blott Bunce Catchpole Chubb Crumb Dabble Dimmock Eames Fidget Fipps
+  Gannet Goodbody Grice Haddock Hobb Inchley Jellicoe Jupp Kettle Larkspur Lumb Mudge Muffet Nettle
+  Noakes Oddie Okoro Pell Pocock Quibble Quill Rao Rudge Sprat Snell Tansy Thrupp Tull Umber Vane
+  Vetch Wick Wimble Yarrow Yeo Zouch Pounce Mallow Twigg Fenn Gosling Cobb Dunnock Plum Sato Tripp
+  """
+
+// A bill on the order paper. Its sponsors will each owe a favor if it passes.
+pub data Proposal { key bill: Bill, sponsors: List<Seat> }
+
+pub Proposal is Json
+
+pub fn first_house(edit rng: Rng) -> House {
+  var parties = Interest.all.flat_map(party => List.filled(least_party_size, party))
+  while parties.size < seat_count { parties.push(pick(edit rng, Interest.all)) }
+  rng.shuffle(edit parties)
+
+  var members = List<Member>()
+  for seat in 0..seat_count {
+    member = invent_member(edit rng, parties[seat], members)
+    members.push(member)
+  }
+
+  var house = House(members)
+  for seat in rng.sample(all_seats(), first_debtors) { house.oblige(seat) }
+  house
+}
+
+// Their surname is one that none of the sitting members has.
+pub fn invent_member(edit rng: Rng, party: Interest, sitting: [Member]) -> Member {
+  others = rng.sample(Interest.all.filter(interest => interest != party), 2)
+  unused = surnames.words()
+    .list()
+    .filter(surname => not sitting.any(member => member.name.ends_with(" {surname}")))
+  first_name = pick(edit rng, first_names.words().list())
+  Member {
+    name: "{first_name} {pick(edit rng, unused)}",
+    looks: u16.wrap(rng.next()),
+    loves: party,
+    likes: others[0],
+    dislikes: others[1],
+    limit: pick(edit rng, limits),
+    footing: pick_footing(edit rng),
+    wish: pick(edit rng, Project.all),
+  }
+}
+
+pub fn pick_footing(edit rng: Rng) -> Footing { pick(edit rng, footings) }
+
+pub fn pick<T: Copy>(edit rng: Rng, choices: [T]) -> T { choices[rng.below(choices.size)] }
+
+// Each session takes the next bills from decks that the seed shuffles, so none comes up twice.
+pub fn order_paper(seed: Int, session: Int, house: House) -> List<Proposal> {
+  var rng = random.new(seed)
+  causes = deck(edit rng, :cause)
+  measures = deck(edit rng, :measure)
+  taxes = deck(edit rng, :tax)
+  turn = session - 1
+  bills = [measures[2 * turn], causes[turn], measures[2 * turn + 1], taxes[turn]]
+  bills.map(bill => Proposal { bill, sponsors: keenest(edit rng, house, bill) })
+}
+
+fn deck(edit rng: Rng, kind: Kind) -> List<Bill> {
+  var bills = Bill.all.filter(bill => bill.kind == kind)
+  rng.shuffle(edit bills)
+  bills
+}
+
+fn keenest(edit rng: Rng, house: House, bill: Bill) -> List<Seat> {
+  var seats = all_seats()
+  rng.shuffle(edit seats)
+  seats.sort_by(seat => -opinion(house.members[seat], motion_for(bill), Offer {}))
+  seats.truncate(bill.kind.sponsors)
+  seats
+}
+
+pub fn motion_for(bill: Bill, mood: Mood? = none) -> Motion {
+  Motion { helps: bill.helps, hurts: bill.hurts, burden: bill.kind.burden, mood }
+}

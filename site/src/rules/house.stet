@@ -82,10 +82,18 @@ pub fn House.oblige(edit self, seat: Seat) {
 }
 
 // The member's voters are pleased with the project, and so is the member.
-pub fn House.build_project(edit self, seat: Seat) {
+fn House.build_project(edit self, seat: Seat) {
   @members[seat].wish = none
   @members[seat].footing = safer(@members[seat].footing)
   @oblige(seat)
+}
+
+// A bill has passed, so its projects are built and its sponsors are grateful.
+pub fn House.reward(edit self, deal: Deal, sponsors: [Seat]) {
+  for seat, offer in deal {
+    if offer.project { @build_project(seat) }
+    if sponsors.has(seat) { @oblige(seat) }
+  }
 }
 
 pub fn House.unseat(edit self, seat: Seat, take newcomer: Member) {

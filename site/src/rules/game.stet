@@ -1,0 +1,132 @@
+// A Speaker's whole career. Every move that the page makes is a method here.
+import json { Json }
+import random
+import ./bills { Bill }
+import ./casting { Proposal, first_house, motion_for, order_paper }
+import ./house { Deal, House, Seat, no_deal, seat_count }
+import ./voting { Mood, Motion, Offer, Tally, count }
+
+pub const session_count = 8
+pub const votes_per_session = 3
+pub const max_projects = 3
+
+pub type Seed = Int where 1 <= it <= 9999, "Choose a number from 1 to 9999."
+pub type Session = Int where 1 <= it <= session_count
+pub type VotesLeft = Int where 0 <= it <= votes_per_session
+
+// A vote that has been taken, with the House as it stood when the vote was called.
+pub data Division { proposal: Proposal, motion: Motion, house: House, deal: Deal }
+
+pub type Stage = debate | result(Division) | stuck
+
+pub type Refusal = not_in_debate | no_favor_owed | no_project_wanted | too_many_projects | too_dear
+
+pub type Game {
+  pub readonly seed: Seed,
+  pub readonly house: House,
+  // The bills that are still to be heard, in order. The first is on the floor.
+  pub readonly paper: List<Proposal>,
+  pub readonly deal: Deal,
+  pub readonly treasury: Int = 0,
+  pub readonly session: Session = 1,
+  pub readonly votes_left: VotesLeft = votes_per_session,
+  pub readonly mood: Mood? = none,
+  pub readonly stage: Stage = :debate,
+}
+  // The Speaker never promises a favor that isn't owed, or a crown that isn't there.
+  claim @house.can_honor(@deal)
+  claim 0 <= @house.cost_of(@deal) <= @treasury
+  claim @deal.count(offer => offer.project) <= max_projects
+  claim @paper.size > @votes_left
+  claim if @stage is :debate { @votes_left > 0 }
+
+pub Game is Json
+
+pub fn Game.new(seed: Seed) -> Game {
+  var rng = random.stream(seed, 0)
+  house = first_house(edit rng)
+  paper = order_paper(seed, 1, house)
+  Game { seed, house, paper, deal: no_deal() }
+}
+
+pub fn Game.motion(self) -> Motion { motion_for(@paper[0].bill, @mood) }
+
+// How the House would divide if the vote were called now.
+pub fn Game.forecast(self) -> Division {
+  Division { proposal: @paper[0], motion: @motion(), house: @house, deal: @deal }
+}
+
+pub fn Division.opinions(self) -> List<Int> { @house.opinions(@motion, @deal) }
+
+pub fn Division.tally(self) -> Tally { count(@opinions()) }
+
+pub fn Game.refusal(self, seat: Seat, offer: Offer) -> Refusal? {
+  member = @house.members[seat]
+  var deal = copy @deal
+  deal[seat] = offer
+
+  if @stage is not :debate { return :not_in_debate }
+  if offer.favor and member.favors == 0 { return :no_favor_owed }
+  if offer.project and member.wish is none { return :no_project_wanted }
+  if deal.count(made => made.project) > max_projects { return :too_many_projects }
+  if @house.cost_of(deal) > @treasury { return :too_dear }
+  none
+}
+
+// Replaces the offer to one member. Nothing is spent until the vote is called.
+pub fn Game.make_offer(edit self, seat: Seat, offer: Offer) {
+  claim @house == old @house and @treasury == old @treasury
+  claim if old @refusal(seat, offer) is none { @deal[seat] == offer } else { self == old self }
+
+  if @refusal(seat, offer) is none { @deal[seat] = offer }
+}
+
+// A deal is made for one bill, so it's dropped if another takes the floor.
+pub fn Game.move_bill(edit self, bill: Bill, place: Size) {
+  claim is_permutation(@paper, old @paper)
+  claim @house == old @house and @treasury == old @treasury
+
+  if @stage is not :debate or place >= @paper.size { return }
+  from = @paper.find_where(proposal => proposal.bill == bill) else return
+  on_floor = @paper[0].bill
+  moved = @paper.remove(from)
+  @paper.insert(place, moved)
+  if @paper[0].bill != on_floor { @deal = no_deal() }
+}
+
+pub fn Game.call_vote(edit self) {
+  if @stage is not :debate { return }
+  division = @forecast()
+  @house.redeem(@deal)
+  @mood = none
+  if division.tally().passes() {
+    @treasury += division.proposal.bill.revenue - division.house.cost_of(@deal)
+    @house.reward(@deal, division.proposal.sponsors)
+    @mood = Mood { cheered: division.motion.helps, sore: division.motion.hurts }
+  }
+
+  _ = @paper.remove(0)
+  @deal = no_deal()
+  @votes_left -= 1
+  @stage = :result(division)
+}
+
+// Goes on from a result to whatever comes next.
+pub fn Game.proceed(edit self) {
+  if @stage is not :result(_) { return }
+  if @votes_left > 0 {
+    @stage = :debate
+  } else if @session == session_count {
+    @stage = :stuck
+  } else {
+    @open_next_session()
+  }
+}
+
+fn Game.open_next_session(edit self) {
+  @session += 1
+  @paper = order_paper(@seed, @session, @house)
+  @votes_left = votes_per_session
+  @mood = none
+  @stage = :debate
+}

@@ -1,0 +1,78 @@
+import ./members { Member }
+import ./samples { farmer }
+
+// Seats 0 to 18 are farmers. The other 21 are millers, who each owe two favors.
+fn divided_game(treasury: Int = 10) -> Game {
+  miller = Member { ..farmer(), loves: :mills, likes: :books, dislikes: :fairs, favors: 2 }
+  house = House(List.filled(19, farmer()) + List.filled(21, miller))
+  bills: List<Bill> = [:sheep, :hens, :fog, :lunch]
+  paper = bills.map(bill => Proposal { bill, sponsors: [0, 1] })
+  Game { seed: 1, house, paper, deal: no_deal(), treasury }
+}
+
+test "a bill that passes pays the treasury, builds its projects and earns favors" {
+  var game = divided_game()
+  expect game.forecast().tally() == Tally { ayes: 19, abstentions: 0, noes: 21 }
+  game.make_offer(20, Offer { favor: true })
+  game.make_offer(21, Offer { project: true })
+  expect game.forecast().tally() == Tally { ayes: 20, abstentions: 1, noes: 19 }
+
+  game.call_vote()
+  expect game.treasury == 10 + 5 - 3
+  expect [0, 1, 2, 20, 21, 22].map(seat => game.house.members[seat].favors) == [1, 1, 0, 1, 3, 2]
+  expect game.house.members[21].wish is none
+  expect game.mood == Mood { cheered: :farms, sore: :mills }
+}
+
+test "a tied bill falls, which wastes its favors but not its crowns" {
+  var game = divided_game()
+  game.make_offer(20, Offer { favor: true })
+  game.make_offer(0, Offer { project: true })
+  game.call_vote()
+  expect (game.treasury, game.house.redeemed, game.house.owed()) == (10, 1, 41)
+  expect game.house.members[0] == farmer() and game.mood is none
+}
+
+test "an offer that can't be kept is refused" {
+  var game = divided_game(treasury: 5)
+  expect game.refusal(0, Offer { favor: true }) == :no_favor_owed
+  game.make_offer(0, Offer { project: true })
+  expect game.refusal(1, Offer { project: true }) == :too_dear
+
+  game = divided_game(treasury: 99)
+  for seat in 0..3 { game.make_offer(seat, Offer { project: true }) }
+  expect game.refusal(3, Offer { project: true }) == :too_many_projects
+  expect game.refusal(2, Offer {}) is none
+}
+
+test "a deal lasts only while its bill has the floor" {
+  var game = divided_game()
+  game.make_offer(20, Offer { favor: true })
+  game.move_bill(:lunch, 1)
+  expect game.deal[20].favor
+  game.move_bill(:fog, 0)
+  expect game.paper.map(proposal => proposal.bill) == [:fog, :sheep, :lunch, :hens]
+  expect game.deal == no_deal()
+}
+
+test "calling a vote twice holds it once" {
+  var game = divided_game()
+  game.call_vote()
+  after_one = game
+  game.call_vote()
+  expect game == after_one
+}
+
+test "a session has three votes, and its mood doesn't outlast it" {
+  var game = divided_game()
+  game.move_bill(:hens, 2)
+  for _ in 0..3 {
+    game.proceed()
+    game.call_vote()
+  }
+
+  expect game.session == 1 and game.mood is not none
+  game.proceed()
+  expect (game.session, game.votes_left, game.paper.size) == (2, 3, 4)
+  expect game.mood is none
+}

@@ -25,6 +25,8 @@ const surnames = """
   Gannet Goodbody Grice Haddock Hobb Inchley Jellicoe Jupp Kettle Larkspur Lumb Mudge Muffet Nettle
   Noakes Oddie Okoro Pell Pocock Quibble Quill Rao Rudge Sprat Snell Tansy Thrupp Tull Umber Vane
   Vetch Wick Wimble Yarrow Yeo Zouch Pounce Mallow Twigg Fenn Gosling Cobb Dunnock Plum Sato Tripp
+  Bodkin Clinker Drabble Fallow Gudgeon Huckle Ibbot Lovage Marl Nuttall Ott Parfitt Rumbold Sallow
+  Tapscott Upjohn Veal Whelk Wren Mensah Novak Pardo Bask Crake
   """
 
 // A bill on the order paper. Its sponsors will each owe a favor if it passes.
@@ -48,12 +50,12 @@ pub fn first_house(edit rng: Rng) -> House {
   house
 }
 
-// Their surname is one that none of the sitting members has.
-pub fn invent_member(edit rng: Rng, party: Interest, sitting: [Member]) -> Member {
+// Their surname is one that none of the people in `known` has.
+pub fn invent_member(edit rng: Rng, party: Interest, known: [Member]) -> Member {
   others = rng.sample(Interest.all.filter(interest => interest != party), 2)
   unused = surnames.words()
     .list()
-    .filter(surname => not sitting.any(member => member.name.ends_with(" {surname}")))
+    .filter(surname => not known.any(member => member.name.ends_with(" {surname}")))
   first_name = pick(edit rng, first_names.words().list())
   Member {
     name: "{first_name} {pick(edit rng, unused)}",

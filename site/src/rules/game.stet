@@ -3,6 +3,7 @@ import json { Json }
 import random
 import ./bills { Bill }
 import ./casting { Proposal, first_house, motion_for, order_paper }
+import ./election { Defeat }
 import ./house { Deal, House, Seat, no_deal, seat_count }
 import ./voting { Mood, Motion, Offer, Tally, count }
 
@@ -17,7 +18,7 @@ pub type VotesLeft = Int where 0 <= it <= votes_per_session
 // A vote that has been taken, with the House as it stood when the vote was called.
 pub data Division { proposal: Proposal, motion: Motion, house: House, deal: Deal }
 
-pub type Stage = debate | result(Division) | stuck
+pub type Stage = debate | result(Division) | election(List<Defeat>) | stuck
 
 pub type Refusal = not_in_debate | no_favor_owed | no_project_wanted | too_many_projects | too_dear
 
@@ -38,7 +39,7 @@ pub type Game {
   claim 0 <= @house.cost_of(@deal) <= @treasury
   claim @deal.count(offer => offer.project) <= max_projects
   claim @paper.size > @votes_left
-  claim if @stage is :debate { @votes_left > 0 }
+  claim if @stage is :debate { @votes_left > 0 } else { @deal == no_deal() }
 
 pub Game is Json
 
@@ -111,16 +112,29 @@ pub fn Game.call_vote(edit self) {
   @stage = :result(division)
 }
 
-// Goes on from a result to whatever comes next.
+pub fn ends_in_election(session: Int) -> Bool { session % 2 == 0 and session < session_count }
+
+// Goes on from the result of a vote or an election to whatever comes next.
 pub fn Game.proceed(edit self) {
-  if @stage is not :result(_) { return }
+  claim @treasury == old @treasury
+  claim if @stage is not :election(_) { @house == old @house }
+
+  if @stage is not (:result(_) | :election(_)) { return }
   if @votes_left > 0 {
     @stage = :debate
   } else if @session == session_count {
     @stage = :stuck
+  } else if @stage is :result(_) and ends_in_election(@session) {
+    @hold_election()
   } else {
     @open_next_session()
   }
+}
+
+// The seed decides the luck, so reloading the page can't change the outcome.
+fn Game.hold_election(edit self) {
+  var rng = random.stream(@seed, @session)
+  @stage = :election(election.hold(edit @house, edit rng))
 }
 
 fn Game.open_next_session(edit self) {

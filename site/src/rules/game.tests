@@ -76,3 +76,15 @@ test "a session has three votes, and its mood doesn't outlast it" {
   expect (game.session, game.votes_left, game.paper.size) == (2, 3, 4)
   expect game.mood is none
 }
+
+test "elections follow sessions 2, 4 and 6, and the eighth session is the last" {
+  var game = Game(1), elections = List<Int>(), votes = 0
+  while game.stage is not :stuck {
+    if game.stage is :election(_) { elections.push(game.session) }
+    if game.stage is :debate { votes += 1 }
+    game.call_vote()
+    game.proceed()
+  }
+
+  expect elections == [2, 4, 6] and votes == 24
+}

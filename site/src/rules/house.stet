@@ -1,6 +1,6 @@
 // The forty members, and the account of every favor that they've given.
 import json { Json }
-import ./members { Member, max_favors, safer }
+import ./members { Footing, Member, Project, max_favors, safer }
 import ./voting { Motion, Offer, opinion }
 
 pub const seat_count = 40
@@ -102,4 +102,9 @@ pub fn House.unseat(edit self, seat: Seat, take newcomer: Member) {
 
   @lapsed += @members[seat].favors
   @members[seat] = Member { ..newcomer, favors: 0 }
+}
+
+pub fn House.reelect(edit self, seat: Seat, footing: Footing, next_wish: Project) {
+  @members[seat].footing = footing
+  if @members[seat].wish is none { @members[seat].wish = next_wish }
 }

@@ -1,11 +1,13 @@
 // A Speaker's whole career. Every move that the page makes is a method here.
 import json { Json }
 import random
-import ./bills { Bill }
-import ./casting { Proposal, first_house, motion_for, order_paper }
+import ./bills { Bill, Work }
+import ./casting { Proposal, first_house, order_paper }
+import ./division { Business, Division }
 import ./election { Defeat }
 import ./house { Deal, House, Seat, no_deal, seat_count }
-import ./voting { Mood, Motion, Offer, Tally, count }
+import ./members { max_favors }
+import ./voting { Mood, Offer }
 
 pub const session_count = 8
 pub const votes_per_session = 3
@@ -15,19 +17,20 @@ pub type Seed = Int where 1 <= it <= 9999, "Choose a number from 1 to 9999."
 pub type Session = Int where 1 <= it <= session_count
 pub type VotesLeft = Int where 0 <= it <= votes_per_session
 
-// A vote that has been taken, with the House as it stood when the vote was called.
-pub data Division { proposal: Proposal, motion: Motion, house: House, deal: Deal }
-
-pub type Stage = debate | result(Division) | election(List<Defeat>) | stuck
+// The Speaker retires once the great work passes, and is stuck for life if it never does.
+pub type Stage = debate | result(Division) | election(List<Defeat>) | retired | stuck
 
 pub type Refusal = not_in_debate | no_favor_owed | no_project_wanted | too_many_projects | too_dear
 
 pub type Game {
   pub readonly seed: Seed,
+  pub readonly work: Work,
   pub readonly house: House,
-  // The bills that are still to be heard, in order. The first is on the floor.
+  // The bills that are still to be heard, in order. The first has the floor, unless the great work
+  // does.
   pub readonly paper: List<Proposal>,
   pub readonly deal: Deal,
+  pub readonly is_work_on_floor: Bool = false,
   pub readonly treasury: Int = 0,
   pub readonly session: Session = 1,
   pub readonly votes_left: VotesLeft = votes_per_session,
@@ -43,23 +46,22 @@ pub type Game {
 
 pub Game is Json
 
-pub fn Game.new(seed: Seed) -> Game {
+pub fn Game.new(seed: Seed, work: Work) -> Game {
   var rng = random.stream(seed, 0)
   house = first_house(edit rng)
   paper = order_paper(seed, 1, house)
-  Game { seed, house, paper, deal: no_deal() }
+  Game { seed, work, house, paper, deal: no_deal() }
 }
 
-pub fn Game.motion(self) -> Motion { motion_for(@paper[0].bill, @mood) }
+pub fn Game.business(self) -> Business {
+  if @is_work_on_floor { :work(@work) } else { :bill(@paper[0]) }
+}
 
 // How the House would divide if the vote were called now.
 pub fn Game.forecast(self) -> Division {
-  Division { proposal: @paper[0], motion: @motion(), house: @house, deal: @deal }
+  business = @business()
+  Division { business, motion: business.motion(@mood), house: @house, deal: @deal }
 }
-
-pub fn Division.opinions(self) -> List<Int> { @house.opinions(@motion, @deal) }
-
-pub fn Division.tally(self) -> Tally { count(@opinions()) }
 
 pub fn Game.refusal(self, seat: Seat, offer: Offer) -> Refusal? {
   member = @house.members[seat]
@@ -89,24 +91,62 @@ pub fn Game.move_bill(edit self, bill: Bill, place: Size) {
 
   if @stage is not :debate or place >= @paper.size { return }
   from = @paper.find_where(proposal => proposal.bill == bill) else return
-  on_floor = @paper[0].bill
+  first = @paper[0].bill
   moved = @paper.remove(from)
   @paper.insert(place, moved)
-  if @paper[0].bill != on_floor { @deal = no_deal() }
+  if @paper[0].bill != first and not @is_work_on_floor { @deal = no_deal() }
 }
 
+// Gives the floor to the great work, or back to the order paper. It can be put there before it's
+// paid for, to see how the House stands.
+pub fn Game.move_work(edit self, is_on_floor: Bool) {
+  claim @house == old @house and @treasury == old @treasury
+
+  if @stage is not :debate or @is_work_on_floor == is_on_floor { return }
+  @is_work_on_floor = is_on_floor
+  @deal = no_deal()
+}
+
+// The crowns that have to be found before the vote can be called.
+pub fn Game.shortfall(self) -> Int {
+  if @is_work_on_floor { max(0, @work.cost + @house.cost_of(@deal) - @treasury) } else { 0 }
+}
+
+pub fn Game.can_vote(self) -> Bool { @stage is :debate and @shortfall() == 0 }
+
 pub fn Game.call_vote(edit self) {
-  if @stage is not :debate { return }
+  spec before = old self
+  spec passed = before.forecast().passes()
+  spec gain = before.business().revenue() - before.house.cost_of(before.deal)
+
+  claim if not before.can_vote() { self == before }
+  claim if before.can_vote() { @stage == :result(before.forecast()) and @deal == no_deal() }
+  claim if before.can_vote() {
+    @treasury == before.treasury + (if passed { gain } else { 0 })
+  }
+
+  // Each favor that was called is used up, and only a bill that passes earns new ones.
+  claim if before.can_vote() {
+    every seat in 0..seat_count {
+      offer = before.deal[seat]
+      left = before.house.members[seat].favors - Int(offer.favor)
+      thanks = Int(offer.project) + Int(before.business().sponsors().has(seat))
+      @house.members[seat].favors == (if passed { min(left + thanks, max_favors) } else { left })
+    }
+  }
+
+  if not @can_vote() { return }
   division = @forecast()
   @house.redeem(@deal)
   @mood = none
-  if division.tally().passes() {
-    @treasury += division.proposal.bill.revenue - division.house.cost_of(@deal)
-    @house.reward(@deal, division.proposal.sponsors)
+  if division.passes() {
+    @treasury += division.business.revenue() - division.cost()
+    @house.reward(@deal, division.business.sponsors())
     @mood = Mood { cheered: division.motion.helps, sore: division.motion.hurts }
   }
 
-  _ = @paper.remove(0)
+  if not @is_work_on_floor { _ = @paper.remove(0) }
+  @is_work_on_floor = false
   @deal = no_deal()
   @votes_left -= 1
   @stage = :result(division)
@@ -120,7 +160,9 @@ pub fn Game.proceed(edit self) {
   claim if @stage is not :election(_) { @house == old @house }
 
   if @stage is not (:result(_) | :election(_)) { return }
-  if @votes_left > 0 {
+  if @stage is :result(division) and division.business is :work(_) and division.passes() {
+    @stage = :retired
+  } else if @votes_left > 0 {
     @stage = :debate
   } else if @session == session_count {
     @stage = :stuck
@@ -133,6 +175,8 @@ pub fn Game.proceed(edit self) {
 
 // The seed decides the luck, so reloading the page can't change the outcome.
 fn Game.hold_election(edit self) {
+  proved require @stage is not :debate
+
   var rng = random.stream(@seed, @session)
   @stage = :election(election.hold(edit @house, edit rng))
 }

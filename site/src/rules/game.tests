@@ -1,5 +1,6 @@
 import ./members { Member }
 import ./samples { farmer }
+import ./voting { Tally }
 
 // Seats 0 to 18 are farmers. The other 21 are millers, who each owe two favors.
 fn divided_game(treasury: Int = 10) -> Game {
@@ -7,7 +8,7 @@ fn divided_game(treasury: Int = 10) -> Game {
   house = House(List.filled(19, farmer()) + List.filled(21, miller))
   bills: List<Bill> = [:sheep, :hens, :fog, :lunch]
   paper = bills.map(bill => Proposal { bill, sponsors: [0, 1] })
-  Game { seed: 1, house, paper, deal: no_deal(), treasury }
+  Game { seed: 1, work: :viaduct, house, paper, deal: no_deal(), treasury }
 }
 
 test "a bill that passes pays the treasury, builds its projects and earns favors" {
@@ -78,7 +79,7 @@ test "a session has three votes, and its mood doesn't outlast it" {
 }
 
 test "elections follow sessions 2, 4 and 6, and the eighth session is the last" {
-  var game = Game(1), elections = List<Int>(), votes = 0
+  var game = Game(1, :viaduct), elections = List<Int>(), votes = 0
   while game.stage is not :stuck {
     if game.stage is :election(_) { elections.push(game.session) }
     if game.stage is :debate { votes += 1 }
@@ -87,4 +88,27 @@ test "elections follow sessions 2, 4 and 6, and the eighth session is the last" 
   }
 
   expect elections == [2, 4, 6] and votes == 24
+}
+
+test "the great work can't be put to the vote until it and its projects are paid for" {
+  var game = divided_game(treasury: Work.viaduct.cost + 2)
+  game.move_work(true)
+  game.make_offer(20, Offer { project: true })
+  expect game.shortfall() == 1
+  game.call_vote()
+  expect game.stage is :debate
+}
+
+test "the great work falls without favors, and can be tried again with them" {
+  var game = divided_game(treasury: Work.viaduct.cost)
+  game.move_work(true)
+  game.call_vote()
+  game.proceed()
+  expect (game.stage, game.votes_left, game.paper.size) == (:debate, 2, 4)
+
+  game.move_work(true)
+  for seat in 20..40 { game.make_offer(seat, Offer { favor: true }) }
+  game.call_vote()
+  game.proceed()
+  expect (game.stage, game.treasury) == (:retired, 0)
 }

@@ -90,6 +90,11 @@ fn House.build_project(edit self, seat: Seat) {
 
 // A bill has passed, so its projects are built and its sponsors are grateful.
 pub fn House.reward(edit self, deal: Deal, sponsors: [Seat]) {
+  claim every seat, before in old @members {
+    thanks = Int(deal[seat].project) + Int(sponsors.has(seat))
+    @members[seat].favors == min(before.favors + thanks, max_favors)
+  }
+
   for seat, offer in deal {
     if offer.project { @build_project(seat) }
     if sponsors.has(seat) { @oblige(seat) }

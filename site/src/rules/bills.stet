@@ -4,8 +4,8 @@ import ./voting { Burden }
 
 // A pet cause pays mostly in gratitude, and a tax pays mostly in crowns.
 pub table Kind | label: Str  | burden: Burden | sponsors: Size {
-  cause        | "Pet cause" | 0              | 5
-  measure      | "Measure"   | 0              | 3
+  cause        | "Pet cause" | 0              | 4
+  measure      | "Measure"   | 0              | 2
   tax          | "Tax"       | 1              | 1
 }
 

@@ -1,0 +1,104 @@
+// A Speaker who looks one vote ahead, which is enough to check that the game is fair.
+import ./bills { Bill, Work }
+import ./game { Game, Seed }
+import ./house { Seat }
+import ./voting { Offer }
+import ./whip { Lead, leads, matters_to_work, swing }
+
+// What the next favor from a member is worth to the Speaker, in tenths of a crown.
+fn favor_value(game: Game, seat: Seat, already_owed: Int) -> Int {
+  match already_owed {
+    0 if matters_to_work(game, game.house.members[seat]) => 12 + 2 * game.session
+    0 => 15
+    1 => 10
+    else => 0
+  }
+}
+
+fn price_of(game: Game, lead: Lead) -> Int {
+  member = game.house.members[lead.seat]
+  left = member.favors - Int(lead.offer.favor)
+  var price = 1
+  if lead.offer.favor { price += favor_value(game, lead.seat, left) }
+  if lead.offer.project and member.wish is some(project) {
+    price += crown_value(game) * project.cost - favor_value(game, lead.seat, left)
+  }
+
+  price
+}
+
+fn crown_value(game: Game) -> Int {
+  if game.treasury > game.work.cost + 10 { 2 } else { 10 }
+}
+
+// Takes the cheapest leads until there's a majority. Returns what they cost, or none if it can't.
+fn whip_up(edit game: Game) -> Int? {
+  division = game.forecast()
+  by_price = leads(division).sorted_by(
+    lead => 2 * price_of(game, lead)
+      / swing(division.house.members[lead.seat], division.motion, lead.offer)
+  )
+  var margin = division.tally().margin(), spent = 0
+  for lead in by_price {
+    if margin > 0 and price_of(game, lead) > 0 { break }
+    if game.deal[lead.seat] != Offer {} or game.refusal(lead.seat, lead.offer) is not none {
+      continue
+    }
+
+    game.make_offer(lead.seat, lead.offer)
+    if not game.can_vote() {
+      game.make_offer(lead.seat, Offer {})
+      continue
+    }
+
+    margin += swing(division.house.members[lead.seat], division.motion, lead.offer)
+    spent += price_of(game, lead)
+  }
+
+  if margin > 0 { spent } else { none }
+}
+
+// The game with the most profitable business on the floor, and its offers made.
+pub fn prepared(game: Game) -> Game {
+  var for_work = game
+  for_work.move_work(true)
+  if for_work.can_vote() and whip_up(edit for_work) is not none { return for_work }
+
+  var best = game, best_profit = 0
+  for proposal in game.paper {
+    var tried = game
+    tried.move_bill(proposal.bill, 0)
+    spent = whip_up(edit tried) else continue
+    thanks = proposal.sponsors.sum(seat => favor_value(game, seat, game.house.members[seat].favors))
+    profit = crown_value(game) * proposal.bill.revenue + thanks - spent
+    if profit > best_profit { (best, best_profit) = (tried, profit) }
+  }
+
+  best
+}
+
+pub fn career(seed: Seed, work: Work) -> Game {
+  var game = Game(seed, work)
+  while game.stage is not (:retired | :stuck) {
+    if game.stage is :debate { game = prepared(game) }
+    game.call_vote()
+    game.proceed()
+  }
+
+  game
+}
+
+test "a careful Speaker builds each great work in most parliaments" {
+  set_time_limit(120s)
+  work = each(Work.lighthouse, Work.viaduct, Work.observatory)
+  careers = List.filled_by(30, index => career(Seed(index + 1), work))
+  expect careers.count(game => game.stage is :retired) >= 21
+}
+
+test "no great work passes on its merits" {
+  for seed in 1..=100 {
+    var game = Game(seed, Work.all[seed % 3])
+    game.move_work(true)
+    expect game.forecast().tally().margin() < -10
+  }
+}

@@ -1,0 +1,57 @@
+// The whip's advice on who can be moved. It only reads the game, and decides nothing.
+import ./division { Business, Division }
+import ./game { Game }
+import ./house { Seat, all_seats, can_accept, seat_count }
+import ./members { Member }
+import ./voting { Motion, Offer, Vote, opinion, vote_for }
+
+// A way to change one member's vote, and what it changes to.
+pub data Lead { seat: Seat, offer: Offer, from: Vote, to: Vote }
+
+// How much an offer widens the margin. Turning a no into an aye is worth two.
+pub fn swing(member: Member, motion: Motion, offer: Offer) -> Int {
+  opinion(member, motion, offer).clamp(-1, 1) - opinion(member, motion, Offer {}).clamp(-1, 1)
+}
+
+// The offers that would change this member's vote, with no part wasted.
+pub fn useful_offers(member: Member, motion: Motion) -> List<Offer> {
+  (favor, project) = (Offer { favor: true }, Offer { project: true })
+  both = Offer { favor: true, project: true }
+  (by_favor, by_project) = (swing(member, motion, favor), swing(member, motion, project))
+
+  var offers = List<Offer>()
+  if by_favor > 0 { offers.push(favor) }
+  if by_project > 0 { offers.push(project) }
+  if swing(member, motion, both) > max(by_favor, by_project) { offers.push(both) }
+  offers.filter(offer => can_accept(member, offer))
+}
+
+// The biggest swings come first. The deal so far is ignored, so the list holds still as it's used.
+pub fn leads(division: Division) -> List<Lead> {
+  (members, motion) = (division.house.members, division.motion)
+  var found = List<Lead>()
+  for seat in all_seats() {
+    from = vote_for(opinion(members[seat], motion, Offer {}))
+    for offer in useful_offers(members[seat], motion) {
+      found.push(Lead { seat, offer, from, to: vote_for(opinion(members[seat], motion, offer)) })
+    }
+  }
+
+  found.sorted_by(lead => -swing(members[lead.seat], motion, lead.offer))
+}
+
+// Whether a favor from this member would change their vote on the great work.
+pub fn matters_to_work(game: Game, member: Member) -> Bool {
+  swing(member, Business.work(game.work).motion(none), Offer { favor: true }) > 0
+}
+
+// How the great work would fare, in no particular mood, if every favor that helps were called in.
+pub fn promises(game: Game) -> Division {
+  business = Business.work(game.work)
+  deal = List.filled_by(seat_count, seat => {
+    member = game.house.members[seat]
+    Offer { favor: member.favors > 0 and matters_to_work(game, member) }
+  })
+
+  Division { business, motion: business.motion(none), house: game.house, deal }
+}

@@ -18,6 +18,9 @@ const first_names = """
   Agatha Ambrose Barnaby Beatrix Clement Cordelia Dorcas Edmund Effie Fergus Gideon Hester Horace
   Ida Idris Jasper Juno Kofi Lavinia Lemuel Mabel Mungo Nell Noor Octavia Osric Priya Prudence
   Quentin Rosalind Rufus Silas Tabitha Tobias Ursula Vera Wilbur Winifred Yusuf Zelda
+  Abel Amara Basil Bridget Cyril Clara Digby Delphine Enoch Edith Felix Flora Godfrey Greta Hugo
+  Hana Ivor Iris Jonah Jemima Kit Leopold Lettice Milo Maud Ned Nadia Otto Olive Percy Phoebe
+  Ravi Ruth Septimus Sybil Tariq Thea Una Walter Xanthe
   """
 
 const surnames = """
@@ -50,15 +53,12 @@ pub fn first_house(edit rng: Rng) -> House {
   house
 }
 
-// Their surname is one that none of the people in `known` has.
+// They share neither of their names with anyone in `known`.
 pub fn invent_member(edit rng: Rng, party: Interest, known: [Member]) -> Member {
   others = rng.sample(Interest.all.filter(interest => interest != party), 2)
-  unused = surnames.words()
-    .list()
-    .filter(surname => not known.any(member => member.name.ends_with(" {surname}")))
-  first_name = pick(edit rng, first_names.words().list())
+  taken = known.flat_map(member => member.name.words().list())
   Member {
-    name: "{first_name} {pick(edit rng, unused)}",
+    name: "{pick_name(edit rng, first_names, taken)} {pick_name(edit rng, surnames, taken)}",
     looks: u16.wrap(rng.next()),
     loves: party,
     likes: others[0],
@@ -67,6 +67,10 @@ pub fn invent_member(edit rng: Rng, party: Interest, known: [Member]) -> Member 
     footing: pick_footing(edit rng),
     wish: pick(edit rng, Project.all),
   }
+}
+
+fn pick_name(edit rng: Rng, names: Str, taken: [Str]) -> Text {
+  pick(edit rng, names.words().list().filter(name => not taken.has(name)))
 }
 
 pub fn pick_footing(edit rng: Rng) -> Footing { pick(edit rng, footings) }

@@ -26,6 +26,7 @@ test "every bill raises money, and hurts an interest other than the one it helps
   for bill in Bill.all { expect bill.revenue > 0 and bill.helps != bill.hurts }
 }
 
-test "there are surnames enough to replace the whole House at one election" {
+test "there are names enough to replace the whole House at one election" {
+  expect Set.of(first_names.words().list()).size >= 2 * seat_count
   expect Set.of(surnames.words().list()).size >= 2 * seat_count
 }

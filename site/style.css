@@ -58,6 +58,31 @@ ul, ol { padding: 0; list-style: none }
 
 .paper .eyebrow { color: var(--old-gold) }
 
+.tags { display: flex; flex-wrap: wrap; gap: 0.3rem }
+
+.tag {
+  display: inline-flex;
+  align-items: center;
+  gap: 0.3em;
+  padding: 0.1em 0.55em;
+  border-radius: 4px;
+  background: var(--party-deep, #453e55);
+  color: #fff;
+  font-size: 0.85em;
+  white-space: nowrap;
+}
+
+/* A favor, drawn as it is in the chamber. */
+.token {
+  display: inline-block;
+  flex: none;
+  width: 0.85em;
+  height: 0.85em;
+  border: 0.1em solid var(--old-gold);
+  border-radius: 50%;
+  background: var(--gold);
+}
+
 @media (prefers-reduced-motion: reduce) {
   * { animation: none !important; transition: none !important }
 }

@@ -1,11 +1,14 @@
-import ./rules/game { Game }
-import ./views/chamber { Chamber }
-
-var current = Game(1, :lighthouse)
+import widgets/tooltips
+import ./speaker
+import ./views/floor { Floor }
+import ./views/masthead { Masthead }
 
 view Page() {
-  <main>
-    <h1>"The Reluctant Speaker"</h1>
-    <Chamber division={@current.forecast()}/>
-  </main>
+  <div class="page">
+    <Masthead game={speaker.current}/>
+    <main class="sitting">
+      <Floor game={speaker.current} division={speaker.shown}/>
+    </main>
+    <tooltips.Tooltips/>
+  </div>
 }

@@ -14,3 +14,11 @@ text { text-anchor: middle; font-weight: 700 }
   stroke-width: 2;
   filter: drop-shadow(0 0 4px #f2c14eaa);
 }
+
+/* When the vote is called, the ayes rise and the noes shake their heads, from left to right. */
+.divided .vote-aye .figure { animation: rise 0.5s }
+.divided .vote-no .figure { animation: shake 0.5s }
+.divided .coin { transition: translate 0.9s cubic-bezier(0.3, 1.4, 0.6, 1), opacity 0.5s }
+@starting-style { .divided .coin { translate: 0 -70px; opacity: 0 } }
+@keyframes rise { 45% { translate: 0 -16px } }
+@keyframes shake { 25% { rotate: -14deg } 70% { rotate: 14deg } }

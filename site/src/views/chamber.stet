@@ -1,5 +1,6 @@
 // The chamber diagram: how each member will vote, and what each one owes.
 import ../rules/division { Division }
+import ../rules/game { Game }
 import ../rules/members { Member }
 import ../rules/voting { Offer, vote_for }
 import ../seating { Place, Wedge, arc, benches, places, wedges }
@@ -8,18 +9,25 @@ import ./portrait { Portrait }
 
 const rim = 430.0
 
-pub view Chamber(division: Division) {
+// The votes come from `division`. The coins come from the game, so new ones appear with a result.
+pub view Chamber(game: Game, division: Division) {
   live opinions = division.opinions()
 
-  <svg class="chamber" viewBox="-465 -465 930 512" role="group" aria-label="The chamber">
+  <svg
+    class="chamber"
+    class.divided={game.stage is :result(_)}
+    viewBox="-465 -465 930 512"
+    role="group"
+    aria-label="The chamber"
+  >
     for at, bench in benches key at { <path class="bench" d={arc(bench.radius, 0.0, 1.0)}/> }
     for wedge in wedges(division.house.members) { <PartyLabel wedge={wedge}/> }
     for place in places(division.house.members) {
       <SeatedMember
         place={place}
-        member={division.house.members[place.seat]}
+        member={game.house.members[place.seat]}
         score={@opinions[place.seat]}
-        offer={division.deal[place.seat]}
+        offer={game.deal[place.seat]}
       />
     }
   </svg>
@@ -44,7 +52,9 @@ view SeatedMember(place: Place, member: Member, score: Int, offer: Offer) {
     role="img"
     aria-label="{member.name}: {@vote.label}, owes {favors(member.favors)}"
   >
-    <Portrait member={member} vote={@vote}/>
+    <g class="figure" style.animation-delay="{place.spot.turn / 2.0}s">
+      <Portrait member={member} vote={@vote}/>
+    </g>
     <rect class="plate" x="-16" y="21" width="32" height="19" rx="9"/>
     <text class="score" y="36">{signed(score)}</text>
     for coin in 0..member.favors - Int(offer.favor) {

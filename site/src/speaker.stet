@@ -1,0 +1,16 @@
+// The game in progress, and the Speaker's moves in it.
+import ./rules/division { Division }
+import ./rules/game { Game }
+
+pub var current = Game(1, :lighthouse)
+
+// The vote that the page is showing, which is the one just taken or else the one to come.
+pub live shown: Division = if @current.stage is :result(taken) {
+  taken
+} else {
+  @current.forecast()
+}
+
+pub fn call_vote() { @current.call_vote() }
+
+pub fn proceed() { @current.proceed() }

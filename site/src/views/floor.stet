@@ -1,0 +1,100 @@
+// The middle of the page: the business in hand, the chamber, the count and the vote.
+import ../blurbs { blurb }
+import ../rules/division { Business, Division }
+import ../rules/game { Game, ends_in_election, votes_per_session }
+import ../rules/voting { Tally }
+import ../speaker
+import ../words { crowns, favors, signed }
+import ./chamber { Chamber }
+import ./parts { InterestChip, StepButton }
+
+pub view Floor(game: Game, division: Division) {
+  <section class="floor" aria-label="The floor">
+    <Heading game={game} division={division}/>
+    <div class="diagram">
+      <Chamber game={game} division={division}/>
+      if game.stage is :result(_) {
+        <p class="stamp" class.passed={division.passes()}>
+          if division.passes() { "Passed" } else { "Fallen" }
+        </p>
+      }
+    </div>
+    <Count tally={division.tally()}/>
+    <div class="verdict">
+      <p role="status">
+        {if game.stage is :debate { outlook(division) } else { outcome(game, division) }}
+      </p>
+      <StepButton
+        label={step_label(game, division)}
+        is_urged={game.stage is not :debate or division.passes()}
+        on.press={if game.stage is :debate { speaker.call_vote() } else { speaker.proceed() }}
+      />
+    </div>
+  </section>
+}
+
+view Heading(game: Game, division: Division) {
+  motion = division.motion
+  number = votes_per_session - game.votes_left + Int(game.stage is :debate)
+
+  <header class="business">
+    <p class="eyebrow">"Session {game.session} · Vote {number} of {votes_per_session}"</p>
+    <h2>"The {division.business.title()}"</h2>
+    <p class="blurb">{blurb(division.business)}</p>
+    <p class="tags">
+      <InterestChip verb="Helps" interest={motion.helps}/>
+      <InterestChip verb="Hurts" interest={motion.hurts}/>
+      if motion.burden > 0 {
+        <span class="tag">"Unpopular: everyone {signed(-motion.burden)}"</span>
+      }
+      if motion.mood is some(mood) {
+        <span class="tag">"Mood: {mood.cheered.party} +1, {mood.sore.party} −1"</span>
+      }
+    </p>
+  </header>
+}
+
+// The bar holds only the votes cast, so its middle is the line that a bill has to cross.
+view Count(tally: Tally) {
+  <div class="count">
+    <p class="vote-aye"><b>"{tally.ayes}"</b>" aye"</p>
+    <div class="bar" aria-hidden="true">
+      <span class="vote-aye" style.flex-grow={tally.ayes}></span>
+      <span class="vote-no" style.flex-grow={tally.noes}></span>
+    </div>
+    <p class="vote-no"><b>"{tally.noes}"</b>" no"</p>
+    <p class="vote-abstain">"{tally.abstentions} abstaining"</p>
+  </div>
+}
+
+fn outlook(division: Division) -> Text {
+  margin = division.tally().margin()
+  if margin > 0 { return "As things stand it passes, by {margin}." }
+  if margin == 0 { return "It’s a tie, and a tie falls. Move one more member." }
+  "It’s {-margin} behind. Win some members over, or take another bill first."
+}
+
+fn outcome(game: Game, division: Division) -> Text {
+  called = division.favors_called()
+  if not division.passes() {
+    return if called == 0 {
+      "The bill falls, unmourned."
+    } else {
+      "The bill falls, and takes {favors(called)} with it."
+    }
+  }
+
+  gain = division.business.revenue() - division.cost()
+  change = if gain < 0 { "loses {crowns(-gain)}" } else { "gains {crowns(gain)}" }
+  earned = game.house.earned - division.house.earned
+  "The ayes have it. The treasury {change}, and you earn {favors(earned)}."
+}
+
+fn step_label(game: Game, division: Division) -> Text {
+  if game.stage is :debate {
+    return if division.passes() { "Call the vote" } else { "Let it fall" }
+  }
+
+  if game.votes_left > 0 { return "Next bill" }
+  if ends_in_election(game.session) { "To the polls" } else { "End the session" }
+}

@@ -1,0 +1,35 @@
+import test_tabs { css }
+import ../playing { count_of, fortune_of, take_the_chair }
+
+with test_tabs
+
+test "the count and the faces agree on how the vote would go" {
+  tab = take_the_chair()
+  expect tab.is_visible("The Sober Regattas Bill")
+  expect count_of(tab) == "20 aye, 17 no, 3 abstaining"
+  expect (tab.count(css(".seat.vote-aye")), tab.count(css(".seat.vote-no"))) == (20, 17)
+  expect tab.is_visible("As things stand it passes, by 3.")
+}
+
+test "a bill that passes pays out, and its mood can sink the next" {
+  tab = take_the_chair()
+  expect fortune_of(tab) == ["0", "3"]
+  tab.click("Call the vote")
+  expect tab.texts(css(".stamp")) == ["Passed"]
+  expect tab.is_visible("The ayes have it. The treasury gains 6 crowns, and you earn 2 favors.")
+  expect fortune_of(tab) == ["6", "5"] and tab.count(css(".seat .coin")) == 5
+
+  tab.click("Next bill")
+  expect tab.is_visible("Mood: Mariners +1, Revelers −1")
+  expect count_of(tab) == "15 aye, 18 no, 7 abstaining"
+  tab.click("Let it fall")
+  expect tab.texts(css(".stamp")) == ["Fallen"]
+  expect fortune_of(tab) == ["6", "5"]
+}
+
+test "a double click takes one step" {
+  tab = take_the_chair()
+  tab.double_click("Call the vote")
+  tab.double_click("Next bill")
+  expect tab.is_visible("Let it fall")
+}

@@ -1,0 +1,36 @@
+// The top of the page: how far the parliament has run, and what the Speaker has to spend.
+import icons { Icon }
+import ../rules/game { Game, ends_in_election, session_count }
+
+pub view Masthead(game: Game) {
+  <header class="masthead">
+    <h1>"The Reluctant Speaker"</h1>
+    <Calendar game={game}/>
+    <dl class="fortune">
+      <div><dt>"Treasury"</dt><dd><Icon name={icons.crown}/>"{game.treasury}"</dd></div>
+      <div><dt>"Favors owed"</dt><dd><span class="token"></span>"{game.house.owed()}"</dd></div>
+    </dl>
+  </header>
+}
+
+view Calendar(game: Game) {
+  is_polling = game.stage is :election(_)
+
+  <ol class="calendar" aria-label="Sessions">
+    for session in 1..=session_count {
+      (is_past, is_now) = (session < game.session, session == game.session)
+      <li class.past={is_past} class.now={is_now and not is_polling}>"{session}"</li>
+      if ends_in_election(session) {
+        <li
+          class="polls"
+          class.past={is_past}
+          class.now={is_now and is_polling}
+          data-tip="An election follows session {session}"
+        >
+          <Icon name={icons.vote}/>
+          <span class="sr-only">"Election"</span>
+        </li>
+      }
+    }
+  </ol>
+}

@@ -49,6 +49,10 @@ ul, ol { padding: 0; list-style: none }
   box-shadow: 0 6px 18px #0006;
 }
 
+.panel-title { display: flex; align-items: baseline; justify-content: space-between; gap: 0.5rem; margin-bottom: 0.4rem }
+.panel-title h2 { font-size: 1.2rem; letter-spacing: 0 }
+.panel-title p { color: var(--faded); font-size: 0.85rem }
+
 .eyebrow {
   font: 700 0.7rem/1.4 var(--font-sans);
   letter-spacing: 0.12em;

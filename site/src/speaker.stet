@@ -1,4 +1,5 @@
 // The game in progress, and the Speaker's moves in it.
+import ./rules/bills { Bill }
 import ./rules/division { Division }
 import ./rules/game { Game }
 
@@ -10,6 +11,10 @@ pub live shown: Division = if @current.stage is :result(taken) {
 } else {
   @current.forecast()
 }
+
+pub fn move_bill(bill: Bill, place: Size) { @current.move_bill(bill, place) }
+
+pub fn take_up(bill: Bill) { @current.move_bill(bill, 0) }
 
 pub fn call_vote() { @current.call_vote() }
 

@@ -142,7 +142,7 @@ pub fn Game.call_vote(edit self) {
   if division.passes() {
     @treasury += division.business.revenue() - division.cost()
     @house.reward(@deal, division.business.sponsors())
-    @mood = Mood { cheered: division.motion.helps, sore: division.motion.hurts }
+    @mood = division.motion.aftermath()
   }
 
   if not @is_work_on_floor { _ = @paper.remove(0) }

@@ -27,6 +27,8 @@ pub data Tally { ayes: Size, abstentions: Size, noes: Size }
 pub Mood is Json
 pub Offer is Json
 
+pub fn Motion.aftermath(self) -> Mood { Mood { cheered: @helps, sore: @hurts } }
+
 pub fn mood_of(member: Member, mood: Mood?) -> Int {
   known = mood else return 0
   if member.loves == known.cheered { return 1 }

@@ -1,9 +1,11 @@
 // The whip's advice on who can be moved. It only reads the game, and decides nothing.
+import ./bills { Bill }
+import ./casting { Proposal, motion_for }
 import ./division { Business, Division }
 import ./game { Game }
-import ./house { Seat, all_seats, can_accept, seat_count }
-import ./members { Member }
-import ./voting { Motion, Offer, Vote, opinion, vote_for }
+import ./house { Seat, all_seats, can_accept, no_deal, seat_count }
+import ./members { Member, max_favors }
+import ./voting { Motion, Offer, Vote, count, opinion, vote_for }
 
 // A way to change one member's vote, and what it changes to.
 pub data Lead { seat: Seat, offer: Offer, from: Vote, to: Vote }
@@ -54,4 +56,22 @@ pub fn promises(game: Game) -> Division {
   })
 
   Division { business, motion: business.motion(none), house: game.house, deal }
+}
+
+fn unaided_margin(game: Game, motion: Motion) -> Int {
+  count(game.house.opinions(motion, no_deal())).margin()
+}
+
+pub fn margin_now(game: Game, bill: Bill) -> Int {
+  unaided_margin(game, motion_for(bill, game.mood))
+}
+
+// A bill's margin if the business on the floor passes first.
+pub fn margin_after_this(game: Game, bill: Bill) -> Int {
+  unaided_margin(game, motion_for(bill, game.forecast().motion.aftermath()))
+}
+
+// A sponsor who already owes all that anyone can adds nothing.
+pub fn favors_from(game: Game, proposal: Proposal) -> Int {
+  proposal.sponsors.count(seat => game.house.members[seat].favors < max_favors)
 }

@@ -1,0 +1,24 @@
+import test_tabs { css }
+import ../playing { count_of, take_the_chair }
+
+with test_tabs
+
+test "each bill shows what it pays, and its margin now and after the bill on the floor" {
+  tab = take_the_chair()
+  expect tab.texts(css(".prize > span")) == [
+    "6 crowns", "2 favors", "1 crown", "4 favors", "5 crowns", "2 favors", "22 crowns", "1 favor",
+  ]
+  expect tab.texts(css(".margin"))
+    == ["now +1", "next −3", "now +2", "next −1", "now −13", "next −14"]
+}
+
+test "a bill is given the floor by a click, or by dragging it to the top" {
+  tab = take_the_chair()
+  tab.click("Take up the Beard Tax")
+  expect count_of(tab) == "9 aye, 22 no, 9 abstaining"
+  expect tab.texts(css(".unreached button")) == ["Encyclopedias as Ballast Bill"]
+
+  tab.drag(css(".order-paper li:nth-child(3) .prize"), css(".order-paper h2"))
+  expect tab.texts(css(".listing button"))[..2] == ["Ships’ Cats (Rank) Bill", "Beard Tax"]
+  expect count_of(tab) == "18 aye, 17 no, 5 abstaining"
+}

@@ -29,6 +29,7 @@ body {
 }
 
 h1, h2, h3, p, ul, ol, dl, dd { margin: 0 }
+h2, h3 { font-family: var(--font-heading) }
 ul, ol { padding: 0; list-style: none }
 
 /* Each vote and party has a bright color for the chamber, and a deep one to read on paper. */
@@ -48,6 +49,14 @@ ul, ol { padding: 0; list-style: none }
   color: var(--ink);
   box-shadow: 0 6px 18px #0006;
 }
+
+.paper [aria-pressed] { border: 1px solid var(--rule); background: #fffdf6 }
+.paper [aria-pressed]:enabled:hover { border-color: var(--old-gold) }
+.paper [aria-pressed="true"] { border-color: var(--old-gold); background: #fbe29a; color: var(--ink) }
+
+.footing-safe { color: #17653f }
+.footing-shaky { color: var(--old-gold) }
+.footing-perilous { color: #9f2620; font-weight: 700 }
 
 .panel-title { display: flex; align-items: baseline; justify-content: space-between; gap: 0.5rem; margin-bottom: 0.4rem }
 .panel-title h2 { font-size: 1.2rem; letter-spacing: 0 }

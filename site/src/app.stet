@@ -1,7 +1,9 @@
 import widgets/tooltips
+import ./attention
 import ./speaker
 import ./views/floor { Floor }
 import ./views/masthead { Masthead }
+import ./views/member_card { MemberCard }
 import ./views/order_paper { OrderPaper }
 
 view Page() {
@@ -10,6 +12,9 @@ view Page() {
     <main class="sitting">
       <div class="agenda"><OrderPaper game={speaker.current}/></div>
       <Floor game={speaker.current} division={speaker.shown}/>
+      <div class="lobby">
+        <MemberCard game={speaker.current} division={speaker.shown} seat={attention.shown}/>
+      </div>
     </main>
     <tooltips.Tooltips/>
   </div>

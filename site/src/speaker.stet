@@ -2,6 +2,8 @@
 import ./rules/bills { Bill }
 import ./rules/division { Division }
 import ./rules/game { Game }
+import ./rules/house { Seat }
+import ./rules/voting { Offer }
 
 pub var current = Game(1, :lighthouse)
 
@@ -15,6 +17,8 @@ pub live shown: Division = if @current.stage is :result(taken) {
 pub fn move_bill(bill: Bill, place: Size) { @current.move_bill(bill, place) }
 
 pub fn take_up(bill: Bill) { @current.move_bill(bill, 0) }
+
+pub fn make_offer(seat: Seat, offer: Offer) { @current.make_offer(seat, offer) }
 
 pub fn call_vote() { @current.call_vote() }
 

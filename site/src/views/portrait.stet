@@ -14,6 +14,11 @@ table brows(vote: Vote) -> Str {
   :no      => "M-8 -5.5 L-2.5 -3 M8 -5.5 L2.5 -3"
 }
 
+// A portrait for use outside the chamber diagram.
+pub view Cameo(member: Member, vote: Vote) {
+  <svg viewBox="-33 -34 66 66" aria-hidden="true"><Portrait member={member} vote={vote}/></svg>
+}
+
 // It fills a circle of radius 30 around the origin.
 pub view Portrait(member: Member, vote: Vote) {
   <g class="party-{member.loves.name} vote-{vote.name} skin-{member.looks % 5} hair-{member.looks / 5 % 4}">

@@ -1,0 +1,19 @@
+// Which member the page is showing a card for.
+import ./rules/house { Seat, all_seats }
+import ./speaker
+
+var picked: Seat? = none
+var pointed_at: Seat? = none
+
+// Until someone is picked, it's the Speaker's biggest debtor.
+pub live chosen: Seat =
+  @picked else all_seats().max_by(seat => speaker.current.house.members[seat].favors) else 0
+
+pub live shown: Seat = @pointed_at else @chosen
+
+pub fn choose(seat: Seat?) {
+  @picked = seat
+  @pointed_at = none
+}
+
+pub fn point_at(seat: Seat?) { @pointed_at = seat }

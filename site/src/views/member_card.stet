@@ -1,0 +1,117 @@
+// All that's known about one member, with the sum that decides their vote and the ways to change
+// it.
+import icons { Icon }
+import ../rules/division { Division }
+import ../rules/game { Game, Refusal, max_projects }
+import ../rules/house { Seat }
+import ../rules/members { Member }
+import ../rules/voting { Motion, Offer, mood_of, opinion, project_sway, vote_for }
+import ../speaker
+import ../words { constituency, crowns, favors, signed }
+import ./parts { InterestChip }
+import ./portrait { Cameo }
+
+pub view MemberCard(game: Game, division: Division, seat: Seat) {
+  member = game.house.members[seat]
+  offer = division.deal[seat]
+  score = opinion(member, division.motion, offer)
+
+  <section class="paper member" aria-label="Member">
+    <header>
+      <Cameo member={member} vote={vote_for(score)}/>
+      <div>
+        <h2>{member.name}</h2>
+        <p>"Member for {constituency(seat)}"</p>
+        <p class="footing-{member.footing.name}">
+          "{member.footing.label} seat: {member.footing.risk}% election risk"
+        </p>
+      </div>
+    </header>
+    <p class="tags">
+      <InterestChip verb="Loves" interest={member.loves}/>
+      <InterestChip verb="Likes" interest={member.likes}/>
+      <InterestChip verb="Dislikes" interest={member.dislikes}/>
+    </p>
+    <Reckoning member={member} motion={division.motion} offer={offer}/>
+    <p class="conclusion vote-{vote_for(score).name}">
+      <q>{remark(score, offer)}</q>
+      <strong>"{signed(score)} {vote_for(score).label}"</strong>
+    </p>
+    <Levers game={game} seat={seat}/>
+  </section>
+}
+
+view Reckoning(member: Member, motion: Motion, offer: Offer) {
+  <dl class="reckoning">
+    <Term label="Helps {motion.helps.label}" amount={member.regard_for(motion.helps)}/>
+    <Term label="Hurts {motion.hurts.label}" amount={-member.regard_for(motion.hurts)}/>
+    <Term label="Unpopularity" amount={-motion.burden}/>
+    <Term label="Party mood" amount={mood_of(member, motion.mood)}/>
+    <Term label="Your favor" amount={if offer.favor { member.limit } else { 0 }}/>
+    <Term label="Local project" amount={if offer.project { project_sway } else { 0 }}/>
+  </dl>
+}
+
+view Term(label: Str, amount: Int) {
+  <div class.counts={amount != 0}><dt>{label}</dt><dd>{signed(amount)}</dd></div>
+}
+
+view Levers(game: Game, seat: Seat) {
+  member = game.house.members[seat]
+  offer = game.deal[seat]
+  favor_toggled = Offer { ..offer, favor: not offer.favor }
+  project_toggled = Offer { ..offer, project: not offer.project }
+  project_refusal = game.refusal(seat, project_toggled)
+
+  <button
+    class="lever call"
+    aria-pressed={offer.favor}
+    disabled={game.refusal(seat, favor_toggled) is not none}
+    on.click={speaker.make_offer(seat, favor_toggled)}
+  >
+    <span class="token"></span>
+    <span>
+      "Call in a favor"
+      <small>"Owes {favors(member.favors)}. Sways by {member.limit} at most."</small>
+    </span>
+    <b>{signed(member.limit)}</b>
+  </button>
+  <button
+    class="lever attach"
+    aria-pressed={offer.project}
+    disabled={project_refusal is not none}
+    on.click={speaker.make_offer(seat, project_toggled)}
+  >
+    <Icon name={icons.hammer}/>
+    <span>
+      "Attach {member.wish?.label else "a project"}"
+      <small>{project_note(member, project_refusal)}</small>
+    </span>
+    <b>{signed(project_sway)}</b>
+  </button>
+}
+
+fn project_note(member: Member, refusal: Refusal?) -> Text {
+  project = member.wish else return "Has had one already this term."
+  match refusal {
+    some(:too_dear) => "{crowns(project.cost)}, which you can’t spare."
+    some(:too_many_projects) => "A bill carries {max_projects} projects at most."
+    else => "{crowns(project.cost)}, paid if the bill passes."
+  }
+}
+
+fn remark(score: Int, offer: Offer) -> Text {
+  if offer.favor and score < 0 { return "I owe you, but not that much." }
+  if offer.favor and score == 0 { return "I could be out of the room." }
+  if offer.favor { return "This makes us even." }
+  if offer.project and score > 0 { return "I see its merits, suddenly." }
+  match score.clamp(-3, 3) {
+    -3 => "Over my dead body."
+    -2 => "An outrage, I’m told."
+    -1 => "I could be persuaded."
+    0 => "Wake me when it’s over."
+    1 => "I suppose it does no harm."
+    2 => "Hear, hear!"
+    else => "I have wept over this bill."
+  }
+}

@@ -1,0 +1,56 @@
+import test_tabs { css }
+import ../playing { count_of, fortune_of, take_the_chair }
+
+with test_tabs
+
+test "a card shows the interests behind a vote, and a favor changes it" {
+  tab = take_the_chair()
+  tab.click(css("#seat-12"))
+  expect tab.texts(css(".member .tag")) == ["Loves Books", "Likes Fairs", "Dislikes Ships"]
+  expect tab.is_visible("Perilous seat: 70% election risk") and tab.is_visible("−2 No")
+
+  tab.click(css(".call"))
+  expect tab.texts(css(".reckoning dd")) == ["−1", "−1", "0", "0", "+3", "0"]
+  expect tab.is_visible("+1 Aye")
+  expect count_of(tab) == "21 aye, 16 no, 3 abstaining"
+  tab.click(css(".call"))
+  expect count_of(tab) == "20 aye, 17 no, 3 abstaining"
+}
+
+test "a favor sways only to its limit, and is gone even if the bill falls" {
+  tab = take_the_chair()
+  tab.click("Take up the Beard Tax")
+  tab.click(css("#seat-12"))
+  tab.click(css(".call"))
+  expect tab.is_visible("0 Abstain")
+  tab.click("Let it fall")
+  expect tab.is_visible("The bill falls, and takes 1 favor with it.")
+  tab.click("Next bill")
+  expect tab.is_disabled(css(".call")) and fortune_of(tab) == ["0", "2"]
+}
+
+test "a project has to be affordable, and once built it earns a favor and steadies the seat" {
+  tab = take_the_chair()
+  tab.click(css("#seat-12"))
+  expect tab.is_disabled(css(".attach")) and tab.is_visible("4 crowns, which you can’t spare.")
+  tab.click("Call the vote")
+  tab.click("Next bill")
+
+  tab.click(css(".attach"))
+  tab.click(css("#seat-26"))
+  expect tab.is_disabled(css(".attach"))
+  tab.click(css(".call"))
+  expect count_of(tab) == "17 aye, 16 no, 7 abstaining"
+  tab.click("Call the vote")
+  expect tab.is_visible("The ayes have it. The treasury loses 3 crowns, and you earn 5 favors.")
+  expect fortune_of(tab) == ["3", "9"]
+  tab.click(css("#seat-12"))
+  expect tab.is_visible("Shaky seat: 35% election risk")
+}
+
+test "the arrow keys move along the benches" {
+  tab = take_the_chair()
+  tab.click(css("#seat-0"))
+  tab.press("right")
+  expect tab.is_focused(css("#seat-7")) and tab.texts(css(".member h2")) == ["Nell Kettle"]
+}

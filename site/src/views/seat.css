@@ -1,0 +1,23 @@
+.seat { cursor: pointer; outline: none }
+.halo { fill: transparent }
+.halo.lit { fill: #fff; filter: drop-shadow(0 0 8px #fff9) }
+.seat:focus-visible .halo { stroke: var(--gold); stroke-width: 5 }
+
+.plate { fill: var(--night); stroke: var(--vote); stroke-width: 1.5 }
+.score { fill: #fff; font-size: 17px; font-weight: 700; text-anchor: middle }
+.called .plate { fill: var(--gold); stroke: var(--old-gold) }
+.called .score { fill: var(--ink) }
+
+.coin { fill: var(--gold); stroke: var(--old-gold); stroke-width: 2; filter: drop-shadow(0 0 4px #f2c14eaa) }
+.prospect { fill: #1b1826cc; stroke: var(--gold); stroke-width: 2; stroke-dasharray: 4 3 }
+.project { fill: var(--paper); stroke: var(--ink); stroke-width: 1.5 }
+.hammer { color: var(--ink); font-size: 18px }
+
+/* When the vote is called, the ayes rise and the noes shake their heads, from left to right. */
+.divided.vote-aye .figure { animation: rise 0.5s }
+.divided.vote-no .figure { animation: shake 0.5s }
+@keyframes rise { 45% { translate: 0 -16px } }
+@keyframes shake { 25% { rotate: -14deg } 70% { rotate: 14deg } }
+
+.divided .coin { transition: translate 0.9s cubic-bezier(0.3, 1.4, 0.6, 1), opacity 0.5s }
+@starting-style { .divided .coin { translate: 0 -70px; opacity: 0 } }

@@ -1,0 +1,57 @@
+// One member in the chamber diagram, with their opinion, their debts and what they've been offered.
+import icons { Icon }
+import ../attention
+import ../rules/division { Division }
+import ../rules/game { Game }
+import ../rules/members { max_favors }
+import ../rules/voting { vote_for }
+import ../seating { Place }
+import ../words { favors, signed }
+import ./portrait { Portrait }
+
+// The vote comes from `division`. The coins come from the game, so new ones appear with a result.
+pub view SeatedMember(game: Game, division: Division, place: Place, score: Int) {
+  seat = place.seat
+  member = game.house.members[seat]
+  vote = vote_for(score)
+
+  <g
+    id="seat-{seat}"
+    class="seat vote-{vote.name}"
+    class.called={division.deal[seat].favor}
+    class.divided={game.stage is :result(_)}
+    transform="translate({place.spot.x()} {place.spot.y()})"
+    role="button"
+    tabindex={if seat == attention.chosen { 0 } else { -1 }}
+    aria-label="{member.name}: {vote.label}, owes {favors(member.favors)}"
+    on.click={attention.choose(seat)}
+    on.pointerenter={attention.point_at(seat)}
+    on.pointerleave={attention.point_at(none)}
+  >
+    <circle class="halo" class.lit={seat == attention.shown} r="35"/>
+    <g class="figure" style.animation-delay="{place.spot.turn / 2.0}s">
+      <Portrait member={member} vote={vote}/>
+    </g>
+    <rect class="plate" x="-17" y="20" width="34" height="21" rx="10"/>
+    <text class="score" y="36.5">{signed(score)}</text>
+    <Coins game={game} place={place}/>
+    if division.deal[seat].project {
+      <circle class="project" cx="-28" cy="10" r="13"/>
+      <g class="hammer" transform="translate(-37 1)"><Icon name={icons.hammer}/></g>
+    }
+  </g>
+}
+
+// A solid coin is a favor that's owed, and an outline is one that this bill would earn.
+view Coins(game: Game, place: Place) {
+  offer = game.deal[place.seat]
+  held = game.house.members[place.seat].favors - Int(offer.favor)
+  is_sponsor = game.stage is :debate and game.business().sponsors().has(place.seat)
+
+  for coin in held..min(held + Int(is_sponsor) + Int(offer.project), max_favors) {
+    <circle class="prospect" cx="29" cy={12 - 15 * coin} r="9"/>
+  }
+  for coin in 0..held {
+    <circle class="coin" cx="29" cy={12 - 15 * coin} r="10.5"/>
+  }
+}

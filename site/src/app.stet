@@ -5,6 +5,7 @@ import ./views/floor { Floor }
 import ./views/masthead { Masthead }
 import ./views/member_card { MemberCard }
 import ./views/order_paper { OrderPaper }
+import ./views/whips_list { WhipsList }
 
 view Page() {
   <div class="page">
@@ -14,6 +15,9 @@ view Page() {
       <Floor game={speaker.current} division={speaker.shown}/>
       <div class="lobby">
         <MemberCard game={speaker.current} division={speaker.shown} seat={attention.shown}/>
+        if speaker.current.stage is :debate {
+          <WhipsList game={speaker.current} division={speaker.shown}/>
+        }
       </div>
     </main>
     <tooltips.Tooltips/>

@@ -55,7 +55,7 @@ pub fn House.cost_of(self, deal: Deal) -> Int {
   List.filled_by(seat_count, seat => price(@members[seat], deal[seat])).sum()
 }
 
-fn price(member: Member, offer: Offer) -> Int {
+pub fn price(member: Member, offer: Offer) -> Int {
   if offer.project and member.wish is some(project) { project.cost } else { 0 }
 }
 

@@ -3,12 +3,12 @@ import ./bills { Bill }
 import ./casting { Proposal, motion_for }
 import ./division { Business, Division }
 import ./game { Game }
-import ./house { Seat, all_seats, can_accept, no_deal, seat_count }
+import ./house { Seat, all_seats, can_accept, no_deal, price, seat_count }
 import ./members { Member, max_favors }
 import ./voting { Motion, Offer, Vote, count, opinion, vote_for }
 
-// A way to change one member's vote, and what it changes to.
-pub data Lead { seat: Seat, offer: Offer, from: Vote, to: Vote }
+// A way to change one member's vote. The cost is in crowns.
+pub data Lead { seat: Seat, offer: Offer, from: Vote, to: Vote, cost: Int = 0 }
 
 // How much an offer widens the margin. Turning a no into an aye is worth two.
 pub fn swing(member: Member, motion: Motion, offer: Offer) -> Int {
@@ -28,18 +28,20 @@ pub fn useful_offers(member: Member, motion: Motion) -> List<Offer> {
   offers.filter(offer => can_accept(member, offer))
 }
 
-// The biggest swings come first. The deal so far is ignored, so the list holds still as it's used.
+// The biggest swings come first, and then the cheapest. The deal so far is ignored, so the list
+// holds still as it's used.
 pub fn leads(division: Division) -> List<Lead> {
   (members, motion) = (division.house.members, division.motion)
   var found = List<Lead>()
   for seat in all_seats() {
     from = vote_for(opinion(members[seat], motion, Offer {}))
     for offer in useful_offers(members[seat], motion) {
-      found.push(Lead { seat, offer, from, to: vote_for(opinion(members[seat], motion, offer)) })
+      to = vote_for(opinion(members[seat], motion, offer))
+      found.push(Lead { seat, offer, from, to, cost: price(members[seat], offer) })
     }
   }
 
-  found.sorted_by(lead => -swing(members[lead.seat], motion, lead.offer))
+  found.sorted_by(lead => (-swing(members[lead.seat], motion, lead.offer), lead.cost))
 }
 
 // Whether a favor from this member would change their vote on the great work.

@@ -11,8 +11,8 @@ test "the whip suggests only offers that change a vote, best first" {
   division = Division { business: :work(:viaduct), motion, house: House(members), deal: no_deal() }
 
   expect leads(division) == [
-    Lead { seat: 2, offer: Offer { favor: true, project: true }, from: :no, to: :aye },
     Lead { seat: 3, offer: Offer { favor: true }, from: :no, to: :aye },
+    Lead { seat: 2, offer: Offer { favor: true, project: true }, from: :no, to: :aye, cost: 3 },
     Lead { seat: 2, offer: Offer { favor: true }, from: :no, to: :abstain },
   ]
 }

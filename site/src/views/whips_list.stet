@@ -1,0 +1,77 @@
+// Everyone whose vote can be changed on this bill, each a click away.
+import widgets/tabs
+import ../attention
+import ../rules/division { Division }
+import ../rules/game { Game, max_projects }
+import ../rules/members { Member }
+import ../rules/voting { Offer }
+import ../rules/whip { Lead, leads }
+import ../speaker
+import ../words { crowns, favors }
+import ./portrait { Cameo }
+
+table Means | label: Str | favor: Bool | project: Bool | if_none: Str {
+  favors    | "Favors"   | true        | false         | "None of your debtors can be moved on this. Pass a few bills, and their sponsors will owe you."
+  projects  | "Projects" | false       | true          | "No project that you can afford would change a vote."
+  both      | "Both"     | true        | true          | "There’s nobody within your means who needs both."
+}
+
+fn Means.offer(self) -> Offer { Offer { favor: @favor, project: @project } }
+
+pub view WhipsList(game: Game, division: Division) {
+  var means = Means.favors
+  live affordable = leads(division).filter(lead => lead.cost <= game.treasury)
+  live listed = @affordable.filter(lead => lead.offer == @means.offer())
+
+  <section class="paper whip" aria-label="Whip’s list">
+    <header class="panel-title"><h2>"Whip’s list"</h2><p>"Who can be moved"</p></header>
+    <tabs.Tabs
+      id="means"
+      aria-label="Means"
+      items={Means.all}
+      selected={@means}
+      on.select={@means = value}
+    >
+      view label(tab) {
+        "{tab.label} {@affordable.count(lead => lead.offer == tab.offer())}"
+      }
+    </tabs.Tabs>
+    <tabs.Panel id="means" class="leads" key={@means}>
+      if @listed.is_empty() { <p class="nobody">{@means.if_none}</p> }
+      for lead in @listed key lead.seat { <LeadButton game={game} lead={lead}/> }
+    </tabs.Panel>
+    <p class="stake">{stake(division)}</p>
+  </section>
+}
+
+view LeadButton(game: Game, lead: Lead) {
+  member = game.house.members[lead.seat]
+  is_taken = game.deal[lead.seat] == lead.offer
+  toggled = if is_taken { Offer {} } else { lead.offer }
+
+  <button
+    class="lead"
+    aria-pressed={is_taken}
+    disabled={game.refusal(lead.seat, toggled) is not none}
+    on.click={
+      speaker.make_offer(lead.seat, toggled)
+      attention.choose(lead.seat)
+    }
+    on.pointerenter={attention.point_at(lead.seat)}
+    on.pointerleave={attention.point_at(none)}
+  >
+    <Cameo member={member} vote={if is_taken { lead.to } else { lead.from }}/>
+    <span><b>{member.name}</b><small>{terms(member, lead)}</small></span>
+    <span class="change vote-{lead.to.name}">"{lead.from.label} → "<b>{lead.to.label}</b></span>
+  </button>
+}
+
+fn terms(member: Member, lead: Lead) -> Text {
+  price = if lead.offer.project { crowns(lead.cost) } else { "Owes {member.favors}" }
+  "{price} · {member.footing.label} seat"
+}
+
+fn stake(division: Division) -> Text {
+  projects = "{division.projects()} of {max_projects} projects"
+  "At stake: {favors(division.favors_called())}, {projects}, {crowns(division.cost())}"
+}

@@ -50,9 +50,9 @@ ul, ol { padding: 0; list-style: none }
   box-shadow: 0 6px 18px #0006;
 }
 
-.paper [aria-pressed] { border: 1px solid var(--rule); background: #fffdf6 }
-.paper [aria-pressed]:enabled:hover { border-color: var(--old-gold) }
-.paper [aria-pressed="true"] { border-color: var(--old-gold); background: #fbe29a; color: var(--ink) }
+.toggle { border: 1px solid var(--rule); background: #fffdf6 }
+.toggle:enabled:hover { border-color: var(--old-gold) }
+.toggle[aria-pressed="true"] { border-color: var(--old-gold); background: #fbe29a; color: var(--ink) }
 
 .footing-safe { color: #17653f }
 .footing-shaky { color: var(--old-gold) }

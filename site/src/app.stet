@@ -6,12 +6,16 @@ import ./views/masthead { Masthead }
 import ./views/member_card { MemberCard }
 import ./views/order_paper { OrderPaper }
 import ./views/whips_list { WhipsList }
+import ./views/work_panel { WorkPanel }
 
 view Page() {
   <div class="page">
     <Masthead game={speaker.current}/>
     <main class="sitting">
-      <div class="agenda"><OrderPaper game={speaker.current}/></div>
+      <div class="agenda">
+        <OrderPaper game={speaker.current}/>
+        <WorkPanel game={speaker.current}/>
+      </div>
       <Floor game={speaker.current} division={speaker.shown}/>
       <div class="lobby">
         <MemberCard game={speaker.current} division={speaker.shown} seat={attention.shown}/>

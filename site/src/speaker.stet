@@ -4,6 +4,7 @@ import ./rules/division { Division }
 import ./rules/game { Game }
 import ./rules/house { Seat }
 import ./rules/voting { Offer }
+import ./rules/whip
 
 pub var current = Game(1, :lighthouse)
 
@@ -16,7 +17,14 @@ pub live shown: Division = if @current.stage is :result(taken) {
 
 pub fn move_bill(bill: Bill, place: Size) { @current.move_bill(bill, place) }
 
-pub fn take_up(bill: Bill) { @current.move_bill(bill, 0) }
+pub fn take_up(bill: Bill) {
+  @current.move_work(false)
+  @current.move_bill(bill, 0)
+}
+
+pub fn bring_up_work() { whip.bring_up_work(edit @current) }
+
+pub fn shelve_work() { @current.move_work(false) }
 
 pub fn make_offer(seat: Seat, offer: Offer) { @current.make_offer(seat, offer) }
 

@@ -112,6 +112,8 @@ pub fn Game.shortfall(self) -> Int {
   if @is_work_on_floor { max(0, @work.cost + @house.cost_of(@deal) - @treasury) } else { 0 }
 }
 
+pub fn Game.percent_saved(self) -> Int { 100 * min(@treasury, Int(@work.cost)) / @work.cost }
+
 pub fn Game.can_vote(self) -> Bool { @stage is :debate and @shortfall() == 0 }
 
 pub fn Game.call_vote(edit self) {
@@ -152,6 +154,11 @@ pub fn Game.call_vote(edit self) {
   @stage = :result(division)
 }
 
+pub fn Game.is_work_passed(self) -> Bool {
+  if @stage is :result(division) { return division.business is :work(_) and division.passes() }
+  @stage is :retired
+}
+
 pub fn ends_in_election(session: Int) -> Bool { session % 2 == 0 and session < session_count }
 
 // Goes on from the result of a vote or an election to whatever comes next.
@@ -160,7 +167,7 @@ pub fn Game.proceed(edit self) {
   claim if @stage is not :election(_) { @house == old @house }
 
   if @stage is not (:result(_) | :election(_)) { return }
-  if @stage is :result(division) and division.business is :work(_) and division.passes() {
+  if @is_work_passed() {
     @stage = :retired
   } else if @votes_left > 0 {
     @stage = :debate

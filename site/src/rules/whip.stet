@@ -1,4 +1,4 @@
-// The whip's advice on who can be moved. It only reads the game, and decides nothing.
+// The whip's advice on who can be moved. It changes a game only through the game's own moves.
 import ./bills { Bill }
 import ./casting { Proposal, motion_for }
 import ./division { Business, Division }
@@ -58,6 +58,16 @@ pub fn promises(game: Game) -> Division {
   })
 
   Division { business, motion: business.motion(none), house: game.house, deal }
+}
+
+// Gives the great work the floor, with every favor on offer that would change a vote.
+pub fn bring_up_work(edit game: Game) {
+  game.move_work(true)
+  motion = game.forecast().motion
+  for seat in all_seats() {
+    offer = Offer { favor: true }
+    if swing(game.house.members[seat], motion, offer) > 0 { game.make_offer(seat, offer) }
+  }
 }
 
 fn unaided_margin(game: Game, motion: Motion) -> Int {

@@ -4,6 +4,7 @@ import ../attention
 import ../rules/division { Division }
 import ../rules/game { Game }
 import ../seating { Wedge, arc, benches, places, wedges }
+import ./monument { Monument }
 import ./seat { SeatedMember }
 
 const rim = 430.0
@@ -28,6 +29,10 @@ pub view Chamber(game: Game, division: Division) {
     aria-label="The chamber"
     on.keydown={walk(event)}
   >
+    <Monument
+      work={game.work}
+      percent={if game.is_work_passed() { 100 } else { game.percent_saved() }}
+    />
     for at, bench in benches key at { <path class="bench" d={arc(bench.radius, 0.0, 1.0)}/> }
     for wedge in wedges(game.house.members) { <PartyLabel wedge={wedge}/> }
     for place in @seated {

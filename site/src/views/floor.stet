@@ -22,11 +22,12 @@ pub view Floor(game: Game, division: Division) {
     <Count tally={division.tally()}/>
     <div class="verdict">
       <p role="status">
-        {if game.stage is :debate { outlook(division) } else { outcome(game, division) }}
+        {if game.stage is :debate { outlook(game, division) } else { outcome(game, division) }}
       </p>
       <StepButton
         label={step_label(game, division)}
         is_urged={game.stage is not :debate or division.passes()}
+        is_disabled={game.shortfall() > 0}
         on.press={if game.stage is :debate { speaker.call_vote() } else { speaker.proceed() }}
       />
     </div>
@@ -67,7 +68,11 @@ view Count(tally: Tally) {
   </div>
 }
 
-fn outlook(division: Division) -> Text {
+fn outlook(game: Game, division: Division) -> Text {
+  if game.shortfall() > 0 {
+    return "You need {crowns(game.shortfall())} more before this can go to a vote."
+  }
+
   margin = division.tally().margin()
   if margin > 0 { return "As things stand it passes, by {margin}." }
   if margin == 0 { return "It’s a tie, and a tie falls. Move one more member." }
@@ -84,6 +89,10 @@ fn outcome(game: Game, division: Division) -> Text {
     }
   }
 
+  if game.is_work_passed() {
+    return "The ayes have it. It will be built, and you may go home."
+  }
+
   gain = division.business.revenue() - division.cost()
   change = if gain < 0 { "loses {crowns(-gain)}" } else { "gains {crowns(gain)}" }
   earned = game.house.earned - division.house.earned
@@ -92,9 +101,10 @@ fn outcome(game: Game, division: Division) -> Text {
 
 fn step_label(game: Game, division: Division) -> Text {
   if game.stage is :debate {
-    return if division.passes() { "Call the vote" } else { "Let it fall" }
+    return if division.passes() or game.shortfall() > 0 { "Call the vote" } else { "Let it fall" }
   }
 
+  if game.is_work_passed() { return "Resign at last" }
   if game.votes_left > 0 { return "Next bill" }
   if ends_in_election(game.session) { "To the polls" } else { "End the session" }
 }

@@ -64,7 +64,7 @@ view Levers(game: Game, seat: Seat) {
   project_refusal = game.refusal(seat, project_toggled)
 
   <button
-    class="lever call"
+    class="toggle lever call"
     aria-pressed={offer.favor}
     disabled={game.refusal(seat, favor_toggled) is not none}
     on.click={speaker.make_offer(seat, favor_toggled)}
@@ -77,7 +77,7 @@ view Levers(game: Game, seat: Seat) {
     <b>{signed(member.limit)}</b>
   </button>
   <button
-    class="lever attach"
+    class="toggle lever attach"
     aria-pressed={offer.project}
     disabled={project_refusal is not none}
     on.click={speaker.make_offer(seat, project_toggled)}

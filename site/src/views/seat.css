@@ -9,6 +9,7 @@
 .called .score { fill: var(--ink) }
 
 .coin { fill: var(--gold); stroke: var(--old-gold); stroke-width: 2; filter: drop-shadow(0 0 4px #f2c14eaa) }
+.star { fill: #5a3a00 }
 .prospect { fill: #1b1826cc; stroke: var(--gold); stroke-width: 2; stroke-dasharray: 4 3 }
 .project { fill: var(--paper); stroke: var(--ink); stroke-width: 1.5 }
 .hammer { color: var(--ink); font-size: 18px }
@@ -19,5 +20,5 @@
 @keyframes rise { 45% { translate: 0 -16px } }
 @keyframes shake { 25% { rotate: -14deg } 70% { rotate: 14deg } }
 
-.divided .coin { transition: translate 0.9s cubic-bezier(0.3, 1.4, 0.6, 1), opacity 0.5s }
-@starting-style { .divided .coin { translate: 0 -70px; opacity: 0 } }
+.divided :is(.coin, .star) { transition: translate 0.9s cubic-bezier(0.3, 1.4, 0.6, 1), opacity 0.5s }
+@starting-style { .divided :is(.coin, .star) { translate: 0 -70px; opacity: 0 } }

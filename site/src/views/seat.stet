@@ -5,6 +5,7 @@ import ../rules/division { Division }
 import ../rules/game { Game }
 import ../rules/members { max_favors }
 import ../rules/voting { vote_for }
+import ../rules/whip { matters_to_work }
 import ../seating { Place }
 import ../words { favors, signed }
 import ./portrait { Portrait }
@@ -51,7 +52,10 @@ view Coins(game: Game, place: Place) {
   for coin in held..min(held + Int(is_sponsor) + Int(offer.project), max_favors) {
     <circle class="prospect" cx="29" cy={12 - 15 * coin} r="9"/>
   }
-  for coin in 0..held {
+  for coin in reverse 0..held {
     <circle class="coin" cx="29" cy={12 - 15 * coin} r="10.5"/>
+  }
+  if held > 0 and matters_to_work(game, game.house.members[place.seat]) {
+    <path class="star" d="M29 4.5 L33.4 18 L21.9 9.7 H36.1 L24.6 18Z"/>
   }
 }

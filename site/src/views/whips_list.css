@@ -20,3 +20,4 @@
 .lead small { display: block; color: var(--faded); font-size: 0.78rem; white-space: nowrap }
 .change { font-size: 0.78rem; white-space: nowrap }
 .change b { color: var(--vote-deep) }
+.starred { color: #a86f00 }

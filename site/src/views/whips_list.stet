@@ -5,7 +5,7 @@ import ../rules/division { Division }
 import ../rules/game { Game, max_projects }
 import ../rules/members { Member }
 import ../rules/voting { Offer }
-import ../rules/whip { Lead, leads }
+import ../rules/whip { Lead, leads, matters_to_work }
 import ../speaker
 import ../words { crowns, favors }
 import ./portrait { Cameo }
@@ -50,7 +50,7 @@ view LeadButton(game: Game, lead: Lead) {
   toggled = if is_taken { Offer {} } else { lead.offer }
 
   <button
-    class="lead"
+    class="toggle lead"
     aria-pressed={is_taken}
     disabled={game.refusal(lead.seat, toggled) is not none}
     on.click={
@@ -61,7 +61,15 @@ view LeadButton(game: Game, lead: Lead) {
     on.pointerleave={attention.point_at(none)}
   >
     <Cameo member={member} vote={if is_taken { lead.to } else { lead.from }}/>
-    <span><b>{member.name}</b><small>{terms(member, lead)}</small></span>
+    <span>
+      <b>{member.name}</b>
+      if matters_to_work(game, member) {
+        <span class="starred" data-tip="Their favor would sway the vote on your great work">
+          " ★"
+        </span>
+      }
+      <small>{terms(member, lead)}</small>
+    </span>
     <span class="change vote-{lead.to.name}">"{lead.from.label} → "<b>{lead.to.label}</b></span>
   </button>
 }

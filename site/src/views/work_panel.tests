@@ -1,0 +1,28 @@
+import test_tabs { css }
+import ../playing { count_of, fortune_of, take_the_chair }
+
+with test_tabs
+
+test "savings and promises are counted, starred and painted" {
+  tab = take_the_chair()
+  expect tab.texts(css(".goal b")) == ["0 of 60 crowns", "5 aye to 27 no"]
+  expect tab.count(css(".seat .star")) == 2 and tab.count(css("#seat-12 .star")) == 0
+
+  tab.click(css("#seat-2"))
+  tab.click(css(".call"))
+  tab.click("Call the vote")
+  expect tab.texts(css(".goal b")) == ["6 of 60 crowns", "4 aye to 28 no"]
+  expect (tab.attribute(css(".painted"), "style") else "").contains("inset(90%")
+}
+
+test "sounding out the House shows the promises, and costs nothing" {
+  tab = take_the_chair()
+  tab.click("Sound out the House")
+  expect count_of(tab) == "5 aye, 27 no, 8 abstaining"
+  expect tab.is_disabled("Call the vote")
+  expect tab.is_visible("You need 60 crowns more before this can go to a vote.")
+
+  tab.click(each("Back to the order paper", "Take up the Sober Regattas Bill"))
+  expect count_of(tab) == "20 aye, 17 no, 3 abstaining"
+  expect fortune_of(tab) == ["0", "3"] and tab.count(css(".seat .coin")) == 3
+}

@@ -47,12 +47,25 @@ ul, ol { padding: 0; list-style: none }
   border-radius: var(--radius);
   background: var(--paper);
   color: var(--ink);
-  box-shadow: 0 6px 18px #0006;
 }
 
 .toggle { border: 1px solid var(--rule); background: #fffdf6 }
 .toggle:enabled:hover { border-color: var(--old-gold) }
 .toggle[aria-pressed="true"] { border-color: var(--old-gold); background: #fbe29a; color: var(--ink) }
+
+/* The screens between sittings, which are read from the top down. */
+.interlude {
+  display: grid;
+  justify-items: center;
+  gap: 0.8rem;
+  width: min(100%, 76rem);
+  margin: auto;
+  padding: 1.5rem 0.5rem;
+  text-align: center;
+}
+
+.interlude > :is(h1, h2) { font-size: clamp(2rem, 4.5vw, 3.2rem); line-height: 1.1; letter-spacing: 0 }
+.story { max-width: 42rem; font: 1.25rem/1.4 var(--font-heading); text-wrap: pretty }
 
 .footing-safe { color: #17653f }
 .footing-shaky { color: var(--old-gold) }

@@ -1,29 +1,16 @@
 import widgets/tooltips
-import ./attention
 import ./speaker
-import ./views/floor { Floor }
+import ./views/election_night { ElectionNight }
 import ./views/masthead { Masthead }
-import ./views/member_card { MemberCard }
-import ./views/order_paper { OrderPaper }
-import ./views/whips_list { WhipsList }
-import ./views/work_panel { WorkPanel }
+import ./views/sitting { Sitting }
 
 view Page() {
   <div class="page">
     <Masthead game={speaker.current}/>
-    <main class="sitting">
-      <div class="agenda">
-        <OrderPaper game={speaker.current}/>
-        <WorkPanel game={speaker.current}/>
-      </div>
-      <Floor game={speaker.current} division={speaker.shown}/>
-      <div class="lobby">
-        <MemberCard game={speaker.current} division={speaker.shown} seat={attention.shown}/>
-        if speaker.current.stage is :debate {
-          <WhipsList game={speaker.current} division={speaker.shown}/>
-        }
-      </div>
-    </main>
+    match speaker.current.stage {
+      :election(defeats) => <ElectionNight game={speaker.current} defeats={defeats}/>
+      else => <Sitting game={speaker.current}/>
+    }
     <tooltips.Tooltips/>
   </div>
 }

@@ -9,3 +9,8 @@ pub fn count_of(tab: BrowserTab) -> Text { tab.texts(css(".count p")).join(", ")
 
 // The crowns in the treasury, and then the favors owed.
 pub fn fortune_of(tab: BrowserTab) -> List<Text> { tab.texts(css(".fortune dd")) }
+
+// Presses the main button this many times, and does nothing else. A vote takes two presses.
+pub fn drift(tab: BrowserTab, presses: Int) {
+  for _ in 0..presses { tab.click(css(".step")) }
+}

@@ -87,3 +87,7 @@ pub fn margin_after_this(game: Game, bill: Bill) -> Int {
 pub fn favors_from(game: Game, proposal: Proposal) -> Int {
   proposal.sponsors.count(seat => game.house.members[seat].favors < max_favors)
 }
+
+pub fn favors_at_risk(game: Game) -> Int {
+  game.house.members.sum(member => if member.footing == :safe { 0 } else { Int(member.favors) })
+}

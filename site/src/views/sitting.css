@@ -1,0 +1,25 @@
+.sitting { display: grid; grid-template-columns: minmax(0, 1fr); gap: 1rem; padding: 0.9rem 1rem }
+.agenda, .middle, .lobby { display: flex; flex-direction: column; gap: 0.7rem; min-height: 0 }
+.agenda { order: 1 }
+.middle { justify-content: center }
+
+.omen {
+  align-self: center;
+  padding: 0.2rem 0.9rem;
+  border: 1px solid #e5655c88;
+  border-radius: var(--radius);
+  background: #e5655c22;
+  font-size: 0.87rem;
+  text-align: center;
+}
+
+@media (42rem <= width < 70rem) {
+  .sitting { grid-template-columns: repeat(2, minmax(0, 1fr)) }
+  .middle { grid-column: 1 / -1; max-height: max(34rem, 88dvh) }
+}
+
+/* On a wide screen the whole sitting fits the window, and only the side columns scroll. */
+@media (width >= 70rem) {
+  .sitting { flex: 1 1 0; grid-template: minmax(0, 1fr) / 19rem minmax(0, 1fr) 20.5rem; min-height: 33rem }
+  .agenda, .lobby { order: 0; overflow-y: auto; scrollbar-width: thin }
+}

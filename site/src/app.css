@@ -1,1 +1,1 @@
-.page { display: flex; flex-direction: column; min-height: 100dvh }
+.page { display: flex; flex-direction: column; min-height: 100dvh; outline: none }

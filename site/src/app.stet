@@ -1,16 +1,25 @@
+import widgets/dialog
 import widgets/tooltips
 import ./speaker
 import ./views/election_night { ElectionNight }
+import ./views/ending { Ending }
 import ./views/masthead { Masthead }
+import ./views/opening { Opening }
 import ./views/sitting { Sitting }
 
 view Page() {
-  <div class="page">
-    <Masthead game={speaker.current}/>
-    match speaker.current.stage {
-      :election(defeats) => <ElectionNight game={speaker.current} defeats={defeats}/>
-      else => <Sitting game={speaker.current}/>
+  <div class="page" tabindex="-1">
+    if speaker.current is some(game) {
+      <Masthead game={game}/>
+      match game.stage {
+        :debate | :result(_) => <Sitting game={game}/>
+        :election(defeats) => <ElectionNight game={game} defeats={defeats}/>
+        :retired | :stuck => <Ending game={game}/>
+      }
+    } else {
+      <Opening/>
     }
+    <dialog.ConfirmDialog/>
     <tooltips.Tooltips/>
   </div>
 }

@@ -1,9 +1,48 @@
 import test_tabs { css, open_tab }
+import ./playing { drift, fortune_of, take_the_chair }
 
 with test_tabs
 
 test "the chamber seats forty members, of whom three owe a favor" {
-  tab = open_tab("/")
+  tab = take_the_chair()
   expect tab.count(css(".seat")) == 40
   expect tab.count(css(".seat .coin")) == 3
+}
+
+test "the Speaker saves for the great work that was chosen" {
+  tab = open_tab("/")
+  tab.click("Royal Observatory")
+  tab.click("Take the chair, I suppose")
+  expect tab.is_visible("0 of 120 crowns")
+}
+
+test "a game can't start without a proper number" {
+  tab = open_tab("/")
+  tab.type("Parliament No.", each("", "0", "10000", "twelve"))
+  tab.press("enter")
+  expect tab.is_disabled("Take the chair, I suppose")
+  expect tab.is_visible("Choose a number from 1 to 9999.")
+}
+
+test "starting over asks first" {
+  tab = take_the_chair()
+  tab.click("Call the vote")
+  tab.click("Start over")
+  tab.click("Stay in the chair")
+  expect fortune_of(tab) == ["6", "5"]
+  tab.click("Start over")
+  tab.click("Climb out")
+  expect tab.is_visible("Take the chair, I suppose")
+}
+
+test "a Speaker who only calls the votes is Speaker for life" {
+  tab = take_the_chair()
+  drift(tab, 24 * 2 + 3)
+  expect tab.is_visible("Speaker for life")
+  [earned, called, lost, left] = tab.texts(css(".record dd")).filter_map(figure => figure.to_int())
+    else panic("the record should have four figures")
+  expect called == 0 and lost > 0 and earned == lost + left
+  expect fortune_of(tab)[1] == "{left}"
+  tab.click("Get dragged back in")
+  expect tab.is_visible("Take the chair, I suppose")
 }

@@ -1,4 +1,5 @@
 // Which member the page is showing a card for.
+import ./rules/game { Game }
 import ./rules/house { Seat, all_seats }
 import ./speaker
 
@@ -6,8 +7,7 @@ var picked: Seat? = none
 var pointed_at: Seat? = none
 
 // Until someone is picked, it's the Speaker's biggest debtor.
-pub live chosen: Seat =
-  @picked else all_seats().max_by(seat => speaker.current.house.members[seat].favors) else 0
+pub live chosen: Seat = @picked else biggest_debtor(speaker.current) else 0
 
 pub live shown: Seat = @pointed_at else @chosen
 
@@ -17,3 +17,8 @@ pub fn choose(seat: Seat?) {
 }
 
 pub fn point_at(seat: Seat?) { @pointed_at = seat }
+
+fn biggest_debtor(game: Game?) -> Seat? {
+  members = (try game).house.members
+  all_seats().max_by(seat => members[seat].favors)
+}

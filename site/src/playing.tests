@@ -3,7 +3,12 @@
 // Osric Nuttall.
 import test_tabs { BrowserTab, css, open_tab }
 
-pub fn take_the_chair() -> BrowserTab { open_tab("/") }
+pub fn take_the_chair() -> BrowserTab {
+  tab = open_tab("/")
+  tab.type("Parliament No.", "1")
+  tab.click("Take the chair, I suppose")
+  tab
+}
 
 pub fn count_of(tab: BrowserTab) -> Text { tab.texts(css(".count p")).join(", ") }
 

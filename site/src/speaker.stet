@@ -1,33 +1,35 @@
 // The game in progress, and the Speaker's moves in it.
-import ./rules/bills { Bill }
-import ./rules/division { Division }
-import ./rules/game { Game }
+import ./rules/bills { Bill, Work }
+import ./rules/game { Game, Seed }
 import ./rules/house { Seat }
 import ./rules/voting { Offer }
 import ./rules/whip
 
-pub var current = Game(1, :lighthouse)
+pub var current: Game? = none
 
-// The vote that the page is showing, which is the one just taken or else the one to come.
-pub live shown: Division = if @current.stage is :result(taken) {
-  taken
-} else {
-  @current.forecast()
+pub fn take_the_chair(seed: Seed, work: Work) { @current = Game(seed, work) }
+
+pub fn leave_the_chair() { @current = none }
+
+fn play(move: pure fn(edit Game)) {
+  if edit @current is some(game) { move(edit game) }
 }
 
-pub fn move_bill(bill: Bill, place: Size) { @current.move_bill(bill, place) }
+pub fn move_bill(bill: Bill, place: Size) { play(game => game.move_bill(bill, place)) }
 
 pub fn take_up(bill: Bill) {
-  @current.move_work(false)
-  @current.move_bill(bill, 0)
+  play(game => {
+    game.move_work(false)
+    game.move_bill(bill, 0)
+  })
 }
 
-pub fn bring_up_work() { whip.bring_up_work(edit @current) }
+pub fn bring_up_work() { play(game => whip.bring_up_work(edit game)) }
 
-pub fn shelve_work() { @current.move_work(false) }
+pub fn shelve_work() { play(game => game.move_work(false)) }
 
-pub fn make_offer(seat: Seat, offer: Offer) { @current.make_offer(seat, offer) }
+pub fn make_offer(seat: Seat, offer: Offer) { play(game => game.make_offer(seat, offer)) }
 
-pub fn call_vote() { @current.call_vote() }
+pub fn call_vote() { play(game => game.call_vote()) }
 
-pub fn proceed() { @current.proceed() }
+pub fn proceed() { play(game => game.proceed()) }

@@ -12,8 +12,9 @@ import ./voting { Mood, Offer }
 pub const session_count = 8
 pub const votes_per_session = 3
 pub const max_projects = 3
+pub const max_seed = 9999
 
-pub type Seed = Int where 1 <= it <= 9999, "Choose a number from 1 to 9999."
+pub type Seed = Int where 1 <= it <= max_seed
 pub type Session = Int where 1 <= it <= session_count
 pub type VotesLeft = Int where 0 <= it <= votes_per_session
 
@@ -35,6 +36,7 @@ pub type Game {
   pub readonly session: Session = 1,
   pub readonly votes_left: VotesLeft = votes_per_session,
   pub readonly mood: Mood? = none,
+  pub readonly acts: List<Bill> = [],
   pub readonly stage: Stage = :debate,
 }
   // The Speaker never promises a favor that isn't owed, or a crown that isn't there.
@@ -145,6 +147,7 @@ pub fn Game.call_vote(edit self) {
     @treasury += division.business.revenue() - division.cost()
     @house.reward(@deal, division.business.sponsors())
     @mood = division.motion.aftermath()
+    if division.business is :bill(proposal) { @acts.push(proposal.bill) }
   }
 
   if not @is_work_on_floor { _ = @paper.remove(0) }

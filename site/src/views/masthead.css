@@ -32,3 +32,11 @@ h1 { font-size: 1.45rem; font-style: italic; letter-spacing: 0 }
 .fortune div, .fortune dd { display: flex; align-items: center; gap: 0.4rem }
 .fortune dt { color: var(--dim); font-size: 0.85rem }
 .fortune dd { color: var(--gold); font: 700 1.5rem var(--font-heading) }
+
+.tools { display: flex }
+.tools button { padding-inline: 0.6rem; border: 0; background: none; color: var(--chalk) }
+.tools button:hover { background: #fff2 }
+
+@media (width < 42rem) {
+  .masthead { justify-content: center; gap: 0.3rem 1rem }
+}

@@ -1,6 +1,21 @@
 // The top of the page: how far the parliament has run, and what the Speaker has to spend.
 import icons { Icon }
+import widgets/dialog
 import ../rules/game { Game, ends_in_election, session_count }
+import ../speaker
+
+action start_over() {
+  skip if running
+
+  is_sure = await dialog.confirm(
+    "Escape by the window?",
+    detail: "This parliament will be lost, and every favor in it.",
+    accept: "Climb out",
+    decline: "Stay in the chair",
+    is_destructive: true,
+  )
+  if is_sure { speaker.leave_the_chair() }
+}
 
 pub view Masthead(game: Game) {
   <header class="masthead">
@@ -10,6 +25,9 @@ pub view Masthead(game: Game) {
       <div><dt>"Treasury"</dt><dd><Icon name={icons.crown}/>"{game.treasury}"</dd></div>
       <div><dt>"Favors owed"</dt><dd><span class="token"></span>"{game.house.owed()}"</dd></div>
     </dl>
+    <div class="tools">
+      <button on.click={start_over()}>"Start over"</button>
+    </div>
   </header>
 }
 

@@ -1,12 +1,22 @@
 // What the page tests share. They play parliament No. 1, whose counts were worked out apart from
 // this code, from its members' interests. Its first debtors are Rosalind Pardo, Maud Sallow and
 // Osric Nuttall.
+import json
 import test_tabs { BrowserTab, css, open_tab }
+import ./rules/game { Game }
 
 pub fn take_the_chair() -> BrowserTab {
   tab = open_tab("/")
   tab.type("Parliament No.", "1")
   tab.click("Take the chair, I suppose")
+  tab
+}
+
+// Opens the page with this game saved.
+pub fn resume(game: Game) -> BrowserTab {
+  tab = open_tab("/")
+  tab.store(:local, "chair", "\{\"game\":{json.encode(game)}}")
+  tab.reload()
   tab
 }
 

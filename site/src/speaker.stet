@@ -1,18 +1,26 @@
-// The game in progress, and the Speaker's moves in it.
+// The game in progress, and the Speaker's moves in it. It's saved after each move, and every tab
+// shows the same one.
+import json { Json }
+import storage
 import ./rules/bills { Bill, Work }
 import ./rules/game { Game, Seed }
 import ./rules/house { Seat }
 import ./rules/voting { Offer }
 import ./rules/whip
 
-pub var current: Game? = none
+data Chair { game: Game? = none }
 
-pub fn take_the_chair(seed: Seed, work: Work) { @current = Game(seed, work) }
+Chair is Json
 
-pub fn leave_the_chair() { @current = none }
+live saved = storage.slot("chair", Chair {})
+pub live current = @saved.value.game
+
+pub fn start_game(seed: Seed, work: Work) { @saved.set(Chair { game: Game(seed, work) }) }
+
+pub fn end_game() { @saved.set(Chair {}) }
 
 fn play(move: pure fn(edit Game)) {
-  if edit @current is some(game) { move(edit game) }
+  @saved.change(chair => if edit chair.game is some(game) { move(edit game) })
 }
 
 pub fn move_bill(bill: Bill, place: Size) { play(game => game.move_bill(bill, place)) }

@@ -59,7 +59,7 @@ fn whip_up(edit game: Game) -> Int? {
 }
 
 // The game with the most profitable business on the floor, and its offers made.
-pub fn prepared(game: Game) -> Game {
+fn prepared(game: Game) -> Game {
   var for_work = game
   for_work.move_work(true)
   if for_work.can_vote() and whip_up(edit for_work) is not none { return for_work }
@@ -77,10 +77,12 @@ pub fn prepared(game: Game) -> Game {
   best
 }
 
-pub fn career(seed: Seed, work: Work) -> Game {
+// Plays until the game is over, or until the point at which `should_stop` says so.
+pub fn career(seed: Seed, work: Work, should_stop: fn(Game) -> Bool) -> Game {
   var game = Game(seed, work)
   while game.stage is not (:retired | :stuck) {
     if game.stage is :debate { game = prepared(game) }
+    if should_stop(game) { break }
     game.call_vote()
     game.proceed()
   }
@@ -91,7 +93,7 @@ pub fn career(seed: Seed, work: Work) -> Game {
 test "a careful Speaker builds each great work in most parliaments" {
   set_time_limit(120s)
   work = each(Work.lighthouse, Work.viaduct, Work.observatory)
-  careers = List.filled_by(30, index => career(Seed(index + 1), work))
+  careers = List.filled_by(30, index => career(Seed(index + 1), work, _ => false))
   expect careers.count(game => game.stage is :retired) >= 21
 }
 

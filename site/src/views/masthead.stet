@@ -14,7 +14,7 @@ action start_over() {
     decline: "Stay in the chair",
     is_destructive: true,
   )
-  if is_sure { speaker.leave_the_chair() }
+  if is_sure { speaker.end_game() }
 }
 
 pub view Masthead(game: Game) {

@@ -18,7 +18,7 @@ pub view Opening() {
   live seed = read_seed(@number)
 
   fn begin() {
-    if @seed is some(seed) { speaker.take_the_chair(seed, @chosen) }
+    if @seed is some(seed) { speaker.start_game(seed, @chosen) }
   }
 
   <main class="interlude">

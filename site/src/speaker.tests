@@ -1,0 +1,60 @@
+import test_tabs { css, open_tab }
+import ./playing { count_of, drift, fortune_of, resume, take_the_chair }
+import ./rules/strategy { career }
+
+with test_tabs
+
+test "a half-made deal survives a reload, and a spent favor stays spent" {
+  tab = take_the_chair()
+  tab.click(css(".lead"))
+  tab.reload()
+  expect count_of(tab) == "21 aye, 16 no, 3 abstaining"
+  tab.click("Call the vote")
+  tab.reload()
+  expect tab.is_visible("Next bill") and fortune_of(tab) == ["6", "4"]
+}
+
+test "two tabs can't spend the same favor" {
+  one = take_the_chair()
+  other = open_tab("/")
+  other.click(css("#seat-12"))
+  one.click(css(".lead"))
+  other.click("Call the vote")
+  one.click("Next bill")
+  expect other.is_disabled(css(".call"))
+  expect fortune_of(one) == ["6", "4"] and fortune_of(other) == ["6", "4"]
+}
+
+test "a reload doesn't rerun an election" {
+  tab = take_the_chair()
+  drift(tab, 12)
+  losers = tab.texts(css(".loser"))
+  tab.reload()
+  expect not losers.is_empty() and tab.texts(css(".loser")) == losers
+}
+
+test "a save that's damaged, or whose favors don't add up, isn't played" {
+  tab = take_the_chair()
+  text = tab.stored(:local, "chair") else panic("the game should be saved")
+  tab.store(:local, "chair", each("rubbish", text.replace(`"favors":1`, `"favors":3`)))
+  tab.reload()
+  expect tab.is_visible("Take the chair, I suppose")
+}
+
+test "the game goes on when it can't be saved" {
+  tab = take_the_chair()
+  tab.set_storage_full(true)
+  drift(tab, 3)
+  expect tab.texts(css(".stamp")) == ["Fallen"] and fortune_of(tab) == ["6", "5"]
+}
+
+test "a saved career can be played on to retirement" {
+  game = career(1, :lighthouse, it => it.is_work_on_floor)
+  tab = resume(game)
+  tab.click("Call the vote")
+  tab.click("Resign at last")
+  expect tab.is_visible("You may go home")
+  expect tab.has_text(css(".story"), "passed in session {game.session}.")
+  expect fortune_of(tab)[0] == "{game.treasury - 60 - game.forecast().cost()}"
+  expect tab.count(css(".acts li")) == game.acts.size
+}

@@ -3,6 +3,7 @@ import icons { Icon }
 import widgets/dialog
 import ../rules/game { Game, ends_in_election, session_count }
 import ../speaker
+import ./roster { Roster }
 
 action start_over() {
   skip if running
@@ -18,6 +19,8 @@ action start_over() {
 }
 
 pub view Masthead(game: Game) {
+  var is_roster_open = false
+
   <header class="masthead">
     <h1>"The Reluctant Speaker"</h1>
     <Calendar game={game}/>
@@ -26,9 +29,11 @@ pub view Masthead(game: Game) {
       <div><dt>"Favors owed"</dt><dd><span class="token"></span>"{game.house.owed()}"</dd></div>
     </dl>
     <div class="tools">
+      <button on.click={@is_roster_open = true}>"Members"</button>
       <button on.click={start_over()}>"Start over"</button>
     </div>
   </header>
+  if @is_roster_open { <Roster game={game} on.close={@is_roster_open = false}/> }
 }
 
 view Calendar(game: Game) {

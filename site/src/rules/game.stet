@@ -116,6 +116,9 @@ pub fn Game.shortfall(self) -> Int {
 
 pub fn Game.percent_saved(self) -> Int { 100 * min(@treasury, Int(@work.cost)) / @work.cost }
 
+// Which of the session's votes is being debated, or has just been taken.
+pub fn Game.vote_number(self) -> Int { votes_per_session - @votes_left + Int(@stage is :debate) }
+
 pub fn Game.can_vote(self) -> Bool { @stage is :debate and @shortfall() == 0 }
 
 pub fn Game.call_vote(edit self) {

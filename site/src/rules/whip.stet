@@ -70,6 +70,14 @@ pub fn bring_up_work(edit game: Game) {
   }
 }
 
+// Whether the great work would pass on this vote, by favors alone.
+pub fn is_work_within_reach(game: Game) -> Bool {
+  var trial = copy game
+  trial.move_work(false)
+  bring_up_work(edit trial)
+  trial.can_vote() and trial.forecast().passes()
+}
+
 fn unaided_margin(game: Game, motion: Motion) -> Int {
   count(game.house.opinions(motion, no_deal())).margin()
 }

@@ -36,10 +36,11 @@ pub view Floor(game: Game, division: Division) {
 
 view Heading(game: Game, division: Division) {
   motion = division.motion
-  number = votes_per_session - game.votes_left + Int(game.stage is :debate)
 
   <header class="business">
-    <p class="eyebrow">"Session {game.session} · Vote {number} of {votes_per_session}"</p>
+    <p class="eyebrow">
+      "Session {game.session} · Vote {game.vote_number()} of {votes_per_session}"
+    </p>
     <h2>"The {division.business.title()}"</h2>
     <p class="blurb">{blurb(division.business)}</p>
     <p class="tags">

@@ -4,6 +4,7 @@ import widgets/dialog
 import ../rules/game { Game, ends_in_election, session_count }
 import ../speaker
 import ./roster { Roster }
+import ./standing_orders { StandingOrders }
 
 action start_over() {
   skip if running
@@ -20,6 +21,7 @@ action start_over() {
 
 pub view Masthead(game: Game) {
   var is_roster_open = false
+  var are_rules_open = false
 
   <header class="masthead">
     <h1>"The Reluctant Speaker"</h1>
@@ -30,9 +32,11 @@ pub view Masthead(game: Game) {
     </dl>
     <div class="tools">
       <button on.click={@is_roster_open = true}>"Members"</button>
+      <button on.click={@are_rules_open = true}>"Rules"</button>
       <button on.click={start_over()}>"Start over"</button>
     </div>
   </header>
+  if @are_rules_open { <StandingOrders on.close={@are_rules_open = false}/> }
   if @is_roster_open { <Roster game={game} on.close={@is_roster_open = false}/> }
 }
 

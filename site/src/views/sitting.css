@@ -3,16 +3,6 @@
 .agenda { order: 1 }
 .middle { justify-content: center }
 
-.omen {
-  align-self: center;
-  padding: 0.2rem 0.9rem;
-  border: 1px solid #e5655c88;
-  border-radius: var(--radius);
-  background: #e5655c22;
-  font-size: 0.87rem;
-  text-align: center;
-}
-
 @media (42rem <= width < 70rem) {
   .sitting { grid-template-columns: repeat(2, minmax(0, 1fr)) }
   .middle { grid-column: 1 / -1; max-height: max(34rem, 88dvh) }

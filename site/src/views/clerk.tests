@@ -1,0 +1,31 @@
+import test_tabs { css }
+import ../playing { resume, take_the_chair }
+import ../rules/strategy { career }
+import ../rules/game { Seed }
+
+with test_tabs
+
+test "a new Speaker is given a hint for each vote, and can read the rules" {
+  tab = take_the_chair()
+  expect tab.has_text(css(".counsel"), "Gold coins")
+  tab.click("Call the vote")
+  tab.click("Next bill")
+  expect tab.has_text(css(".counsel"), "Short of votes?")
+  tab.click("Rules")
+  expect tab.is_visible("Majorities")
+  tab.press("escape")
+  expect not tab.is_visible("Majorities")
+}
+
+test "when the clerk says that the great work can pass, it does" {
+  games =
+    [1, 2, 3, 4, 5, 6, 7, 8].map(seed => career(Seed(seed), :viaduct, it => it.is_work_on_floor))
+  var game =
+    copy games.first_where(it => is_work_within_reach(it)) else panic("none is within reach")
+  game.move_work(false)
+  tab = resume(game)
+  expect tab.is_visible("You have the crowns and the favors to pass the Grand Viaduct now.")
+  tab.click("Bring it to the floor")
+  tab.click("Call the vote")
+  expect tab.is_visible("Resign at last")
+}

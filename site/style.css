@@ -6,7 +6,7 @@
 :root {
   color-scheme: light;
   --font-heading: "Iowan Old Style", "Palatino Linotype", Palatino, Georgia, "Liberation Serif", serif;
-  --font-size: 15px;
+  --font-size: 0.9375rem;
   --radius: 6px;
 
   --night: #1b1826;
@@ -21,6 +21,9 @@
   --gold: #f2c14e;
   --old-gold: #7d5200;
 }
+
+@media (width >= 1800px) and (height >= 850px) { :root { font-size: 120% } }
+@media (width >= 2400px) and (height >= 1150px) { :root { font-size: 150% } }
 
 body {
   min-height: 100dvh;

@@ -21,7 +21,7 @@ pub view Ending(game: Game) {
     </h2>
     <p class="story">{epitaph(game)}</p>
     <dl class="record">
-      <div><dt>"Favors earned"</dt><dd>"{game.house.earned}"</dd></div>
+      <div><dt>"Favors in all"</dt><dd>"{game.house.earned}"</dd></div>
       <div><dt>"Called in"</dt><dd>"{game.house.redeemed}"</dd></div>
       <div><dt>"Lost at the polls"</dt><dd>"{game.house.lapsed}"</dd></div>
       <div><dt>"Never collected"</dt><dd>"{game.house.owed()}"</dd></div>

@@ -28,7 +28,7 @@ pub view Masthead(game: Game) {
     <Calendar game={game}/>
     <dl class="fortune">
       <div><dt>"Treasury"</dt><dd><Icon name={icons.crown}/>"{game.treasury}"</dd></div>
-      <div><dt>"Favors owed"</dt><dd><span class="token"></span>"{game.house.owed()}"</dd></div>
+      <div><dt>"Owed to you"</dt><dd><span class="token"></span>"{game.house.owed()}"</dd></div>
     </dl>
     <div class="tools">
       <button on.click={@is_roster_open = true}>"Members"</button>

@@ -27,3 +27,7 @@
 
 .lever small { display: block; color: var(--faded); font-size: 0.8rem; font-weight: 400 }
 .lever .token { font-size: 1.2rem }
+
+/* A lever that can't be pulled still states the member's limit or wish, so it has to stay legible. */
+.lever.lever:disabled { border-style: dashed; background: none; color: var(--faded); font-weight: 400; opacity: 1 }
+.lever:disabled .token { background: none }

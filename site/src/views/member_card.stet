@@ -103,7 +103,7 @@ fn project_note(member: Member, refusal: Refusal?) -> Text {
 fn remark(score: Int, offer: Offer) -> Text {
   if offer.favor and score < 0 { return "I owe you, but not that much." }
   if offer.favor and score == 0 { return "I could be out of the room." }
-  if offer.favor { return "This makes us even." }
+  if offer.favor { return "That’s one that I owed you." }
   if offer.project and score > 0 { return "I see its merits, suddenly." }
   match score.clamp(-3, 3) {
     -3 => "Over my dead body."

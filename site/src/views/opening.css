@@ -3,7 +3,7 @@
 .works { display: grid; grid-template-columns: repeat(3, 1fr); gap: 0.8rem; width: min(100%, 52rem); margin: 0.4rem 0; padding: 0; border: 0 }
 .works legend { width: 100%; margin-bottom: 0.6rem; text-align: center }
 
-.work-choice { position: relative; display: grid; gap: 0.5rem; margin: 0; padding: 0.9rem; border: 1px solid #fff3; border-radius: var(--radius); font-weight: 400; cursor: pointer; transition: background 0.3s }
+.work-choice { position: relative; display: grid; grid-template-columns: 1fr; gap: 0.5rem; margin: 0; padding: 0.9rem; border: 1px solid #fff3; border-radius: var(--radius); font-weight: 400; cursor: pointer; transition: background 0.3s }
 .work-choice:not(.paper) { color: var(--chalk) }
 .work-choice:hover { border-color: var(--gold) }
 .work-choice:has(:focus-visible) { outline: 2px solid var(--gold); outline-offset: 2px }

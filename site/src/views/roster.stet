@@ -41,15 +41,15 @@ fn entry_for(game: Game, seat: Seat) -> Entry {
 pub view Roster(game: Game, on.close) {
   live entries = all_seats().map(seat => entry_for(game, seat))
   live columns = [
-    column("name", "Member"),
-    column("loves", "Loves"),
-    column("likes", "Likes"),
-    column("dislikes", "Dislikes"),
-    column("favors", "Owes", numeric: true),
-    column("limit", "Favor limit", numeric: true),
-    column("sways_work", "Great work"),
-    column("risk", "Election risk", numeric: true),
-    column("wish", "Wants"),
+    column("name", "Member", width: 175),
+    column("loves", "Loves", width: 85),
+    column("likes", "Likes", width: 85),
+    column("dislikes", "Dislikes", width: 100),
+    column("favors", "Owes", width: 90, numeric: true),
+    column("limit", "Limit", width: 85, numeric: true),
+    column("sways_work", "Great work", width: 120),
+    column("risk", "Election risk", width: 130, numeric: true),
+    column("wish", "Wants", width: 160),
   ]
   live table = data_table.table(
     @entries,

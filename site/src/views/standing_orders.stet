@@ -8,7 +8,7 @@ pub view StandingOrders(on.close) {
         "Pay for your great work and pass it within eight sessions. Nearly everyone is against it, so save favors as well as crowns. Those marked ★ will change a vote on it."
       </Order>
       <Order title="How members vote">
-        "A bill scores +2 with a member if it helps what they love, +1 for what they like and −1 for what they dislike. Hurting an interest scores the opposite. Above 0 they vote aye, below 0 they vote no, and at 0 they abstain."
+        "A bill scores +2 with a member if it helps what they love, +1 for what they like and −1 for what they dislike. Hurting an interest scores the opposite. A tax loses 1 with everyone, and the great work loses 2. Above 0 they vote aye, below 0 they vote no, and at 0 they abstain."
       </Order>
       <Order title="Majorities">
         "A bill needs more than half of the votes cast. Abstentions aren’t cast, and a tie falls. The count that you see is exactly what will happen."
@@ -20,13 +20,13 @@ pub view StandingOrders(on.close) {
         "When a bill passes, each of its sponsors owes you a favor. Dotted coins show who they are. Nobody owes more than three."
       </Order>
       <Order title="Spending favors">
-        "A favor adds the member’s limit, from 1 to 4, to their score. You can call in one from each member on a bill. It’s gone when the vote is held, whether or not the bill passes."
+        "A favor adds the member’s limit, from 1 to 4, to their score. You can call in one from each member on a bill. It’s gone when the vote is held, whether or not the bill passes. Take up another bill first, and you get it back."
       </Order>
       <Order title="Local projects">
         "Attach up to three to a bill, for +2 with each member. You pay only if it passes. The member then owes you a favor, and their seat is a step safer. Each member can have one between elections."
       </Order>
       <Order title="Elections">
-        "They follow sessions 2, 4 and 6. Each member’s card gives their risk of losing. A loser’s favors vanish, so spend those first, or steady the seat with a project."
+        "They follow sessions 2, 4 and 6. Each member’s card gives their risk of losing. A loser’s favors vanish, so spend those first, or steady the seat with a project. Every risk is drawn afresh afterward."
       </Order>
     </ol>
   </Sheet>

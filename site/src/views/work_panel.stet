@@ -10,7 +10,7 @@ pub view WorkPanel(game: Game) {
   tally = promised.tally()
 
   <section class="paper work" aria-label="Great work">
-    <header class="panel-title"><h2>"The {work.title}"</h2><p>"Your way out"</p></header>
+    <header class="panel-title"><h2>"The {work.title}"</h2></header>
     <p class="tags">
       <InterestChip verb="▲" interest={work.helps}/>
       <InterestChip verb="▼" interest={work.hurts}/>

@@ -4,6 +4,7 @@ import ../rules/division { Division }
 import ../rules/game { Game }
 import ./clerk { Clerk }
 import ./floor { Floor }
+import ./gratitude { Gratitude }
 import ./member_card { MemberCard }
 import ./order_paper { OrderPaper }
 import ./whips_list { WhipsList }
@@ -24,7 +25,11 @@ pub view Sitting(game: Game) {
     </div>
     <div class="lobby">
       <MemberCard game={game} division={@shown} seat={attention.shown}/>
-      if game.stage is :debate { <WhipsList game={game} division={@shown}/> }
+      if game.stage is :debate {
+        <WhipsList game={game} division={@shown}/>
+      } else {
+        <Gratitude game={game} division={@shown}/>
+      }
     </div>
   </main>
 }

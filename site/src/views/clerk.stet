@@ -13,7 +13,7 @@ pub view Clerk(game: Game) {
     </p>
   } else if ends_in_election(game.session) {
     <p class="omen">
-      "An election follows this session. You have {favors(favors_at_risk(game))} on shaky or perilous seats."
+      "An election follows this session. You have {favors(favors_at_risk(game))} on unsafe seats, ringed in red."
     </p>
   } else if game.session == 1 {
     <p class="counsel">{lesson(game.vote_number())}</p>

@@ -18,8 +18,10 @@ test "an election is announced, and the favors of those who lose leave the chamb
   tab = take_the_chair()
   expect tab.count(css(".omen")) == 0
   drift(tab, 11)
-  expect tab.texts(css(".omen"))
-    == ["An election follows this session. You have {at_risk} favors on shaky or perilous seats."]
+  expect tab.texts(css(".omen")) == [
+    "An election follows this session. You have {at_risk} favors on unsafe seats, ringed in red.",
+  ]
+  expect tab.count(css(".at-risk .coin")) == at_risk
   tab.click("To the polls")
 
   losers = tab.texts(css(".loser"))

@@ -9,6 +9,8 @@
 .called .score { fill: var(--ink) }
 
 .coin { fill: var(--gold); stroke: var(--old-gold); stroke-width: 2; filter: drop-shadow(0 0 4px #f2c14eaa) }
+.at-risk .coin { stroke: #ff2f24; stroke-width: 4; filter: drop-shadow(0 0 2px #000); animation: tremble 2.4s infinite }
+@keyframes tremble { 4%, 12% { translate: -2px } 8%, 16% { translate: 2px } 20% { translate: 0 } }
 .star { fill: #5a3a00 }
 .prospect { fill: #1b1826cc; stroke: var(--gold); stroke-width: 2; stroke-dasharray: 4 3 }
 .project { fill: var(--paper); stroke: var(--ink); stroke-width: 1.5 }

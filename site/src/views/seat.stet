@@ -2,7 +2,7 @@
 import icons { Icon }
 import ../attention
 import ../rules/division { Division }
-import ../rules/game { Game }
+import ../rules/game { Game, ends_in_election }
 import ../rules/members { max_favors }
 import ../rules/voting { vote_for }
 import ../rules/whip { matters_to_work }
@@ -20,6 +20,7 @@ pub view SeatedMember(game: Game, division: Division, place: Place, score: Int) 
     id="seat-{seat}"
     class="seat vote-{vote.name}"
     class.called={division.deal[seat].favor}
+    class.at-risk={ends_in_election(game.session) and member.footing != :safe}
     class.divided={game.stage is :result(_)}
     transform="translate({place.spot.x()} {place.spot.y()})"
     role="button"

@@ -22,6 +22,7 @@
   --old-gold: #7d5200;
 }
 
+@media (width < 42rem) { :root { scroll-padding-bottom: 8rem } }
 @media (width >= 1800px) and (height >= 850px) { :root { font-size: 120% } }
 @media (width >= 2400px) and (height >= 1150px) { :root { font-size: 150% } }
 

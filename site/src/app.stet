@@ -7,8 +7,17 @@ import ./views/masthead { Masthead }
 import ./views/opening { Opening }
 import ./views/sitting { Sitting }
 
+live step = speaker.current.map(game => (game.session, game.votes_left, game.stage is :result(_)))
+
+// On a small screen, a result would otherwise be announced somewhere above the window.
+task return_to_top {
+  restart on @step
+
+  Window.scroll_to("page")
+}
+
 view Page() {
-  <div class="page" tabindex="-1">
+  <div id="page" class="page" tabindex="-1">
     if speaker.current is some(game) {
       <Masthead game={game}/>
       match game.stage {

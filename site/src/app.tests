@@ -1,4 +1,4 @@
-import test_tabs { css, open_tab }
+import test_tabs { css, open_tab, wait }
 import ./playing { drift, fortune_of, take_the_chair }
 
 with test_tabs
@@ -45,4 +45,22 @@ test "a Speaker who only calls the votes is Speaker for life" {
   expect fortune_of(tab)[1] == "{left}"
   tab.click("Get dragged back in")
   expect tab.is_visible("Take the chair, I suppose")
+}
+
+test "every screen fits a phone, and the vote can be called from the foot of the page" {
+  set_time_limit(120s)
+  tab = take_the_chair()
+  tab.resize(360, 740)
+  tab.click("Sound out the House")
+  expect 0.0 < tab.bounding_box(css(".step")).y < 700.0
+  tab.click("Back to the order paper")
+  tab.click("Call the vote")
+  expect tab.bounding_box(css(".stamp")).y > 0.0
+
+  // These stops are a result, an election, the ending and the opening.
+  for presses in [0, 11, 39, 1] {
+    drift(tab, presses)
+    wait(2s)
+    expect not tab.overflows_horizontally(css("html"))
+  }
 }

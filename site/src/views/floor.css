@@ -29,7 +29,7 @@
 .stamp.passed { color: #17653f }
 @keyframes stamp { from { scale: 3; opacity: 0 } }
 
-.count, .verdict { width: min(100%, 44rem); margin-inline: auto }
+.vote-bar { display: grid; gap: 0.6rem; width: min(100%, 44rem); margin-inline: auto }
 .count { display: grid; grid-template-columns: 4.6rem 1fr 4.6rem; align-items: center }
 .count p { color: var(--vote); line-height: 1 }
 .count b { font: 700 2.1rem/1 var(--font-heading) }
@@ -41,3 +41,19 @@
 .bar::after { content: ""; position: absolute; inset: -5px calc(50% - 1px); background: var(--chalk) }
 
 .verdict { display: flex; align-items: center; justify-content: space-between; gap: 1rem; min-height: 3rem }
+
+@media (width < 42rem) {
+  .diagram { margin-inline: -0.9rem }
+  .count b { font-size: 1.5rem }
+  .verdict { font-size: 0.85rem; line-height: 1.25 }
+
+  .vote-bar {
+    position: fixed;
+    inset: auto 0 0;
+    z-index: 2;
+    gap: 0.2rem;
+    padding: 0.5rem 1rem;
+    border-top: 1px solid #f2c14e40;
+    background: var(--night);
+  }
+}

@@ -19,6 +19,13 @@ pub view Floor(game: Game, division: Division) {
         </p>
       }
     </div>
+    <VoteBar game={game} division={division}/>
+  </section>
+}
+
+// The count and the main button, which stay in sight on a phone.
+view VoteBar(game: Game, division: Division) {
+  <div class="vote-bar">
     <Count tally={division.tally()}/>
     <div class="verdict">
       <p role="status">
@@ -31,7 +38,7 @@ pub view Floor(game: Game, division: Division) {
         on.press={if game.stage is :debate { speaker.call_vote() } else { speaker.proceed() }}
       />
     </div>
-  </section>
+  </div>
 }
 
 view Heading(game: Game, division: Division) {

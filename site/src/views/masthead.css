@@ -38,5 +38,9 @@ h1 { font-size: 1.45rem; font-style: italic; letter-spacing: 0 }
 .tools button:hover { background: #fff2 }
 
 @media (width < 42rem) {
-  .masthead { justify-content: center; gap: 0.3rem 1rem }
+  .masthead { gap: 0.3rem 0.5rem }
+  h1 { font-size: 1.3rem }
+  .fortune { gap: 0.9rem }
+  .fortune dt { position: absolute; clip-path: inset(50%); width: 1px; overflow: hidden }
+  .calendar, .tools { order: 1; justify-content: space-between; width: 100% }
 }

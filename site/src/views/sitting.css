@@ -3,6 +3,9 @@
 .agenda { order: 1 }
 .middle { justify-content: center }
 
+/* This leaves room for the vote bar. */
+@media (width < 42rem) { .sitting { padding-bottom: 8rem } }
+
 @media (42rem <= width < 70rem) {
   .sitting { grid-template-columns: repeat(2, minmax(0, 1fr)) }
   .middle { grid-column: 1 / -1; max-height: max(34rem, 88dvh) }

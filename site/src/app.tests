@@ -64,3 +64,10 @@ test "every screen fits a phone, and the vote can be called from the foot of the
     expect not tab.overflows_horizontally(css("html"))
   }
 }
+
+test "no sequence of clicks breaks the page" {
+  set_time_limit(120s)
+  tab = take_the_chair()
+  drift(tab, each(0, 10))
+  tab.run_random_steps(80)
+}

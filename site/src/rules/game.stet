@@ -127,6 +127,7 @@ pub fn Game.call_vote(edit self) {
   spec gain = before.business().revenue() - before.house.cost_of(before.deal)
 
   claim if not before.can_vote() { self == before }
+  claim if before.stage is :debate and not before.is_work_on_floor { before.can_vote() }
   claim if before.can_vote() { @stage == :result(before.forecast()) and @deal == no_deal() }
   claim if before.can_vote() {
     @treasury == before.treasury + (if passed { gain } else { 0 })
@@ -171,6 +172,7 @@ pub fn ends_in_election(session: Int) -> Bool { session % 2 == 0 and session < s
 pub fn Game.proceed(edit self) {
   claim @treasury == old @treasury
   claim if @stage is not :election(_) { @house == old @house }
+  claim (@stage is :retired) == old @is_work_passed()
 
   if @stage is not (:result(_) | :election(_)) { return }
   if @is_work_passed() {

@@ -112,3 +112,24 @@ test "the great work falls without favors, and can be tried again with them" {
   game.proceed()
   expect (game.stage, game.treasury) == (:retired, 0)
 }
+
+type Move = offer(Seat, Offer) | take_up(u8) | move_work(Bool) | call_vote | proceed
+
+test "a game reads back as it was saved, whatever has been played" (
+  seed: Seed,
+  work: Work,
+  moves: List<Move>,
+) {
+  var game = Game(seed, work)
+  for move in moves {
+    match move {
+      :offer(seat, offer) => game.make_offer(seat, offer)
+      :take_up(at) => game.move_bill(game.paper[at % game.paper.size].bill, 0)
+      :move_work(is_on_floor) => game.move_work(is_on_floor)
+      :call_vote => game.call_vote()
+      :proceed => game.proceed()
+    }
+  }
+
+  expect json.try_decode<Game>(json.encode(game)) == game
+}

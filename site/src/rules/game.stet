@@ -119,7 +119,12 @@ pub fn Game.percent_saved(self) -> Int { 100 * min(@treasury, Int(@work.cost)) /
 // Which of the session's votes is being debated, or has just been taken.
 pub fn Game.vote_number(self) -> Int { votes_per_session - @votes_left + Int(@stage is :debate) }
 
-pub fn Game.can_vote(self) -> Bool { @stage is :debate and @shortfall() == 0 }
+pub fn Game.can_vote(self) -> Bool {
+  // An ordinary bill can always be put to the vote, so a penniless Speaker is never trapped.
+  claim if @stage is :debate and not @is_work_on_floor { result }
+
+  @stage is :debate and @shortfall() == 0
+}
 
 pub fn Game.call_vote(edit self) {
   spec before = old self
@@ -127,7 +132,6 @@ pub fn Game.call_vote(edit self) {
   spec gain = before.business().revenue() - before.house.cost_of(before.deal)
 
   claim if not before.can_vote() { self == before }
-  claim if before.stage is :debate and not before.is_work_on_floor { before.can_vote() }
   claim if before.can_vote() { @stage == :result(before.forecast()) and @deal == no_deal() }
   claim if before.can_vote() {
     @treasury == before.treasury + (if passed { gain } else { 0 })

@@ -53,6 +53,8 @@ ul, ol { padding: 0; list-style: none }
   color: var(--ink);
 }
 
+dialog { background: var(--paper); color: var(--ink) }
+
 .toggle { border: 1px solid var(--rule); background: #fffdf6 }
 .toggle:enabled:hover { border-color: var(--old-gold) }
 .toggle[aria-pressed="true"] { border-color: var(--old-gold); background: #fbe29a; color: var(--ink) }
@@ -64,7 +66,7 @@ ul, ol { padding: 0; list-style: none }
   gap: 0.8rem;
   width: min(100%, 76rem);
   margin: auto;
-  padding: 1.5rem 0.5rem;
+  padding: 1.5rem 1rem;
   text-align: center;
 }
 

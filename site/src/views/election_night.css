@@ -4,7 +4,7 @@
   display: grid;
   grid-template-columns: 1fr auto 1fr;
   gap: 0.2rem;
-  width: 11.3rem;
+  width: min(11.3rem, 50% - 0.35rem);
   margin: 0;
   padding: 0.6rem;
   font-size: 0.8rem;

@@ -3,11 +3,12 @@
 .works { display: grid; grid-template-columns: repeat(3, 1fr); gap: 0.8rem; width: min(100%, 52rem); margin: 0.4rem 0; padding: 0; border: 0 }
 .works legend { width: 100%; margin-bottom: 0.6rem; text-align: center }
 
-.work-choice { position: relative; display: grid; grid-template-columns: 1fr; gap: 0.5rem; margin: 0; padding: 0.9rem; border: 1px solid #fff3; border-radius: var(--radius); font-weight: 400; cursor: pointer; transition: background 0.3s }
+.work-choice { position: relative; display: flex; flex-direction: column; align-items: center; gap: 0.5rem 0.8rem; margin: 0; padding: 0.9rem; border: 1px solid #fff3; border-radius: var(--radius); font-weight: 400; cursor: pointer; transition: background 0.3s }
 .work-choice:not(.paper) { color: var(--chalk) }
 .work-choice:hover { border-color: var(--gold) }
 .work-choice:has(:focus-visible) { outline: 2px solid var(--gold); outline-offset: 2px }
 .work-choice input { position: absolute; inset: 0; width: 100%; height: 100%; margin: 0; border-radius: 0; opacity: 0; cursor: pointer }
+.work-choice :global(svg) { width: 100% }
 .work-choice b { display: block; font: 700 1.25rem var(--font-heading) }
 
 .seed { display: flex; align-items: center; gap: 0.5rem; color: var(--dim); font-weight: 400 }
@@ -16,5 +17,6 @@
 
 @media (width < 42rem) {
   .works { grid-template-columns: 1fr; gap: 0.4rem }
-  .work-choice { grid-template-columns: 6rem 1fr; align-items: center; padding: 0.5rem; text-align: start }
+  .work-choice { flex-direction: row; padding: 0.5rem; text-align: start }
+  .work-choice :global(svg) { flex: none; width: 5.5rem }
 }

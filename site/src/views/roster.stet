@@ -45,9 +45,9 @@ pub view Roster(game: Game, on.close) {
     column("loves", "Loves", width: 85),
     column("likes", "Likes", width: 85),
     column("dislikes", "Dislikes", width: 100),
+    column("sways_work", "Great work", width: 120),
     column("favors", "Owes", width: 90, numeric: true),
     column("limit", "Limit", width: 85, numeric: true),
-    column("sways_work", "Great work", width: 120),
     column("risk", "Election risk", width: 130, numeric: true),
     column("wish", "Wants", width: 160),
   ]

@@ -6,7 +6,10 @@ import ../words { favors }
 pub view Clerk(game: Game) {
   if game.is_work_passed() { return }
   if is_work_within_reach(game) {
-    <p class="counsel">"You have the crowns and the favors to pass the {game.work.title} now."</p>
+    <p class="counsel">
+      "You have the crowns and the favors to pass the {game.work.title} now."
+      if game.session == session_count { " This is the last session." }
+    </p>
   } else if game.session == session_count {
     <p class="omen">
       "This is the last session. Pass the {game.work.title}, or be Speaker for life."

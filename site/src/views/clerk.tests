@@ -24,7 +24,10 @@ test "when the clerk says that the great work can pass, it does" {
     copy games.first_where(it => is_work_within_reach(it)) else panic("none is within reach")
   game.move_work(false)
   tab = resume(game)
-  expect tab.is_visible("You have the crowns and the favors to pass the Grand Viaduct now.")
+  deadline = if game.session == 8 { " This is the last session." } else { "" }
+  expect tab.is_visible(
+    "You have the crowns and the favors to pass the Grand Viaduct now.{deadline}"
+  )
   tab.click("Bring it to the floor")
   tab.click("Call the vote")
   expect tab.is_visible("Resign at last")

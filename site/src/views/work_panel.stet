@@ -17,7 +17,9 @@ pub view WorkPanel(game: Game) {
     </p>
     <p class="goal"><span>"Saved"</span><b>"{game.treasury} of {work.cost} crowns"</b></p>
     <div class="track"><span class="funds" style.width="{game.percent_saved()}%"></span></div>
-    <p class="goal"><span>"Promised"</span><b>"{tally.ayes} aye to {tally.noes} no"</b></p>
+    <p class="goal">
+      <span>"Promised, mood aside"</span><b>"{tally.ayes} aye to {tally.noes} no"</b>
+    </p>
     <div class="track halved">
       <span class="vote-aye" style.flex-grow={tally.ayes}></span>
       <span class="vote-no" style.flex-grow={tally.noes}></span>

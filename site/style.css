@@ -57,7 +57,12 @@ dialog { background: var(--paper); color: var(--ink) }
 
 .toggle { border: 1px solid var(--rule); background: #fffdf6 }
 .toggle:enabled:hover { border-color: var(--old-gold) }
-.toggle[aria-pressed="true"] { border-color: var(--old-gold); background: #fbe29a; color: var(--ink) }
+
+.toggle[aria-pressed="true"] {
+  border-color: var(--old-gold);
+  background: #fbe29a;
+  color: var(--ink);
+}
 
 /* The screens between sittings, which are read from the top down. */
 .interlude {
@@ -70,14 +75,26 @@ dialog { background: var(--paper); color: var(--ink) }
   text-align: center;
 }
 
-.interlude > :is(h1, h2) { font-size: clamp(2rem, 4.5vw, 3.2rem); line-height: 1.1; letter-spacing: 0 }
+.interlude > :is(h1, h2) {
+  font-size: clamp(2rem, 4.5vw, 3.2rem);
+  line-height: 1.1;
+  letter-spacing: 0;
+}
+
 .story { max-width: 42rem; font: 1.25rem/1.4 var(--font-heading); text-wrap: pretty }
 
 .footing-safe { color: #17653f }
 .footing-shaky { color: var(--old-gold) }
 .footing-perilous { color: #9f2620; font-weight: 700 }
 
-.panel-title { display: flex; align-items: baseline; justify-content: space-between; gap: 0.5rem; margin-bottom: 0.4rem }
+.panel-title {
+  display: flex;
+  align-items: baseline;
+  justify-content: space-between;
+  gap: 0.5rem;
+  margin-bottom: 0.4rem;
+}
+
 .panel-title h2 { font-size: 1.2rem; letter-spacing: 0 }
 .panel-title p { color: var(--faded); font-size: 0.85rem }
 

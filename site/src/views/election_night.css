@@ -1,4 +1,10 @@
-.defeats { display: flex; flex-wrap: wrap; justify-content: center; gap: 0.7rem; margin-top: 0.6rem }
+.defeats {
+  display: flex;
+  flex-wrap: wrap;
+  justify-content: center;
+  gap: 0.7rem;
+  margin-top: 0.6rem;
+}
 
 .defeats li {
   display: grid;
@@ -16,9 +22,24 @@
 
 .defeats h3, .loss { grid-column: 1 / -1 }
 .defeats h3 { font-size: 1.05rem }
-.loser, .successor { display: grid; justify-items: center; align-content: start; word-spacing: 4rem }
+
+.loser, .successor {
+  display: grid;
+  justify-items: center;
+  align-content: start;
+  word-spacing: 4rem;
+}
+
 :is(.loser, .successor) :global(svg) { width: 3.4rem }
 .loser + p { margin-top: 1.3rem }
 
-.loss { display: flex; align-items: center; justify-content: center; gap: 0.2rem; padding: 0.25rem; color: var(--faded) }
+.loss {
+  display: flex;
+  align-items: center;
+  justify-content: center;
+  gap: 0.2rem;
+  padding: 0.25rem;
+  color: var(--faded);
+}
+
 .debtor .loss { border-radius: 4px; background: #9f2620; color: #fff; font-weight: 700 }

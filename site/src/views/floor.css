@@ -1,4 +1,10 @@
-.floor { display: flex; flex-direction: column; justify-content: center; gap: 0.6rem; min-height: 0 }
+.floor {
+  display: flex;
+  flex-direction: column;
+  justify-content: center;
+  gap: 0.6rem;
+  min-height: 0;
+}
 
 .business { display: grid; justify-items: center; gap: 0.15rem; text-align: center }
 .business h2 { font-size: clamp(1.5rem, 2.5vw, 2.5rem); line-height: 1.15; letter-spacing: 0 }
@@ -38,9 +44,21 @@
 
 .bar { position: relative; display: flex; height: 0.75rem }
 .bar span { background: var(--vote); transition: flex-grow 0.35s }
-.bar::after { content: ""; position: absolute; inset: -5px calc(50% - 1px); background: var(--chalk) }
 
-.verdict { display: flex; align-items: center; justify-content: space-between; gap: 1rem; min-height: 3rem }
+.bar::after {
+  content: "";
+  position: absolute;
+  inset: -5px calc(50% - 1px);
+  background: var(--chalk);
+}
+
+.verdict {
+  display: flex;
+  align-items: center;
+  justify-content: space-between;
+  gap: 1rem;
+  min-height: 3rem;
+}
 
 @media (width < 42rem) {
   .diagram { margin-inline: -0.9rem }

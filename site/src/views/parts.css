@@ -8,6 +8,11 @@
   font: 700 1.15rem var(--font-heading);
 }
 
-.step.urged { border-color: #ffe7a6; background: linear-gradient(#f8d477, #e3a92f); color: var(--ink) }
+.step.urged {
+  border-color: #ffe7a6;
+  background: linear-gradient(#f8d477, #e3a92f);
+  color: var(--ink);
+}
+
 .step:enabled:hover { filter: brightness(1.1) }
 .step:focus-visible { outline: 2px solid var(--chalk); outline-offset: 2px }

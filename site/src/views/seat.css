@@ -8,8 +8,20 @@
 .called .plate { fill: var(--gold); stroke: var(--old-gold) }
 .called .score { fill: var(--ink) }
 
-.coin { fill: var(--gold); stroke: var(--old-gold); stroke-width: 2; filter: drop-shadow(0 0 4px #f2c14eaa) }
-.at-risk .coin { stroke: #ff2f24; stroke-width: 4; filter: drop-shadow(0 0 2px #000); animation: tremble 2.4s infinite }
+.coin {
+  fill: var(--gold);
+  stroke: var(--old-gold);
+  stroke-width: 2;
+  filter: drop-shadow(0 0 4px #f2c14eaa);
+}
+
+.at-risk .coin {
+  stroke: #ff2f24;
+  stroke-width: 4;
+  filter: drop-shadow(0 0 2px #000);
+  animation: tremble 2.4s infinite;
+}
+
 @keyframes tremble { 4%, 12% { translate: -2px } 8%, 16% { translate: 2px } 20% { translate: 0 } }
 .star { fill: #5a3a00 }
 .prospect { fill: #1b1826cc; stroke: var(--gold); stroke-width: 2; stroke-dasharray: 4 3 }
@@ -22,5 +34,8 @@
 @keyframes rise { 45% { translate: 0 -16px } }
 @keyframes shake { 25% { rotate: -14deg } 70% { rotate: 14deg } }
 
-.divided :is(.coin, .star) { transition: translate 0.9s cubic-bezier(0.3, 1.4, 0.6, 1), opacity 0.5s }
+.divided :is(.coin, .star) {
+  transition: translate 0.9s cubic-bezier(0.3, 1.4, 0.6, 1), opacity 0.5s;
+}
+
 @starting-style { .divided :is(.coin, .star) { translate: 0 -70px; opacity: 0 } }

@@ -13,6 +13,11 @@
 
 /* On a wide screen the whole sitting fits the window, and only the side columns scroll. */
 @media (width >= 70rem) {
-  .sitting { flex: 1 1 0; grid-template: minmax(0, 1fr) / 19rem minmax(0, 1fr) 20.5rem; min-height: 33rem }
+  .sitting {
+    flex: 1 1 0;
+    grid-template: minmax(0, 1fr) / 19rem minmax(0, 1fr) 20.5rem;
+    min-height: 33rem;
+  }
+
   .agenda, .lobby { order: 0; overflow-y: auto; scrollbar-width: thin }
 }

@@ -1,6 +1,19 @@
 .whip { display: flex; flex-direction: column; min-height: 13rem; font-size: 0.87rem }
 .whip :global([role="tablist"]) { flex: none }
-.leads { display: grid; flex: 1; align-content: start; gap: 0.25rem; min-height: 0; max-height: 26rem; margin: 0; padding: 0.4rem 0; overflow-y: auto; scrollbar-width: thin }
+
+.leads {
+  display: grid;
+  flex: 1;
+  align-content: start;
+  gap: 0.25rem;
+  min-height: 0;
+  max-height: 26rem;
+  margin: 0;
+  padding: 0.4rem 0;
+  overflow-y: auto;
+  scrollbar-width: thin;
+}
+
 .nobody { color: var(--faded); font: italic 1rem/1.3 var(--font-heading) }
 .stake { padding-top: 0.4rem; border-top: 1px solid var(--rule); color: var(--faded) }
 

@@ -7,4 +7,10 @@
 .track { position: relative; display: flex; height: 0.55rem; background: var(--rule) }
 .track span { background: var(--vote); transition: width 1.2s, flex-grow 0.6s }
 .track .funds { background: #d79a1e }
-.halved::after { content: ""; position: absolute; inset: -2px calc(50% - 1px); background: var(--ink) }
+
+.halved::after {
+  content: "";
+  position: absolute;
+  inset: -2px calc(50% - 1px);
+  background: var(--ink);
+}

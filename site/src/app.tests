@@ -43,6 +43,8 @@ test "a Speaker who only calls the votes is Speaker for life" {
     else panic("the record should have four figures")
   expect called == 0 and lost > 0 and earned == lost + left
   expect fortune_of(tab)[1] == "{left}"
+  treasury = fortune_of(tab)[0].to_int() else panic("the treasury should be a number")
+  expect tab.has_text(css(".story"), "on paper, {60 - treasury} crowns short.")
   tab.click("Get dragged back in")
   expect tab.is_visible("Take the chair, I suppose")
 }

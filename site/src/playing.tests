@@ -29,3 +29,9 @@ pub fn fortune_of(tab: BrowserTab) -> List<Text> { tab.texts(css(".fortune dd"))
 pub fn drift(tab: BrowserTab, presses: Int) {
   for _ in 0..presses { tab.click(css(".step")) }
 }
+
+// The number in an element's inline style, such as the length of a bar.
+pub fn length_of(tab: BrowserTab, selector: Str) -> Int? {
+  style = try tab.attribute(css(selector), "style")
+  style.bytes.filter(byte => byte.is_digit()).utf8_lossy().to_int()
+}

@@ -34,6 +34,7 @@ test "an election is announced, and the favors of those who lose leave the chamb
   )
 
   tab.click("Open session 3")
+  expect tab.texts(css(".calendar .now")) == ["3"] and tab.is_visible("Session 3 · Vote 1 of 3")
   expect fortune_of(tab)[1] == "{left}" and tab.count(css(".seat .coin")) == left
   for seat in seats { expect tab.count(css("#seat-{seat} .coin")) == 0 }
 }

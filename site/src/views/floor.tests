@@ -1,5 +1,5 @@
 import test_tabs { css }
-import ../playing { count_of, fortune_of, take_the_chair }
+import ../playing { count_of, fortune_of, length_of, take_the_chair }
 
 with test_tabs
 
@@ -9,6 +9,10 @@ test "the count and the faces agree on how the vote would go" {
   expect count_of(tab) == "20 aye, 17 no, 3 abstaining"
   expect (tab.count(css(".seat.vote-aye")), tab.count(css(".seat.vote-no"))) == (20, 17)
   expect tab.is_visible("As things stand it passes, by 3.")
+  expect length_of(tab, ".bar .vote-aye") == 20 and length_of(tab, ".bar .vote-no") == 17
+  expect tab.texts(css("#seat-5 .score, #seat-12 .score")) == ["+3", "−2"]
+  expect tab.texts(css(".wedge text")).join(", ")
+    == "Farmers 7, Mariners 8, Millers 9, Scholars 9, Revelers 7"
 }
 
 test "a bill that passes pays out, and its mood can sink the next" {

@@ -22,6 +22,7 @@ test "a favor sways only to its limit, and is gone even if the bill falls" {
   tab.click("Take up the Beard Tax")
   tab.click(css("#seat-12"))
   tab.click(css(".call"))
+  expect tab.texts(css(".reckoning dd")) == ["0", "−2", "−1", "0", "+3", "0"]
   expect tab.is_visible("0 Abstain")
   tab.click("Let it fall")
   expect tab.is_visible("The bill falls, and takes 1 favor with it.")
@@ -53,4 +54,14 @@ test "the arrow keys move along the benches" {
   tab.click(css("#seat-0"))
   tab.press("right")
   expect tab.is_focused(css("#seat-7")) and tab.texts(css(".member h2")) == ["Nell Kettle"]
+}
+
+test "the sum on a card includes the party's mood and a project" {
+  tab = take_the_chair()
+  tab.click("Call the vote")
+  tab.click("Next bill")
+  tab.click(css("#seat-36"))
+  tab.click(css(".attach"))
+  expect tab.texts(css(".reckoning dd")) == ["0", "0", "0", "−1", "0", "+2"]
+  expect tab.is_visible("+1 Aye")
 }

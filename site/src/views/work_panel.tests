@@ -1,5 +1,5 @@
 import test_tabs { css }
-import ../playing { count_of, fortune_of, take_the_chair }
+import ../playing { count_of, fortune_of, length_of, take_the_chair }
 
 with test_tabs
 
@@ -13,6 +13,9 @@ test "savings and promises are counted, starred and painted" {
   tab.click("Call the vote")
   expect tab.texts(css(".goal b")) == ["6 of 60 crowns", "4 aye to 28 no"]
   expect (tab.attribute(css(".painted"), "style") else "").contains("inset(90%")
+  expect length_of(tab, ".funds") == 10
+  expect length_of(tab, ".track .vote-aye") == 4 and length_of(tab, ".track .vote-no") == 28
+  expect tab.is_visible("A favor marked ★ sways this vote. You hold 1.")
 }
 
 test "sounding out the House shows the promises, and costs nothing" {

@@ -2,8 +2,8 @@
 import json { Json }
 import ./bills { Work, work_burden }
 import ./casting { Proposal, motion_for }
-import ./house { Deal, House, Seat }
-import ./voting { Mood, Motion, Tally, count }
+import ./house { Deal, House, Seat, seat_count }
+import ./voting { Mood, Motion, Tally, count, stated_score }
 
 pub type Business = bill(Proposal) | work(Work)
 
@@ -41,9 +41,22 @@ pub fn Business.sponsors(self) -> List<Seat> {
   }
 }
 
-pub fn Division.opinions(self) -> List<Int> { @house.opinions(@motion, @deal) }
+pub fn Division.opinions(self) -> List<Int> {
+  claim result.size == 40
+  claim every seat in 0..seat_count {
+    result[seat] == stated_score(@house.members[seat], @motion, @deal[seat])
+  }
 
-pub fn Division.tally(self) -> Tally { count(@opinions()) }
+  @house.opinions(@motion, @deal)
+}
+
+pub fn Division.tally(self) -> Tally {
+  claim result.ayes == @opinions().count(score => score > 0)
+  claim result.noes == @opinions().count(score => score < 0)
+  claim result.ayes + result.abstentions + result.noes == 40
+
+  count(@opinions())
+}
 
 pub fn Division.passes(self) -> Bool {
   spec ayes = @opinions().count(score => score > 0)

@@ -7,7 +7,7 @@ import ./division { Business, Division }
 import ./election { Defeat }
 import ./house { Deal, House, Seat, no_deal, seat_count }
 import ./members { max_favors }
-import ./voting { Mood, Offer }
+import ./voting { Mood, Motion, Offer }
 
 pub const session_count = 8
 pub const votes_per_session = 3
@@ -56,11 +56,24 @@ pub fn Game.new(seed: Seed, work: Work) -> Game {
 }
 
 pub fn Game.business(self) -> Business {
+  claim if @is_work_on_floor { result == :work(@work) } else { result == :bill(@paper[0]) }
+
   if @is_work_on_floor { :work(@work) } else { :bill(@paper[0]) }
 }
 
 // How the House would divide if the vote were called now.
 pub fn Game.forecast(self) -> Division {
+  claim result.business == @business() and result.house == @house and result.deal == @deal
+
+  // The mood counts on every vote. Everyone holds 2 against the great work, and 1 against a tax.
+  claim if @is_work_on_floor {
+    result.motion == Motion { helps: @work.helps, hurts: @work.hurts, burden: 2, mood: @mood }
+  } else {
+    bill = @paper[0].bill
+    burden = if bill.kind == :tax { 1 } else { 0 }
+    result.motion == Motion { helps: bill.helps, hurts: bill.hurts, burden, mood: @mood }
+  }
+
   business = @business()
   Division { business, motion: business.motion(@mood), house: @house, deal: @deal }
 }

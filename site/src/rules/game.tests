@@ -113,6 +113,17 @@ test "the great work falls without favors, and can be tried again with them" {
   expect (game.stage, game.treasury) == (:retired, 0)
 }
 
+test "the mood counts on the great work's vote, in every session" {
+  mood = Mood { cheered: :mills, sore: :books }
+  var game = Game { ..divided_game(treasury: 90), session: Session(each(1..=8)), mood }
+  game.move_work(true)
+
+  // A miller scores 2 for mills and 1 for the mood, less the 2 that everyone holds against it.
+  expect game.forecast().tally() == Tally { ayes: 21, abstentions: 0, noes: 19 }
+  game.call_vote()
+  expect game.is_work_passed()
+}
+
 type Move = offer(Seat, Offer) | take_up(u8) | move_work(Bool) | call_vote | proceed
 
 test "a game reads back as it was saved, whatever has been played" (

@@ -36,7 +36,34 @@ pub fn mood_of(member: Member, mood: Mood?) -> Int {
   0
 }
 
+// A member's score as the standing orders explain it. It has its own numbers and calls none of the
+// code, so that one slip can't change both.
+pub spec fn stated_score(member: Member, motion: Motion, offer: Offer) -> Int {
+  stated_worth(member, motion.helps)
+    - stated_worth(member, motion.hurts)
+    - motion.burden
+    + (if motion.mood is some(mood) { stated_cheer(member, mood) } else { 0 })
+    + (if offer.project { 2 } else { 0 })
+    + (if offer.favor { Int(member.limit) } else { 0 })
+}
+
+spec fn stated_worth(member: Member, interest: Interest) -> Int {
+  if member.loves == interest {
+    2
+  } else if member.likes == interest {
+    1
+  } else {
+    -Int(member.dislikes == interest)
+  }
+}
+
+spec fn stated_cheer(member: Member, mood: Mood) -> Int {
+  if mood.cheered == member.loves { 1 } else { -Int(mood.sore == member.loves) }
+}
+
 pub fn opinion(member: Member, motion: Motion, offer: Offer) -> Int {
+  claim result == stated_score(member, motion, offer)
+
   interests = member.regard_for(motion.helps) - member.regard_for(motion.hurts)
   project = if offer.project { project_sway } else { 0 }
   favor: Int = if offer.favor { member.limit } else { 0 }

@@ -28,6 +28,9 @@ pub fn Business.motion(self, mood: Mood?) -> Motion {
 
 // What passing it adds to the treasury, which is negative for the great work.
 pub fn Business.revenue(self) -> Int {
+  claim if self is :bill(proposal) { result == proposal.bill.revenue and result > 0 }
+  claim if self is :work(work) { result + work.cost == 0 }
+
   match self {
     :bill(proposal) => proposal.bill.revenue
     :work(work) => -Int(work.cost)
@@ -35,6 +38,8 @@ pub fn Business.revenue(self) -> Int {
 }
 
 pub fn Business.sponsors(self) -> List<Seat> {
+  claim if self is :bill(proposal) { result == proposal.sponsors } else { result.is_empty() }
+
   match self {
     :bill(proposal) => proposal.sponsors
     :work(_) => []

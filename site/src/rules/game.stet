@@ -6,7 +6,7 @@ import ./casting { Proposal, first_house, order_paper }
 import ./division { Business, Division }
 import ./election { Defeat }
 import ./house { Deal, House, Seat, no_deal, seat_count }
-import ./members { max_favors }
+import ./members { is_same_person, safer }
 import ./voting { Mood, Motion, Offer }
 
 pub const session_count = 8
@@ -135,6 +135,11 @@ pub fn Game.vote_number(self) -> Int { votes_per_session - @votes_left + Int(@st
 pub fn Game.can_vote(self) -> Bool {
   // An ordinary bill can always be put to the vote, so a penniless Speaker is never trapped.
   claim if @stage is :debate and not @is_work_on_floor { result }
+  claim if @stage is :debate and @is_work_on_floor {
+    result == (@treasury >= @work.cost + @house.cost_of(@deal))
+  }
+
+  claim if @stage is not :debate { not result }
 
   @stage is :debate and @shortfall() == 0
 }
@@ -156,8 +161,48 @@ pub fn Game.call_vote(edit self) {
       offer = before.deal[seat]
       left = before.house.members[seat].favors - Int(offer.favor)
       thanks = Int(offer.project) + Int(before.business().sponsors().has(seat))
-      @house.members[seat].favors == (if passed { min(left + thanks, max_favors) } else { left })
+      @house.members[seat].favors == (if passed { min(left + thanks, 3) } else { left })
     }
+  }
+
+  // Each favor that was called is counted as redeemed, and none as lost.
+  claim if before.can_vote() {
+    @house.redeemed == before.house.redeemed + before.deal.count(offer => offer.favor)
+  }
+
+  claim @house.lapsed == before.house.lapsed
+
+  // Nobody's interests or limit change. A project that's built meets a wish and steadies a seat.
+  claim every seat, was in before.house.members {
+    now = @house.members[seat]
+    is_built = before.can_vote() and passed and before.deal[seat].project
+    is_same_person(was, now)
+      and now.wish == (if is_built { none } else { was.wish })
+      and now.footing == (if is_built { safer(was.footing) } else { was.footing })
+  }
+
+  // Only what passes sets the mood.
+  claim if before.can_vote() {
+    motion = before.forecast().motion
+    if passed { @mood == Mood { cheered: motion.helps, sore: motion.hurts } } else { @mood is none }
+  }
+
+  // The vote is one of the session's three. A bill is heard once, and is law only if it passed.
+  claim if before.can_vote() {
+    @votes_left == before.votes_left - 1 and @session == before.session and not @is_work_on_floor
+  }
+
+  claim if before.can_vote() and before.is_work_on_floor {
+    @paper == before.paper and @acts == before.acts
+  }
+
+  claim if before.can_vote() and not before.is_work_on_floor {
+    @paper == before.paper[1..]
+      and (if passed {
+        @acts == before.acts + [before.paper[0].bill]
+      } else {
+        @acts == before.acts
+      })
   }
 
   if not @can_vote() { return }

@@ -1,6 +1,6 @@
 // The forty members, and the account of every favor that they've given.
 import json { Json }
-import ./members { Footing, Member, Project, max_favors, safer }
+import ./members { Footing, Member, Project, is_same_person, max_favors, safer }
 import ./voting { Motion, Offer, opinion }
 
 pub const seat_count = 40
@@ -13,7 +13,11 @@ pub type Deal = List<Offer> where it.size == seat_count
 
 pub fn all_seats() -> List<Seat> { List.filled_by(seat_count, seat => Seat(seat)) }
 
-pub fn no_deal() -> Deal { List.filled(seat_count, Offer {}) }
+pub fn no_deal() -> Deal {
+  claim every offer in result { not offer.favor and not offer.project }
+
+  List.filled(seat_count, Offer {})
+}
 
 pub type House {
   pub readonly members: Members,
@@ -24,6 +28,12 @@ pub type House {
   // Every favor ever earned is still owed, was redeemed, or left with its giver. None is in two
   // places.
   claim @earned == @members.sum(member => Int(member.favors)) + @redeemed + @lapsed
+  // Only losing a seat changes who sits in it, or makes a favor lapse.
+  claim every method except [unseat] {
+    @lapsed == old @lapsed
+      and every seat, before in old @members { is_same_person(before, @members[seat]) }
+  }
+  claim every method except [redeem] { @redeemed == old @redeemed }
 
 pub House is Json
 
@@ -32,7 +42,11 @@ pub fn House.new(take members: Members) -> House {
   House { members, earned }
 }
 
-pub fn House.owed(self) -> Int { @members.sum(member => Int(member.favors)) }
+pub fn House.owed(self) -> Int {
+  claim result == @earned - @redeemed - @lapsed
+
+  @members.sum(member => Int(member.favors))
+}
 
 pub fn House.opinions(self, motion: Motion, deal: Deal) -> List<Int> {
   claim result.size == seat_count
@@ -47,11 +61,19 @@ pub fn can_accept(member: Member, offer: Offer) -> Bool {
 }
 
 pub fn House.can_honor(self, deal: Deal) -> Bool {
+  claim result == not any seat, member in @members {
+    (deal[seat].favor and member.favors == 0) or (deal[seat].project and member.wish is none)
+  }
+
   every seat in 0..seat_count { can_accept(@members[seat], deal[seat]) }
 }
 
 // What the deal's projects will cost if the bill passes.
 pub fn House.cost_of(self, deal: Deal) -> Int {
+  claim result == range_list(0, seat_count).sum(seat => {
+    if deal[seat].project { Int(@members[seat].wish?.cost else 0) } else { 0 }
+  })
+
   List.filled_by(seat_count, seat => price(@members[seat], deal[seat])).sum()
 }
 
@@ -65,6 +87,9 @@ pub fn House.redeem(edit self, deal: Deal) {
   claim every seat, before in old @members {
     @members[seat] == Member { ..before, favors: before.favors - Int(deal[seat].favor) }
   }
+
+  claim @redeemed == old @redeemed + deal.count(offer => offer.favor)
+  claim @earned == old @earned
 
   for seat, offer in deal {
     if offer.favor {
@@ -93,6 +118,14 @@ pub fn House.reward(edit self, deal: Deal, sponsors: [Seat]) {
   claim every seat, before in old @members {
     thanks = Int(deal[seat].project) + Int(sponsors.has(seat))
     @members[seat].favors == min(before.favors + thanks, max_favors)
+  }
+
+  claim every seat, before in old @members {
+    if deal[seat].project {
+      @members[seat].wish is none and @members[seat].footing == safer(before.footing)
+    } else {
+      @members[seat].wish == before.wish and @members[seat].footing == before.footing
+    }
   }
 
   for seat, offer in deal {

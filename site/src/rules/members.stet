@@ -56,6 +56,12 @@ pub data Member {
 
 pub Member is Json
 
+// Only a member's debt, footing and wish may change while they sit. That keeps their name, face,
+// interests and limit, and any field that's added later.
+pub spec fn is_same_person(one: Member, other: Member) -> Bool {
+  other == Member { ..one, favors: other.favors, footing: other.footing, wish: other.wish }
+}
+
 pub fn Member.regard_for(self, interest: Interest) -> Int {
   if interest == @loves { return 2 }
   if interest == @likes { return 1 }
@@ -67,3 +73,6 @@ pub table safer(footing: Footing) -> Footing {
   :perilous       => :shaky
   :shaky or :safe => :safe
 }
+
+claim every footing: Footing { footing == :safe or safer(footing).risk < footing.risk }
+claim safer(:safe) == :safe and safer(:perilous) == :shaky

@@ -55,6 +55,8 @@ pub fn first_house(edit rng: Rng) -> House {
 
 // They share neither of their names with anyone in `known`.
 pub fn invent_member(edit rng: Rng, party: Interest, known: [Member]) -> Member {
+  claim every member in known { result.name != member.name }
+
   others = rng.sample(Interest.all.filter(interest => interest != party), 2)
   taken = known.flat_map(member => member.name.words().list())
   Member {

@@ -29,4 +29,12 @@ test "every bill raises money, and hurts an interest other than the one it helps
 test "there are names enough to replace the whole House at one election" {
   expect Set.of(first_names.words().list()).size >= 2 * seat_count
   expect Set.of(surnames.words().list()).size >= 2 * seat_count
+
+  var rng = random.new(1), everyone = List<Member>()
+  for _ in 0..2 * seat_count {
+    member = invent_member(edit rng, :farms, everyone)
+    everyone.push(member)
+  }
+
+  expect Set.of(everyone.flat_map(member => member.name.words().list())).size == 4 * seat_count
 }

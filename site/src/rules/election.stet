@@ -3,27 +3,61 @@ import json { Json }
 import random { Rng }
 import ./casting { invent_member, pick, pick_footing }
 import ./house { House, Seat, seat_count }
-import ./members { Interest, Member, Project }
+import ./members { Interest, Member, Project, is_same_person }
 
 pub data Defeat { key seat: Seat, loser: Member }
 
 pub Defeat is Json
 
-pub fn hold(edit house: House, edit rng: Rng) -> List<Defeat> {
-  // Whoever is defeated takes their favors with them, and nobody else's debts change.
-  claim every seat in 0..seat_count {
-    if result.any(defeat => defeat.seat == seat) {
-      house.members[seat].favors == 0
-    } else {
-      house.members[seat].favors == old house.members[seat].favors
-        and house.members[seat].name == old house.members[seat].name
+// Each defeat names the member who sat there, just as they were, and no seat is listed twice.
+pub spec fn names_the_losers(before: House, defeats: [Defeat]) -> Bool {
+  (every defeat in defeats { defeat.loser == before.members[defeat.seat] })
+    and every later in 0..defeats.size {
+      every earlier in 0..later { defeats[earlier].seat < defeats[later].seat }
     }
+}
+
+// A lost seat goes to a stranger to the old House, who owes nothing. Every other seat has the same
+// person, with the same debt.
+pub spec fn fills_the_seats(before: House, after: House, defeats: [Defeat]) -> Bool {
+  every seat in 0..seat_count {
+    (was, now) = (before.members[seat], after.members[seat])
+    if defeats.any(defeat => defeat.seat == seat) {
+      now.favors == 0 and every known in before.members { now.name != known.name }
+    } else {
+      now.favors == was.favors and is_same_person(was, now)
+    }
+  }
+}
+
+// What the losers owed is counted as lost, and no favor is earned or redeemed.
+pub spec fn writes_off_the_losers(before: House, after: House, defeats: [Defeat]) -> Bool {
+  after.lapsed == before.lapsed + defeats.sum(defeat => Int(defeat.loser.favors))
+    and after.earned == before.earned
+    and after.redeemed == before.redeemed
+}
+
+pub fn hold(edit house: House, edit rng: Rng) -> List<Defeat> {
+  claim names_the_losers(old house, result)
+  claim fills_the_seats(old house, house, result)
+  claim writes_off_the_losers(old house, house, result)
+
+  // Everyone wants a project for the new term, and nobody gives up one that's still to be built.
+  claim every seat, was in old house.members {
+    house.members[seat].wish is not none
+      and (was.wish is none
+        or house.members[seat].wish == was.wish
+        or result.any(defeat => defeat.seat == seat))
   }
 
   // Every seat's luck is drawn first, so that steadying one member can't cost another their seat.
   luck = List.filled_by(seat_count, _ => rng.below(100))
   var defeats = List<Defeat>(), everyone: List<Member> = copy house.members
   for seat in 0..seat_count {
+    invariant every defeat in defeats { defeat.seat < seat }
+    invariant names_the_losers(old house, defeats)
+    invariant every later in seat..seat_count { house.members[later] == old house.members[later] }
+
     if luck[seat] < house.members[seat].footing.risk {
       party = pick(edit rng, Interest.all)
       newcomer = invent_member(edit rng, party, everyone)

@@ -25,3 +25,24 @@ test "members lose as often as their cards say" {
 
   expect (losses / 40 - footing.risk).abs() <= 2
 }
+
+test "steadying one member never costs anyone their seat" (seed: u16, steadied: Seat) {
+  var house = debtors(:perilous), rng = random.new(seed)
+  var members = copy house.members
+  members[steadied].footing = :safe
+  var other_house = House(members), other_rng = random.new(seed)
+
+  lost = hold(edit house, edit rng).map(defeat => defeat.seat)
+  lost_anyway = hold(edit other_house, edit other_rng).map(defeat => defeat.seat)
+  expect lost_anyway.filter(seat => seat != steadied) == lost.filter(seat => seat != steadied)
+  expect lost.has(steadied) or not lost_anyway.has(steadied)
+}
+
+test "the newcomers are all different people, and every risk is drawn afresh" {
+  var house = debtors(:shaky), rng = random.new(each(1..=20))
+  newcomers = hold(edit house, edit rng).map(defeat => house.members[defeat.seat])
+  names = newcomers.flat_map(member => member.name.words().list())
+  expect Set.of(names).size == 2 * newcomers.size
+  returned = house.members.filter(member => member.name == "Ada Furrow")
+  expect Set.of(returned.map(member => member.footing)).size > 1
+}

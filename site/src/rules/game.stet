@@ -4,7 +4,7 @@ import random
 import ./bills { Bill, Work }
 import ./casting { Proposal, first_house, order_paper }
 import ./division { Business, Division }
-import ./election { Defeat }
+import ./election { Defeat, fills_the_seats, names_the_losers, writes_off_the_losers }
 import ./house { Deal, House, Seat, no_deal, seat_count }
 import ./members { is_same_person, safer }
 import ./voting { Mood, Motion, Offer }
@@ -233,8 +233,13 @@ pub fn ends_in_election(session: Int) -> Bool { session % 2 == 0 and session < s
 // Goes on from the result of a vote or an election to whatever comes next.
 pub fn Game.proceed(edit self) {
   claim @treasury == old @treasury
-  claim if @stage is not :election(_) { @house == old @house }
   claim (@stage is :retired) == old @is_work_passed()
+
+  // The House changes only at an election, and then just as election night tells it.
+  claim if @stage is not :election(_) { @house == old @house }
+  claim if @stage is :election(defeats) { names_the_losers(old @house, defeats) }
+  claim if @stage is :election(defeats) { fills_the_seats(old @house, @house, defeats) }
+  claim if @stage is :election(defeats) { writes_off_the_losers(old @house, @house, defeats) }
 
   if @stage is not (:result(_) | :election(_)) { return }
   if @is_work_passed() {

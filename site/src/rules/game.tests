@@ -1,4 +1,4 @@
-import ./members { Member }
+import ./members { Footing, Member }
 import ./samples { farmer }
 import ./voting { Tally }
 
@@ -122,6 +122,30 @@ test "the mood counts on the great work's vote, in every session" {
   expect game.forecast().tally() == Tally { ayes: 21, abstentions: 0, noes: 19 }
   game.call_vote()
   expect game.is_work_passed()
+}
+
+// The seats that are lost at the election after this session.
+fn seats_lost(seed: Seed, session: Session, house: House) -> List<Seat> {
+  taken = divided_game().forecast()
+  var game = Game { ..divided_game(), seed, session, house, votes_left: 0, stage: :result(taken) }
+  game.proceed()
+  :election(defeats) = game.stage else panic("an election should follow this session")
+  defeats.map(defeat => defeat.seat)
+}
+
+test "in a game, each member loses as often as their own card says" {
+  house = House(List.filled_by(40, seat => Member { ..farmer(), footing: Footing.all[seat % 3] }))
+  lost = List.filled_by(300, index => seats_lost(Seed(index + 1), 2, house)).flat_map(it => it)
+  for seat in 0..40 {
+    percent = lost.count(it => it == seat) / 3
+    expect (percent - [10, 35, 70][seat % 3]).abs() <= 10
+  }
+}
+
+test "each election has luck of its own" {
+  house = divided_game().house
+  expect seats_lost(1, 2, house) != seats_lost(1, 4, house)
+  expect seats_lost(1, 2, house) != seats_lost(2, 2, house)
 }
 
 type Move = offer(Seat, Offer) | take_up(u8) | move_work(Bool) | call_vote | proceed

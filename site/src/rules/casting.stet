@@ -81,6 +81,8 @@ pub fn pick<T: Copy>(edit rng: Rng, choices: [T]) -> T { choices[rng.below(choic
 
 // Each session takes the next bills from decks that the seed shuffles, so none comes up twice.
 pub fn order_paper(seed: Int, session: Int, house: House) -> List<Proposal> {
+  claim result.size == 4
+
   var rng = random.new(seed)
   causes = deck(edit rng, :cause)
   measures = deck(edit rng, :measure)

@@ -45,10 +45,26 @@ pub type Game {
   claim @deal.count(offer => offer.project) <= max_projects
   claim @paper.size > @votes_left
   claim if @stage is :debate { @votes_left > 0 } else { @deal == no_deal() }
+  // These hold for any move that's added later, too. Only a vote moves a crown, and getting ready
+  // for one costs nothing.
+  claim every method { @seed == old @seed and @work == old @work }
+  claim every method except [call_vote] { @treasury == old @treasury and @acts == old @acts }
+  claim every pub method except [call_vote, proceed] {
+    @house == old @house
+      and @mood == old @mood
+      and @stage == old @stage
+      and @session == old @session
+      and @votes_left == old @votes_left
+  }
 
 pub Game is Json
 
 pub fn Game.new(seed: Seed, work: Work) -> Game {
+  claim result.seed == seed and result.work == work and result.treasury == 0
+  claim result.session == 1 and result.votes_left == 3 and result.paper.size == 4
+  claim result.stage is :debate and result.mood is none and result.deal == no_deal()
+  claim result.house.redeemed == 0 and result.house.lapsed == 0
+
   var rng = random.stream(seed, 0)
   house = first_house(edit rng)
   paper = order_paper(seed, 1, house)
@@ -79,6 +95,20 @@ pub fn Game.forecast(self) -> Division {
 }
 
 pub fn Game.refusal(self, seat: Seat, offer: Offer) -> Refusal? {
+  // Every offer that the Speaker can keep is accepted, and no other.
+  spec asked = @house.members[seat]
+  spec was = @deal[seat]
+  spec added = Int(offer.project) - Int(was.project)
+  claim (result is none)
+    == (@stage is :debate
+      and (asked.favors > 0 or not offer.favor)
+      and (asked.wish is not none or not offer.project)
+      and @deal.count(made => made.project) + added <= 3
+      and @house.cost_of(@deal) + added * Int(asked.wish?.cost else 0) <= @treasury)
+
+  // The Speaker can always take an offer back.
+  claim if @stage is :debate and offer == Offer {} { result is none }
+
   member = @house.members[seat]
   var deal = copy @deal
   deal[seat] = offer
@@ -93,7 +123,8 @@ pub fn Game.refusal(self, seat: Seat, offer: Offer) -> Refusal? {
 
 // Replaces the offer to one member. Nothing is spent until the vote is called.
 pub fn Game.make_offer(edit self, seat: Seat, offer: Offer) {
-  claim @house == old @house and @treasury == old @treasury
+  claim self == Game { ..old self, deal: @deal }
+  claim every other in 0..seat_count { other == seat or @deal[other] == old @deal[other] }
   claim if old @refusal(seat, offer) is none { @deal[seat] == offer } else { self == old self }
 
   if @refusal(seat, offer) is none { @deal[seat] = offer }
@@ -101,8 +132,21 @@ pub fn Game.make_offer(edit self, seat: Seat, offer: Offer) {
 
 // A deal is made for one bill, so it's dropped if another takes the floor.
 pub fn Game.move_bill(edit self, bill: Bill, place: Size) {
-  claim is_permutation(@paper, old @paper)
-  claim @house == old @house and @treasury == old @treasury
+  spec can_move =
+    old (@stage is :debate and place < @paper.size and @paper.any(it => it.bill == bill))
+  claim is_permutation(@paper, old @paper) and @is_work_on_floor == old @is_work_on_floor
+  claim if can_move { @paper[place].bill == bill } else { self == old self }
+
+  // The other bills keep their order.
+  claim if can_move and old @paper.find_where(it => it.bill == bill) is some(was) {
+    @paper.without(place) == old @paper.without(was)
+  }
+
+  claim if @is_work_on_floor or @paper[0].bill == old @paper[0].bill {
+    @deal == old @deal
+  } else {
+    @deal == no_deal()
+  }
 
   if @stage is not :debate or place >= @paper.size { return }
   from = @paper.find_where(proposal => proposal.bill == bill) else return
@@ -115,7 +159,13 @@ pub fn Game.move_bill(edit self, bill: Bill, place: Size) {
 // Gives the floor to the great work, or back to the order paper. It can be put there before it's
 // paid for, to see how the House stands.
 pub fn Game.move_work(edit self, is_on_floor: Bool) {
-  claim @house == old @house and @treasury == old @treasury
+  claim @paper == old @paper
+  claim if @stage is :debate { @is_work_on_floor == is_on_floor }
+  claim if @is_work_on_floor == old @is_work_on_floor {
+    self == old self
+  } else {
+    @deal == no_deal()
+  }
 
   if @stage is not :debate or @is_work_on_floor == is_on_floor { return }
   @is_work_on_floor = is_on_floor
@@ -224,16 +274,46 @@ pub fn Game.call_vote(edit self) {
 }
 
 pub fn Game.is_work_passed(self) -> Bool {
+  claim result == match @stage {
+    :result(division) => division.business is :work(_) and division.passes()
+    :retired => true
+    :debate | :election(_) | :stuck => false
+  }
+
   if @stage is :result(division) { return division.business is :work(_) and division.passes() }
   @stage is :retired
 }
 
-pub fn ends_in_election(session: Int) -> Bool { session % 2 == 0 and session < session_count }
+pub fn ends_in_election(session: Int) -> Bool {
+  claim if session >= 1 { result == (session is 2 | 4 | 6) }
+
+  session % 2 == 0 and session < session_count
+}
 
 // Goes on from the result of a vote or an election to whatever comes next.
 pub fn Game.proceed(edit self) {
-  claim @treasury == old @treasury
-  claim (@stage is :retired) == old @is_work_passed()
+  spec before = old self
+  spec goes_on = before.stage is (:result(_) | :election(_)) and not before.is_work_passed()
+  spec ends_session = goes_on and before.votes_left == 0
+  spec polls = ends_session and before.stage is :result(_) and before.session is 2 | 4 | 6
+
+  claim if before.stage is (:debate | :retired | :stuck) { self == before }
+  claim (@stage is :retired) == before.is_work_passed()
+
+  // A session runs until its votes are used. Elections follow sessions 2, 4 and 6, and the eighth
+  // is the last.
+  claim if goes_on and not ends_session { self == Game { ..before, stage: :debate } }
+  claim (@stage is :election(_)) == polls
+  claim if ends_session and before.session == 8 { @stage is :stuck }
+  claim if ends_session and before.session < 8 and not polls {
+    @stage is :debate
+      and @session == before.session + 1
+      and @votes_left == 3
+      and @paper.size == 4
+      and @mood is none
+  } else {
+    @session == before.session and @votes_left == before.votes_left
+  }
 
   // The House changes only at an election, and then just as election night tells it.
   claim if @stage is not :election(_) { @house == old @house }

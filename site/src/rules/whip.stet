@@ -12,11 +12,26 @@ pub data Lead { seat: Seat, offer: Offer, from: Vote, to: Vote, cost: Int = 0 }
 
 // How much an offer widens the margin. Turning a no into an aye is worth two.
 pub fn swing(member: Member, motion: Motion, offer: Offer) -> Int {
+  spec from = vote_for(opinion(member, motion, Offer {}))
+  spec to = vote_for(opinion(member, motion, offer))
+  claim result == (Int(to == :aye) - Int(to == :no)) - (Int(from == :aye) - Int(from == :no))
+
   opinion(member, motion, offer).clamp(-1, 1) - opinion(member, motion, Offer {}).clamp(-1, 1)
 }
 
 // The offers that would change this member's vote, with no part wasted.
 pub fn useful_offers(member: Member, motion: Motion) -> List<Offer> {
+  claim every offer in result {
+    can_accept(member, offer) and swing(member, motion, offer) > 0
+  }
+
+  // Nothing that the member would take does better than the best of these.
+  claim every offer: Offer {
+    if can_accept(member, offer) and swing(member, motion, offer) > 0 {
+      result.any(listed => swing(member, motion, listed) >= swing(member, motion, offer))
+    }
+  }
+
   (favor, project) = (Offer { favor: true }, Offer { project: true })
   both = Offer { favor: true, project: true }
   (by_favor, by_project) = (swing(member, motion, favor), swing(member, motion, project))
@@ -31,6 +46,16 @@ pub fn useful_offers(member: Member, motion: Motion) -> List<Offer> {
 // The biggest swings come first, and then the cheapest. The deal so far is ignored, so the list
 // holds still as it's used.
 pub fn leads(division: Division) -> List<Lead> {
+  // A lead never tempts the Speaker to spend on a vote that won't change as it says.
+  claim every lead in result {
+    member = division.house.members[lead.seat]
+    can_accept(member, lead.offer)
+      and lead.from == vote_for(opinion(member, division.motion, Offer {}))
+      and lead.to == vote_for(opinion(member, division.motion, lead.offer))
+      and lead.to != lead.from
+      and lead.cost == price(member, lead.offer)
+  }
+
   (members, motion) = (division.house.members, division.motion)
   var found = List<Lead>()
   for seat in all_seats() {
@@ -46,11 +71,21 @@ pub fn leads(division: Division) -> List<Lead> {
 
 // Whether a favor from this member would change their vote on the great work.
 pub fn matters_to_work(game: Game, member: Member) -> Bool {
+  spec motion = Motion { helps: game.work.helps, hurts: game.work.hurts, burden: 2 }
+  spec asked = vote_for(opinion(member, motion, Offer { favor: true }))
+  claim result == (asked != vote_for(opinion(member, motion, Offer {})))
+
   swing(member, Business.work(game.work).motion(none), Offer { favor: true }) > 0
 }
 
 // How the great work would fare, in no particular mood, if every favor that helps were called in.
 pub fn promises(game: Game) -> Division {
+  claim result.house == game.house and result.business == :work(game.work)
+  claim result.motion == Motion { helps: game.work.helps, hurts: game.work.hurts, burden: 2 }
+  claim every seat, member in game.house.members {
+    result.deal[seat] == Offer { favor: member.favors > 0 and matters_to_work(game, member) }
+  }
+
   business = Business.work(game.work)
   deal = List.filled_by(seat_count, seat => {
     member = game.house.members[seat]
@@ -62,6 +97,10 @@ pub fn promises(game: Game) -> Division {
 
 // Gives the great work the floor, with every favor on offer that would change a vote.
 pub fn bring_up_work(edit game: Game) {
+  claim game.house == old game.house and game.treasury == old game.treasury
+  claim game.stage == old game.stage and game.votes_left == old game.votes_left
+  claim if game.stage is :debate { game.is_work_on_floor }
+
   game.move_work(true)
   motion = game.forecast().motion
   for seat in all_seats() {

@@ -1,5 +1,8 @@
+import ./game { game_with }
 import ./house { House, no_deal }
+import ./members { Favors }
 import ./samples { farmer }
+import ./voting { Tally }
 
 test "the whip suggests only offers that change a vote, best first" {
   var members = List.filled(seat_count, Member { ..farmer(), loves: :mills, dislikes: :books })
@@ -15,4 +18,44 @@ test "the whip suggests only offers that change a vote, best first" {
     Lead { seat: 2, offer: Offer { favor: true, project: true }, from: :no, to: :aye, cost: 3 },
     Lead { seat: 2, offer: Offer { favor: true }, from: :no, to: :abstain },
   ]
+}
+
+// The viaduct helps mills and hurts farms. Seats 0 to 18 are farmers, who score −5 on it. Seats 19
+// to 39 love books and like mills, so they score −1, and a favor would make that +1.
+fn viaduct_game(debtors: Int, treasury: Int) -> Game {
+  scholar = Member { ..farmer(), loves: :books, likes: :mills, dislikes: :fairs, limit: 2 }
+  members = List.filled_by(seat_count, seat => {
+    if seat < 19 {
+      Member { ..farmer(), favors: 1 }
+    } else {
+      Member { ..scholar, favors: Favors(Int(seat < 19 + debtors)) }
+    }
+  })
+
+  game_with(House(members), treasury)
+}
+
+test "the work is within reach only with the crowns, and favors enough for a majority" {
+  expect is_work_within_reach(viaduct_game(21, 90))
+  expect not is_work_within_reach(viaduct_game(21, 89))
+  expect not is_work_within_reach(viaduct_game(20, 90))
+}
+
+test "bringing up the work calls every favor that changes a vote, and no other" {
+  var game = viaduct_game(5, 0)
+  bring_up_work(edit game)
+  expect all_seats().filter(seat => game.deal[seat] != Offer {}) == [19, 20, 21, 22, 23]
+}
+
+test "the whip allows for the mood, in its leads and in the favors that it calls" {
+  // The Harbor Drainage Bill cheers the farmers, so they score −4, and a limit of 4 buys an
+  // abstention.
+  var game =
+    game_with(House(List.filled(seat_count, Member { ..farmer(), favors: 1, limit: 4 })), 0)
+  game.call_vote()
+  game.proceed()
+  expect promises(game).favors_called() == 0
+  bring_up_work(edit game)
+  expect game.forecast().tally() == Tally { ayes: 0, abstentions: 40, noes: 0 }
+  expect leads(game.forecast()).count(lead => lead.offer == Offer { favor: true }) == 40
 }

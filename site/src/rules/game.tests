@@ -18,6 +18,11 @@ pub fn game_with(house: House, treasury: Int) -> Game {
   Game { seed: 1, work: :viaduct, house, paper, deal: no_deal(), treasury }
 }
 
+// The last vote of the last session.
+pub fn last_vote(house: House, treasury: Int) -> Game {
+  Game { ..game_with(house, treasury), session: 8, votes_left: 1 }
+}
+
 test "a bill that passes pays the treasury, builds its projects and earns favors" {
   var game = divided_game()
   expect game.forecast().tally() == Tally { ayes: 19, abstentions: 0, noes: 21 }

@@ -1,4 +1,5 @@
 // A Speaker who looks one vote ahead, which is enough to check that the game is fair.
+import json
 import ./bills { Bill, Work }
 import ./game { Game, Seed }
 import ./house { Seat }
@@ -103,4 +104,19 @@ test "no great work passes on its merits" {
     game.move_work(true)
     expect game.forecast().tally().margin() < -10
   }
+}
+
+// Generated moves seldom get as far as an election, and never as far as retirement.
+test "a whole career reads back as it was saved, at every step" {
+  var saved = List<Game>()
+  last = career(each(1, 2), :observatory, game => {
+    var voted = game
+    voted.call_vote()
+    saved.extend([game, voted])
+    false
+  })
+
+  saved.push(last)
+  expect saved.any(game => game.stage is :election(_))
+  for game in saved { expect json.try_decode<Game>(json.encode(game)) == game }
 }

@@ -1,7 +1,8 @@
 import test_tabs { css }
-import ../playing { drift, fortune_of, take_the_chair }
+import ../playing { drift, fortune_of, resume, take_the_chair }
 import ../rules/game { Game }
 import ../rules/house { all_seats }
+import ../rules/strategy { career }
 
 with test_tabs
 
@@ -37,4 +38,30 @@ test "an election is announced, and the favors of those who lose leave the chamb
   expect tab.texts(css(".calendar .now")) == ["3"] and tab.is_visible("Session 3 · Vote 1 of 3")
   expect fortune_of(tab)[1] == "{left}" and tab.count(css(".seat .coin")) == left
   for seat in seats { expect tab.count(css("#seat-{seat} .coin")) == 0 }
+}
+
+test "each handover shows who sat for that seat, who sits there now, and what was lost" {
+  var game = career(2, :observatory, it => it.session == 4 and it.votes_left == 1)
+  game.call_vote()
+  before = copy game.house.members
+  tab = resume(game)
+  tab.click("To the polls")
+  cards =
+    tab.texts(css(".defeats :is(h3, .loser, .successor, .loss)")).chunks(4).map(it => it.join("|"))
+
+  // The chamber's labels say who really sits in the next session.
+  tab.click("Open session 5")
+  var expected = List<(Int, List<Text>)>()
+  for seat in all_seats() {
+    label = tab.attribute(css("#seat-{seat}"), "aria-label") else panic("a seat has a label")
+    (name, _) = label.cut(':')
+    was = before[seat]
+    if name == was.name { continue }
+    loss = ["Owed you nothing", "1 favor gone", "2 favors gone", "3 favors gone"][was.favors]
+    expected.push((-was.favors, [constituency(seat), was.name, name, loss]))
+  }
+
+  // The losers owed several different amounts, so the order matters.
+  expect Set.of(expected.map(it => it.0)).size >= 3
+  expect cards == expected.sorted_by(it => it.0).map(it => it.1.join("|"))
 }

@@ -1,0 +1,84 @@
+// Members vote from their displayed interests. So these tests work out a vote from the words on the
+// page alone, as a player would, and call none of the rules.
+import test_tabs { BrowserTab, css }
+import ../playing { count_of, resume }
+import ../rules/strategy { career }
+
+with test_tabs
+
+const parties: List<(Text, Text)> = [
+  ("Farms", "Farmers"), ("Ships", "Mariners"), ("Mills", "Millers"), ("Books", "Scholars"),
+  ("Fairs", "Revelers"),
+]
+
+fn number_in(word: Str) -> Int {
+  word.replace("−", "-").to_int() else panic("{word} should be a number")
+}
+
+// The tags are the member's, such as "Loves Farms", and the bill's, such as "Helps Ships".
+fn score_from(member: [Text], bill: [Text]) -> Int {
+  var score = 0
+  for (interest, party) in parties {
+    loves = Int(member.has("Loves {interest}"))
+    regard =
+      2 * loves + Int(member.has("Likes {interest}")) - Int(member.has("Dislikes {interest}"))
+    score += regard * (Int(bill.has("Helps {interest}")) - Int(bill.has("Hurts {interest}")))
+    score += loves * bill.count(tag => tag.contains("{party} +1"))
+    score -= loves * bill.count(tag => tag.contains("{party} −1"))
+  }
+
+  score + bill.filter_map(tag => tag.strip_prefix("Unpopular: everyone ")).sum(it => number_in(it))
+}
+
+fn expect_score(tab: BrowserTab, seat: Int, score: Int) {
+  vote = if score > 0 { "Aye" } else if score < 0 { "No" } else { "Abstain" }
+  on_seat = tab.texts(css("#seat-{seat}.vote-{vote.lower_ascii()} .score"))
+  expect on_seat.map(it => number_in(it)) == [score]
+  expect tab.texts(css(".conclusion strong")) == ["{on_seat[0]} {vote}"]
+  expect tab.texts(css(".reckoning dd")).sum(it => number_in(it)) == score
+}
+
+test "every vote follows from the interests and the limit that the page shows" {
+  set_time_limit(120s)
+  var game = career(2, :observatory, it => {
+    it.session >= 5
+      and it.stage is :debate
+      and it.mood is not none
+      and it.paper[0].bill.kind == :tax
+  })
+
+  // Moving the great work withdraws the offers, and leaves either the tax or the work on the floor.
+  game.move_work(true)
+  game.move_work(each(false, true))
+  tab = resume(game)
+  bill = tab.texts(css(".business .tag"))
+  expect bill.size == 4
+
+  var scores = List<Int>(), limits = Set<Int>()
+  for seat in 0..40 {
+    tab.click(css("#seat-{seat}"))
+    var score = score_from(tab.texts(css(".member .tag")), bill)
+    expect_score(tab, seat, score)
+
+    ["Owes", owed, _, "Sways", "by", limit, "at", "most."] =
+      tab.texts(css(".call small"))[0].words().list() else panic("a card should state the limit")
+    expect tab.texts(css(".call b")) == ["+{limit}"]
+    expect tab.count(css("#seat-{seat} .coin")) == number_in(owed)
+    expect tab.is_disabled(css(".call")) == (owed == "0")
+    if owed != "0" {
+      tab.click(css(".call"))
+      score += number_in(limit)
+      limits.add(number_in(limit))
+      expect_score(tab, seat, score)
+      expect tab.count(css("#seat-{seat} .coin")) == number_in(owed) - 1
+    }
+
+    scores.push(score)
+  }
+
+  (ayes, noes) = (scores.count(score => score > 0), scores.count(score => score < 0))
+  expect count_of(tab) == "{ayes} aye, {noes} no, {40 - ayes - noes} abstaining"
+
+  // Favors were called from members with several different limits.
+  expect limits.size >= 3
+}

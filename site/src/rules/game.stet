@@ -174,6 +174,9 @@ pub fn Game.move_work(edit self, is_on_floor: Bool) {
 
 // The crowns that have to be found before the vote can be called.
 pub fn Game.shortfall(self) -> Int {
+  spec needed = if @is_work_on_floor { @work.cost + @house.cost_of(@deal) } else { 0 }
+  claim if @treasury >= needed { result == 0 } else { @treasury + result == needed }
+
   if @is_work_on_floor { max(0, @work.cost + @house.cost_of(@deal) - @treasury) } else { 0 }
 }
 

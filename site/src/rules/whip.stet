@@ -5,7 +5,7 @@ import ./division { Business, Division }
 import ./game { Game }
 import ./house { Seat, all_seats, can_accept, no_deal, price, seat_count }
 import ./members { Member, max_favors }
-import ./voting { Motion, Offer, Vote, count, opinion, vote_for }
+import ./voting { Mood, Motion, Offer, Vote, count, opinion, vote_for }
 
 // A way to change one member's vote. The cost is in crowns.
 pub data Lead { seat: Seat, offer: Offer, from: Vote, to: Vote, cost: Int = 0 }
@@ -121,12 +121,25 @@ fn unaided_margin(game: Game, motion: Motion) -> Int {
   count(game.house.opinions(motion, no_deal())).margin()
 }
 
+// The ayes less the noes, if the bill were put to the vote in this mood with nothing on offer.
+spec fn stated_margin(game: Game, bill: Bill, mood: Mood?) -> Int {
+  burden = if bill.kind == :tax { 1 } else { 0 }
+  motion = Motion { helps: bill.helps, hurts: bill.hurts, burden, mood }
+  scores = game.house.opinions(motion, no_deal())
+  scores.count(score => score > 0) - scores.count(score => score < 0)
+}
+
 pub fn margin_now(game: Game, bill: Bill) -> Int {
+  claim result == stated_margin(game, bill, game.mood)
+
   unaided_margin(game, motion_for(bill, game.mood))
 }
 
 // A bill's margin if the business on the floor passes first.
 pub fn margin_after_this(game: Game, bill: Bill) -> Int {
+  spec first = game.forecast().motion
+  claim result == stated_margin(game, bill, Mood { cheered: first.helps, sore: first.hurts })
+
   unaided_margin(game, motion_for(bill, game.forecast().motion.aftermath()))
 }
 

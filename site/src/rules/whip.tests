@@ -59,3 +59,9 @@ test "the whip allows for the mood, in its leads and in the favors that it calls
   expect game.forecast().tally() == Tally { ayes: 0, abstentions: 40, noes: 0 }
   expect leads(game.forecast()).count(lead => lead.offer == Offer { favor: true }) == 40
 }
+
+test "a sponsor who owes three favors already isn't counted as a prize" {
+  members = List.filled_by(seat_count, seat => Member { ..farmer(), favors: Favors(seat % 4) })
+  proposal = Proposal { bill: :marrows, sponsors: [0, 2, 3, 7] }
+  expect favors_from(game_with(House(members), 0), proposal) == 2
+}

@@ -1,7 +1,9 @@
 import test_tabs { css }
 import ../playing { resume, take_the_chair }
 import ../rules/strategy { career }
-import ../rules/game { Seed }
+import ../rules/game { Seed, last_vote }
+import ../rules/house { House }
+import ../rules/samples { farmer }
 
 with test_tabs
 
@@ -31,4 +33,10 @@ test "when the clerk says that the great work can pass, it does" {
   tab.click("Bring it to the floor")
   tab.click("Call the vote")
   expect tab.is_visible("Resign at last")
+}
+
+test "the clerk warns of the last session when the work is out of reach" {
+  tab = resume(last_vote(House(List.filled(40, farmer())), 0))
+  expect tab.texts(css(".omen"))
+    == ["This is the last session. Pass the Grand Viaduct, or be Speaker for life."]
 }

@@ -37,3 +37,23 @@ test "a double click takes one step" {
   tab.double_click("Next bill")
   expect tab.is_visible("Let it fall")
 }
+
+test "a tie is forecast to fall, and does" {
+  tab = take_the_chair()
+  tab.click("Call the vote")
+  tab.click("Next bill")
+  expect tab.is_visible("It’s 3 behind. Win some members over, or take another bill first.")
+
+  for name in ["Maud Sallow", "Rosalind Pardo"] { tab.click(css(".lead b", text: name)) }
+  expect count_of(tab) == "17 aye, 17 no, 6 abstaining"
+  expect tab.is_visible("It’s a tie, and a tie falls. Move one more member.")
+  tab.click("Let it fall")
+  expect tab.texts(css(".stamp")) == ["Fallen"] and count_of(tab) == "17 aye, 17 no, 6 abstaining"
+}
+
+test "dotted coins are promised only for the bill that's being debated" {
+  tab = take_the_chair()
+  expect tab.count(css(".prospect")) == 2
+  tab.click("Call the vote")
+  expect tab.count(css(".prospect")) == 0
+}

@@ -1,5 +1,6 @@
 import test_tabs { css }
-import ../playing { drift, take_the_chair }
+import ../playing { drift, resume, take_the_chair }
+import ../rules/voting { Offer }
 
 with test_tabs
 
@@ -21,4 +22,21 @@ test "nobody is grateful for a bill that falls" {
   tab = take_the_chair()
   drift(tab, 3)
   expect tab.count(css(".thanks")) == 0
+}
+
+test "a sponsor who also got a project owes two favors" {
+  var game = Game(1, :lighthouse)
+  game.call_vote()
+  game.proceed()
+  sponsor = game.paper[0].sponsors.first_where(seat => game.house.members[seat].favors == 0)
+    else panic("a sponsor should owe nothing")
+  for seat in [12, 26] { game.make_offer(seat, Offer { favor: true }) }
+  game.make_offer(sponsor, Offer { project: true })
+
+  tab = resume(game)
+  expect tab.count(css("#seat-{sponsor} .prospect")) == 2
+  tab.click("Call the vote")
+  expect tab.texts(css(".thanks span")).sorted()
+    == ["+1 favor", "+1 favor", "+1 favor", "+2 favors"]
+  expect tab.count(css("#seat-{sponsor} .coin")) == 2
 }

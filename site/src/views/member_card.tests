@@ -37,6 +37,7 @@ test "a project has to be affordable, and once built it earns a favor and steadi
   tab.click("Call the vote")
   tab.click("Next bill")
 
+  expect tab.is_visible("4 crowns, paid if the bill passes.")
   tab.click(css(".attach"))
   tab.click(css("#seat-26"))
   expect tab.is_disabled(css(".attach"))

@@ -22,3 +22,10 @@ test "a bill is given the floor by a click, or by dragging it to the top" {
   expect tab.texts(css(".listing button"))[..2] == ["Ships’ Cats (Rank) Bill", "Beard Tax"]
   expect count_of(tab) == "18 aye, 17 no, 5 abstaining"
 }
+
+test "each bill and the great work show whom they help and hurt" {
+  tab = take_the_chair()
+  expect tab.texts(css(".listing .tag"))
+    == ["▲ Ships", "▼ Fairs", "▲ Ships", "▼ Farms", "▲ Ships", "▼ Books", "▲ Mills", "▼ Books"]
+  expect tab.texts(css(".work .tag")) == ["▲ Ships", "▼ Fairs"]
+}

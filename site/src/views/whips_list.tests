@@ -7,6 +7,8 @@ test "the list says what each favor would do, and a click does it" {
   tab = take_the_chair()
   tab.click("Take up the Beard Tax")
   expect tab.texts(css(".lead .change")) == ["No → Aye", "No → Abstain", "Abstain → Aye"]
+  expect tab.texts(css(".lead small")).sorted()
+    == ["Owes 1 · Perilous seat", "Owes 1 · Perilous seat", "Owes 1 · Shaky seat"]
   for name in ["Rosalind Pardo", "Maud Sallow", "Osric Nuttall"] {
     tab.click(css(".lead b", text: name))
   }

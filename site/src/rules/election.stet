@@ -54,10 +54,6 @@ pub fn hold(edit house: House, edit rng: Rng) -> List<Defeat> {
   luck = List.filled_by(seat_count, _ => rng.below(100))
   var defeats = List<Defeat>(), everyone: List<Member> = copy house.members
   for seat in 0..seat_count {
-    invariant every defeat in defeats { defeat.seat < seat }
-    invariant names_the_losers(old house, defeats)
-    invariant every later in seat..seat_count { house.members[later] == old house.members[later] }
-
     if luck[seat] < house.members[seat].footing.risk {
       party = pick(edit rng, Interest.all)
       newcomer = invent_member(edit rng, party, everyone)

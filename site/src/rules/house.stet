@@ -57,6 +57,12 @@ pub fn House.opinions(self, motion: Motion, deal: Deal) -> List<Int> {
 
 // A favor has to be owed, and a project has to be wanted.
 pub fn can_accept(member: Member, offer: Offer) -> Bool {
+  claim if offer.favor and member.favors == 0 {
+    not result
+  } else {
+    result == not (offer.project and member.wish is none)
+  }
+
   (member.favors > 0 or not offer.favor) and (member.wish is not none or not offer.project)
 }
 
@@ -78,6 +84,8 @@ pub fn House.cost_of(self, deal: Deal) -> Int {
 }
 
 pub fn price(member: Member, offer: Offer) -> Int {
+  claim result == Int(offer.project) * Int(member.wish?.cost else 0)
+
   if offer.project and member.wish is some(project) { project.cost } else { 0 }
 }
 

@@ -43,6 +43,10 @@ pub fn useful_offers(member: Member, motion: Motion) -> List<Offer> {
   offers.filter(offer => can_accept(member, offer))
 }
 
+spec fn is_listed(member: Member, motion: Motion, seat: Int, found: [Lead]) -> Bool {
+  useful_offers(member, motion).is_empty() or found.any(lead => lead.seat == seat)
+}
+
 // The biggest swings come first, and then the cheapest. The deal so far is ignored, so the list
 // holds still as it's used.
 pub fn leads(division: Division) -> List<Lead> {
@@ -56,11 +60,21 @@ pub fn leads(division: Division) -> List<Lead> {
       and lead.cost == price(member, lead.offer)
   }
 
+  // Nobody who can be moved is left out.
+  claim every seat, member in division.house.members {
+    is_listed(member, division.motion, seat, result)
+  }
+
   (members, motion) = (division.house.members, division.motion)
   var found = List<Lead>()
-  for seat in all_seats() {
+  for seat in 0..seat_count {
+    invariant every done in 0..seat { is_listed(members[done], motion, done, found) }
+
     from = vote_for(opinion(members[seat], motion, Offer {}))
-    for offer in useful_offers(members[seat], motion) {
+    for at, offer in useful_offers(members[seat], motion) {
+      invariant every done in 0..seat { is_listed(members[done], motion, done, found) }
+      invariant at == 0 or found.any(lead => lead.seat == seat)
+
       to = vote_for(opinion(members[seat], motion, offer))
       found.push(Lead { seat, offer, from, to, cost: price(members[seat], offer) })
     }

@@ -28,27 +28,61 @@ and a parliament's number gives anyone the same first members and bills.
 
 ## The rules that it keeps
 
-These are proved, for every call that returns, about the code in site/src/rules.
+These are proved about the code in site/src/rules, up to the moves of `Game` that the page calls.
 
-- **Members vote from their interests.** Two members who love, like and dislike the same things have
-  the same score on a bill, given the same offer, and the same limit if it includes a favor. They
-  vote aye above 0 and no below it. What each interest, mood and project adds is only tested.
+- **Members vote from their interests.** A member's score is the sum that **Rules** gives: what they
+  love, like and dislike, the bill's unpopularity, their party's mood, a project and a favor. Nothing
+  else counts. They vote aye above 0 and no below it.
 - **A favor sways a member by exactly their limit.** Anyone who objects by more still votes no, and
-  a favor never loses you a supporter.
-- **A favor is redeemed once.** Only one that's owed can be called, and the vote uses it up. Every
-  favor ever given is counted as still owed, redeemed or lost.
-- **A favor vanishes if its giver loses office.** After an election, each lost seat owes nothing, and
-  every other has the same member and the same debt. The odds of losing are only tested.
-- **A bill passes exactly when its ayes are more than half of the votes cast,** and the vote that's
-  held is the one that was forecast.
+  a favor never loses you a supporter. A member's name, interests and limit never change while they
+  sit, whether at a vote or at an election.
+- **A favor is redeemed once.** Only one that's owed can be called, and the vote uses it up.
+- **A favor vanishes if its giver loses office.** After an election, each lost seat has a newcomer,
+  who owes nothing and doesn't have the name of anyone in the old House. Every other seat has the
+  same member and the same debt. The list of losers has each lost seat once, with the member who sat
+  there. Who loses, and how often, is only tested.
+- **The account of favors adds up.** Every favor ever given is still owed, redeemed or lost. A vote
+  counts just the favors that it called as redeemed, an election counts just what its losers owed as
+  lost, and no other move changes either figure.
+- **A bill passes exactly when its ayes are more than half of the votes cast.** The forecast is of
+  the bill or the great work that has the floor, in today's House and mood, with the offers that
+  you've made. The vote that's held is the one that was forecast.
 - **Only a bill that passes pays.** The treasury changes by its revenue less the cost of its projects,
   and is never negative. Each sponsor, and each member who got a project, owes one more favor for
-  each of those, up to three. The prices and the choice of sponsors are only tested.
+  each of those, up to three. A project meets its member's wish and makes their seat a step safer.
+  The choice of sponsors is only tested.
+- **An offer is accepted exactly when you can keep it,** within three projects to a bill, and you can
+  take it back until the vote. It's withdrawn when other business takes the floor. Making offers and
+  ordering the bills cost nothing.
+- **The calendar is kept.** A session has three votes, and its mood ends with it. Elections follow
+  sessions 2, 4 and 6, and the eighth is the last. You retire exactly when the great work has passed,
+  and it can go to a vote exactly when you can pay for it and its projects.
+- **The whip tells the truth.** The whip's list is worked out with everyone whom an offer would move,
+  and each lead has the right price and changes the vote as it says. The order paper's margins are
+  the real ones, and a ★ goes to just those whose favor would change their vote on the great work,
+  mood aside. The list's order, and the page's hiding of what you can't afford, are only tested.
 
-The rest is only tested: all that the page draws and says, the calendar, which offers are accepted,
-saving, two tabs at once, and the fit on a phone. So is the balance. A player who looks one vote
-ahead builds each work in at least 21 of the first 30 parliaments, but nothing shows that every
-parliament can be won.
+### Where the proofs stop
+
+- They're about calls that return. Nothing proves that a move can't panic: the compiler checks the
+  remaining indexes, sums and ranges at run time, and the tests play whole careers.
+- They take the tables of bills, works, projects and risks as given.
+- They start from any game that meets the claims on `Game` and `House`. A saved game is checked
+  against those as it's loaded, and isn't played if its favors don't add up. One that's been edited
+  by hand, and still adds up, is played.
+- No claim covers what the page draws and says, or which move a button makes.
+
+### What's only tested
+
+- **The page.** One test works out all forty votes from nothing but the interests and limits that
+  the page shows. Others read back the count, election night's cards and the ending's figures.
+- **The casting:** the first House and its three debtors, the bills that are dealt, and that no two
+  sitting members share a name.
+- **The rest of the advice:** whether the great work is within reach, which favors it calls when
+  it's brought up, the favors at risk, and those that a bill would earn.
+- **Saving,** two tabs at once, and the fit on a phone.
+- **The balance.** A player who looks one vote ahead builds each work in at least 21 of the first 30
+  parliaments, but nothing shows that every parliament can be won.
 
 ## Where the brief was silent
 
@@ -65,7 +99,7 @@ parliament can be won.
 ## The code
 
 - site/src/rules has the rules, with no vars or views. Start with voting.stet, house.stet and
-  game.stet.
+  game.stet. proofs/ keeps the proofs that took a long search, so that they needn't be found again.
 - site/src/speaker.stet holds the saved game, and makes the moves in it.
 - site/src/views has a file for each part of the page, with its styles and tests beside it.
 

@@ -1,5 +1,8 @@
 import test_tabs { css, role }
-import ../playing { count_of, take_the_chair }
+import ../playing { count_of, drift, resume, take_the_chair }
+import ../rules/game { game_with }
+import ../rules/house { House }
+import ../rules/samples { farmer }
 
 with test_tabs
 
@@ -32,4 +35,27 @@ test "projects are listed once there's money, cheapest first, and stop when it r
   expect tab.is_visible("At stake: 0 favors, 3 of 3 projects, 6 crowns")
   expect tab.count(css(".lead:enabled")) == 3
   expect count_of(tab) == "18 aye, 15 no, 7 abstaining"
+}
+
+test "a member whom a project has won over isn't listed as needing a favor" {
+  tab = take_the_chair()
+  drift(tab, 2)
+  tab.click(css("#seat-12"))
+  expect tab.has_text(css(".leads"), "Maud Sallow")
+  tab.click(css(".attach"))
+  expect tab.is_visible("+1 Aye")
+  expect not tab.has_text(css(".leads"), "Maud Sallow") and tab.count(css(".lead")) == 2
+}
+
+test "a project from the list is added to a favor that's been called, and doesn't replace it" {
+  member = Member { ..farmer(), loves: :ships, likes: :books, limit: 2, favors: 1 }
+  tab = resume(game_with(House(List.filled(40, member)), 10))
+  tab.click(css("#seat-0"))
+  tab.click(css(".call"))
+  expect count_of(tab) == "0 aye, 39 no, 1 abstaining"
+
+  tab.click(role(:tab, "Projects 40"))
+  tab.click(css(".lead:first-child"))
+  expect tab.is_visible("At stake: 1 favor, 1 of 3 projects, 3 crowns")
+  expect count_of(tab) == "1 aye, 39 no, 0 abstaining"
 }

@@ -3,12 +3,23 @@ import ./bills { Bill }
 import ./casting { Proposal, motion_for }
 import ./division { Business, Division }
 import ./game { Game }
-import ./house { Seat, all_seats, can_accept, no_deal, price, seat_count }
+import ./house { Deal, Seat, all_seats, can_accept, no_deal, price, seat_count }
 import ./members { Member, max_favors }
 import ./voting { Mood, Motion, Offer, Vote, count, opinion, vote_for }
 
 // A way to change one member's vote. The cost is in crowns.
 pub data Lead { seat: Seat, offer: Offer, from: Vote, to: Vote, cost: Int = 0 }
+
+pub fn Lead.is_taken(self, deal: Deal) -> Bool { deal[@seat] == @offer }
+
+// What's on offer to the member once the Speaker has taken this lead, or taken it back.
+pub fn Lead.toggled(self, deal: Deal) -> Offer {
+  // It makes or withdraws what the lead names, and leaves the rest of the offer alone.
+  claim result.favor == (if @offer.favor { not @is_taken(deal) } else { deal[@seat].favor })
+  claim result.project == (if @offer.project { not @is_taken(deal) } else { deal[@seat].project })
+
+  if @is_taken(deal) { Offer {} } else { @offer }
+}
 
 // How much an offer widens the margin. Turning a no into an aye is worth two.
 pub fn swing(member: Member, motion: Motion, offer: Offer) -> Int {
@@ -50,12 +61,15 @@ spec fn is_listed(member: Member, motion: Motion, seat: Int, found: [Lead]) -> B
 // The biggest swings come first, and then the cheapest. The deal so far is ignored, so the list
 // holds still as it's used.
 pub fn leads(division: Division) -> List<Lead> {
-  // A lead never tempts the Speaker to spend on a vote that won't change as it says.
+  // A lead never tempts the Speaker to spend on a vote that won't change as it says, whatever is
+  // on offer already. Taking one back undoes just that change.
   claim every lead in result {
     member = division.house.members[lead.seat]
+    now = vote_for(opinion(member, division.motion, division.deal[lead.seat]))
+    then = vote_for(opinion(member, division.motion, lead.toggled(division.deal)))
     can_accept(member, lead.offer)
-      and lead.from == vote_for(opinion(member, division.motion, Offer {}))
-      and lead.to == vote_for(opinion(member, division.motion, lead.offer))
+      and (lead.from, lead.to)
+        == (if lead.is_taken(division.deal) { (then, now) } else { (now, then) })
       and lead.to != lead.from
       and lead.cost == price(member, lead.offer)
   }

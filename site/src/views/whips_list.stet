@@ -46,8 +46,8 @@ pub view WhipsList(game: Game, division: Division) {
 
 view LeadButton(game: Game, lead: Lead) {
   member = game.house.members[lead.seat]
-  is_taken = game.deal[lead.seat] == lead.offer
-  toggled = if is_taken { Offer {} } else { lead.offer }
+  is_taken = lead.is_taken(game.deal)
+  toggled = lead.toggled(game.deal)
 
   <button
     class="toggle lead"

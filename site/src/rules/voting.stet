@@ -27,6 +27,14 @@ pub data Tally { ayes: Size, abstentions: Size, noes: Size }
 pub Mood is Json
 pub Offer is Json
 
+pub fn Offer.plus(self, other: Offer) -> Offer {
+  Offer { favor: @favor or other.favor, project: @project or other.project }
+}
+
+pub fn Offer.minus(self, other: Offer) -> Offer {
+  Offer { favor: @favor and not other.favor, project: @project and not other.project }
+}
+
 pub fn Motion.aftermath(self) -> Mood { Mood { cheered: @helps, sore: @hurts } }
 
 pub fn mood_of(member: Member, mood: Mood?) -> Int {

@@ -7,10 +7,17 @@ import ./house { Deal, Seat, all_seats, can_accept, no_deal, price, seat_count }
 import ./members { Member, max_favors }
 import ./voting { Mood, Motion, Offer, Vote, count, opinion, vote_for }
 
-// A way to change one member's vote. The cost is in crowns.
+// A way to change one member's vote, on top of whatever else they've been offered. The cost is in
+// crowns.
 pub data Lead { seat: Seat, offer: Offer, from: Vote, to: Vote, cost: Int = 0 }
 
-pub fn Lead.is_taken(self, deal: Deal) -> Bool { deal[@seat] == @offer }
+pub fn Lead.is_taken(self, deal: Deal) -> Bool {
+  claim result
+    == not ((@offer.favor and not deal[@seat].favor)
+      or (@offer.project and not deal[@seat].project))
+
+  deal[@seat].plus(@offer) == deal[@seat]
+}
 
 // What's on offer to the member once the Speaker has taken this lead, or taken it back.
 pub fn Lead.toggled(self, deal: Deal) -> Offer {
@@ -18,7 +25,7 @@ pub fn Lead.toggled(self, deal: Deal) -> Offer {
   claim result.favor == (if @offer.favor { not @is_taken(deal) } else { deal[@seat].favor })
   claim result.project == (if @offer.project { not @is_taken(deal) } else { deal[@seat].project })
 
-  if @is_taken(deal) { Offer {} } else { @offer }
+  if @is_taken(deal) { deal[@seat].minus(@offer) } else { deal[@seat].plus(@offer) }
 }
 
 // How much an offer widens the margin. Turning a no into an aye is worth two.
@@ -30,71 +37,83 @@ pub fn swing(member: Member, motion: Motion, offer: Offer) -> Int {
   opinion(member, motion, offer).clamp(-1, 1) - opinion(member, motion, Offer {}).clamp(-1, 1)
 }
 
-// The offers that would change this member's vote, with no part wasted.
-pub fn useful_offers(member: Member, motion: Motion) -> List<Offer> {
-  claim every offer in result {
-    can_accept(member, offer) and swing(member, motion, offer) > 0
-  }
+// How much of the swing is down to this offer, beside the one that's been made.
+fn added_swing(member: Member, motion: Motion, made: Offer, offer: Offer) -> Int {
+  swing(member, motion, made.plus(offer)) - swing(member, motion, made.minus(offer))
+}
 
-  // Nothing that the member would take does better than the best of these.
-  claim every offer: Offer {
-    if can_accept(member, offer) and swing(member, motion, offer) > 0 {
-      result.any(listed => swing(member, motion, listed) >= swing(member, motion, offer))
-    }
-  }
-
+// The offers that change this member's vote, beside the one that's been made, with no part wasted.
+fn useful_offers(member: Member, motion: Motion, made: Offer) -> List<Offer> {
   (favor, project) = (Offer { favor: true }, Offer { project: true })
   both = Offer { favor: true, project: true }
-  (by_favor, by_project) = (swing(member, motion, favor), swing(member, motion, project))
+  by_either = max(swing(member, motion, favor), swing(member, motion, project))
 
-  var offers = List<Offer>()
-  if by_favor > 0 { offers.push(favor) }
-  if by_project > 0 { offers.push(project) }
-  if swing(member, motion, both) > max(by_favor, by_project) { offers.push(both) }
+  var offers = [favor, project].filter(offer => added_swing(member, motion, made, offer) > 0)
+
+  // Once half of the pair is on offer, the other half is listed by itself.
+  if made.favor == made.project and swing(member, motion, both) > by_either { offers.push(both) }
   offers.filter(offer => can_accept(member, offer))
 }
 
-spec fn is_listed(member: Member, motion: Motion, seat: Int, found: [Lead]) -> Bool {
-  useful_offers(member, motion).is_empty() or found.any(lead => lead.seat == seat)
+// A lead never tempts the Speaker to spend on a vote that won't change as it says, whatever is on
+// offer already. Taking one back undoes just that change.
+spec fn tells_the_truth(division: Division, lead: Lead) -> Bool {
+  member = division.house.members[lead.seat]
+  now = vote_for(opinion(member, division.motion, division.deal[lead.seat]))
+  then = vote_for(opinion(member, division.motion, lead.toggled(division.deal)))
+  can_accept(member, lead.offer)
+    and (lead.from, lead.to)
+      == (if lead.is_taken(division.deal) { (then, now) } else { (now, then) })
+    and lead.to != lead.from
+    and lead.cost == price(member, lead.offer)
 }
 
-// The biggest swings come first, and then the cheapest. The deal so far is ignored, so the list
-// holds still as it's used.
-pub fn leads(division: Division) -> List<Lead> {
-  // A lead never tempts the Speaker to spend on a vote that won't change as it says, whatever is
-  // on offer already. Taking one back undoes just that change.
-  claim every lead in result {
-    member = division.house.members[lead.seat]
-    now = vote_for(opinion(member, division.motion, division.deal[lead.seat]))
-    then = vote_for(opinion(member, division.motion, lead.toggled(division.deal)))
-    can_accept(member, lead.offer)
-      and (lead.from, lead.to)
-        == (if lead.is_taken(division.deal) { (then, now) } else { (now, then) })
-      and lead.to != lead.from
-      and lead.cost == price(member, lead.offer)
-  }
-
-  // Nobody who can be moved is left out.
-  claim every seat, member in division.house.members {
-    is_listed(member, division.motion, seat, result)
-  }
-
-  (members, motion) = (division.house.members, division.motion)
-  var found = List<Lead>()
-  for seat in 0..seat_count {
-    invariant every done in 0..seat { is_listed(members[done], motion, done, found) }
-
-    from = vote_for(opinion(members[seat], motion, Offer {}))
-    for at, offer in useful_offers(members[seat], motion) {
-      invariant every done in 0..seat { is_listed(members[done], motion, done, found) }
-      invariant at == 0 or found.any(lead => lead.seat == seat)
-
-      to = vote_for(opinion(members[seat], motion, offer))
-      found.push(Lead { seat, offer, from, to, cost: price(members[seat], offer) })
+// A favor or a project that would change the member's vote has a lead of its own. If the pair
+// would, some lead does as well as the pair.
+spec fn is_listed(division: Division, seat: Int, found: [Lead]) -> Bool {
+  (member, made) = (division.house.members[seat], division.deal[seat])
+  every offer: Offer {
+    then = vote_for(opinion(member, division.motion, made.plus(offer)))
+    is_pair = offer.favor and offer.project
+    if can_accept(member, offer) and then != vote_for(opinion(member, division.motion, made)) {
+      found.any(lead => lead.seat == seat and lead.to == then and (is_pair or lead.offer == offer))
     }
   }
+}
 
-  found.sorted_by(lead => (-swing(members[lead.seat], motion, lead.offer), lead.cost))
+fn leads_to(division: Division, seat: Seat) -> List<Lead> {
+  claim every lead in result { lead.seat == seat and tells_the_truth(division, lead) }
+  claim is_listed(division, seat, result)
+
+  (member, motion, made) = (division.house.members[seat], division.motion, division.deal[seat])
+  useful_offers(member, motion, made).map(offer => Lead {
+    seat,
+    offer,
+    from: vote_for(opinion(member, motion, made.minus(offer))),
+    to: vote_for(opinion(member, motion, made.plus(offer))),
+    cost: price(member, offer),
+  })
+}
+
+// The biggest swings come first, and then the cheapest. A lead that's been taken keeps its place,
+// so the list holds still as it's used.
+pub fn leads(division: Division) -> List<Lead> {
+  claim every lead in result { tells_the_truth(division, lead) }
+
+  // Nobody who can be moved is left out.
+  claim every seat in 0..seat_count { is_listed(division, seat, result) }
+
+  (members, motion, deal) = (division.house.members, division.motion, division.deal)
+  var found = List<Lead>()
+  for seat in 0..seat_count {
+    invariant every done in 0..seat { is_listed(division, done, found) }
+
+    found.extend(leads_to(division, seat))
+  }
+
+  found.sorted_by(
+    lead => (-added_swing(members[lead.seat], motion, deal[lead.seat], lead.offer), lead.cost)
+  )
 }
 
 // Whether a favor from this member would change their vote on the great work.

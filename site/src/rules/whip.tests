@@ -1,4 +1,4 @@
-import ./game { game_with }
+import ./game { Seed, game_with }
 import ./house { House, no_deal }
 import ./members { Favors }
 import ./samples { farmer }
@@ -64,4 +64,15 @@ test "a sponsor who owes three favors already isn't counted as a prize" {
   members = List.filled_by(seat_count, seat => Member { ..farmer(), favors: Favors(seat % 4) })
   proposal = Proposal { bill: :marrows, sponsors: [0, 2, 3, 7] }
   expect favors_from(game_with(House(members), 0), proposal) == 2
+}
+
+test "taking a lead leaves its part of the list as it was" (seed: Seed, pick: u8) {
+  var game =
+    game_with(House(Game(seed, :viaduct).house.members.map(it => Member { ..it, favors: 1 })), 99)
+  before = leads(game.forecast())
+  lead = before[pick % before.size]
+  game.make_offer(lead.seat, lead.toggled(game.deal))
+  expect lead.is_taken(game.deal)
+  expect leads(game.forecast()).filter(it => it.offer == lead.offer)
+    == before.filter(it => it.offer == lead.offer)
 }

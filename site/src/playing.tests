@@ -12,10 +12,13 @@ pub fn take_the_chair() -> BrowserTab {
   tab
 }
 
+// What the browser holds when this game is saved.
+pub fn save_of(game: Game) -> Text { "\{\"game\":{json.encode(game)}}" }
+
 // Opens the page with this game saved.
 pub fn resume(game: Game) -> BrowserTab {
   tab = open_tab("/")
-  tab.store(:local, "chair", "\{\"game\":{json.encode(game)}}")
+  tab.store(:local, "chair", save_of(game))
   tab.reload()
   tab
 }

@@ -1,5 +1,5 @@
 import test_tabs { css, open_tab }
-import ./playing { count_of, drift, fortune_of, resume, take_the_chair }
+import ./playing { count_of, drift, fortune_of, resume, save_of, take_the_chair }
 import ./rules/strategy { career }
 
 with test_tabs
@@ -23,6 +23,23 @@ test "two tabs can't spend the same favor" {
   one.click("Next bill")
   expect other.is_disabled(css(".call"))
   expect fortune_of(one) == ["6", "4"] and fortune_of(other) == ["6", "4"]
+}
+
+test "a tab that slept on the opening doesn't start a game over a career" {
+  tab = open_tab("/")
+  tab.store(:local, "chair", save_of(career(1, :viaduct, it => it.session == 3)), is_heard: false)
+  tab.click("Take the chair, I suppose")
+  expect tab.texts(css(".calendar .now")) == ["3"]
+}
+
+test "starting over is no longer on offer once another tab has begun a new parliament" {
+  one = take_the_chair()
+  one.click("Start over")
+  expect one.is_visible("Climb out")
+
+  other = open_tab("/")
+  for target in ["Start over", "Climb out", "Take the chair, I suppose"] { other.click(target) }
+  expect not one.is_visible("Climb out")
 }
 
 test "a reload doesn't rerun an election" {

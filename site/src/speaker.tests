@@ -42,6 +42,45 @@ test "starting over is no longer on offer once another tab has begun a new parli
   expect not one.is_visible("Climb out")
 }
 
+// Every control that makes a move, and a game in which it shows.
+fn control_and_game() -> (List<Text>, Game) {
+  var debate = Game(1, :lighthouse)
+  debate.call_vote()
+  result = debate
+  debate.proceed()
+  var sounding = debate
+  sounding.move_work(true)
+
+  each(
+    (["Let it fall"], debate),
+    (["Take up the Beard Tax"], debate),
+    ([css(".call")], debate),
+    ([css(".attach")], debate),
+    ([css(".lead:first-child")], debate),
+    (["Sound out the House"], debate),
+    (["Back to the order paper"], sounding),
+    (["Next bill"], result),
+    (["Open session 3"], career(1, :lighthouse, it => it.stage is :election(_))),
+    (["Get dragged back in"], career(1, :lighthouse, _ => false)),
+    (["Start over", "Climb out"], debate),
+  )
+}
+
+test "a tab that has missed a save catches up, and makes no move in a game that it hasn't shown" {
+  set_time_limit(120s)
+  (presses, shown) = control_and_game()
+  tab = resume(shown)
+
+  // The same press would be a move in the newer game too.
+  var newer = career(1, :lighthouse, it => it.session == 2 and it.votes_left == 2)
+  if shown.stage is not :debate { newer.call_vote() }
+  newer.move_work(shown.is_work_on_floor)
+  tab.store(:local, "chair", save_of(newer), is_heard: false)
+  for target in presses { tab.click(target) }
+  expect tab.stored(:local, "chair") == save_of(newer)
+  expect tab.is_visible("Session 2 · Vote 2 of 3")
+}
+
 test "a reload doesn't rerun an election" {
   tab = take_the_chair()
   drift(tab, 12)

@@ -15,12 +15,19 @@ Chair is Json
 live saved = storage.slot("chair", Chair {})
 pub live current = @saved.value.game
 
-pub fn start_game(seed: Seed, work: Work) { @saved.set(Chair { game: Game(seed, work) }) }
+// Every save goes through here. A tab that was frozen may have missed some, and its player meant
+// the change for the game on their screen. So such a tab only catches up.
+fn change_shown(change: pure fn(edit Game?)) {
+  shown = copy @current
+  @saved.change(chair => if chair.game == shown { change(edit chair.game) })
+}
 
-pub fn end_game() { @saved.set(Chair {}) }
+pub fn start_game(seed: Seed, work: Work) { change_shown((edit game) => game = Game(seed, work)) }
+
+pub fn end_game() { change_shown((edit game) => game = none) }
 
 fn play(move: pure fn(edit Game)) {
-  @saved.change(chair => if edit chair.game is some(game) { move(edit game) })
+  change_shown(shown => if edit shown is some(game) { move(edit game) })
 }
 
 pub fn move_bill(bill: Bill, place: Size) { play(game => game.move_bill(bill, place)) }

@@ -94,7 +94,8 @@ test "a save that's damaged, or whose favors don't add up, isn't played" {
   text = tab.stored(:local, "chair") else panic("the game should be saved")
   tab.store(:local, "chair", each("rubbish", text.replace(`"favors":1`, `"favors":3`)))
   tab.reload()
-  expect tab.is_visible("Take the chair, I suppose")
+  tab.click("Take the chair, I suppose")
+  expect fortune_of(tab) == ["0", "3"]
 }
 
 test "the game goes on when it can't be saved" {
@@ -102,6 +103,24 @@ test "the game goes on when it can't be saved" {
   tab.set_storage_full(true)
   drift(tab, 3)
   expect tab.texts(css(".stamp")) == ["Fallen"] and fortune_of(tab) == ["6", "5"]
+}
+
+test "moves that couldn't be saved are kept once there's room" {
+  tab = take_the_chair()
+  tab.set_storage_full(true)
+  drift(tab, 2)
+  tab.set_storage_full(false)
+  drift(tab, 1)
+  tab.reload()
+  expect tab.texts(css(".stamp")) == ["Fallen"] and fortune_of(tab) == ["6", "5"]
+}
+
+test "a game can be ended, and another begun, when nothing can be saved" {
+  tab = take_the_chair()
+  tab.set_storage_full(true)
+  drift(tab, 2)
+  for target in ["Start over", "Climb out", "Take the chair, I suppose"] { tab.click(target) }
+  expect fortune_of(tab) == ["0", "3"]
 }
 
 test "a saved career can be played on to retirement" {

@@ -19,6 +19,13 @@ action start_over() {
   if is_sure { speaker.end_game() }
 }
 
+// The question is about the game as it stood, so it's withdrawn if another tab changes that.
+task withdraw_question {
+  restart on speaker.current
+
+  start_over.stop()
+}
+
 pub view Masthead(game: Game) {
   var is_roster_open = false
   var are_rules_open = false

@@ -7,6 +7,10 @@ import ./views/masthead { Masthead }
 import ./views/opening { Opening }
 import ./views/sitting { Sitting }
 
+// A career is given up only once the player has said so, and nothing saves by another route.
+claim before speaker.abandon_game() { dialog.confirm returned true }
+claim never uses Storage.set except [speaker.change_shown]
+
 live step = speaker.current.map(game => (game.session, game.votes_left, game.stage is :result(_)))
 
 // On a small screen, a result would otherwise be announced somewhere above the window.

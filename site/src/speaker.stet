@@ -24,7 +24,11 @@ fn change_shown(change: pure fn(edit Game?)) {
 
 pub fn start_game(seed: Seed, work: Work) { change_shown((edit game) => game = Game(seed, work)) }
 
-pub fn end_game() { change_shown((edit game) => game = none) }
+pub fn abandon_game() { change_shown((edit game) => game = none) }
+
+pub fn clear_finished_game() {
+  change_shown((edit game) => if game?.stage is some(:retired | :stuck) { game = none })
+}
 
 fn play(move: pure fn(edit Game)) {
   change_shown(shown => if edit shown is some(game) { move(edit game) })

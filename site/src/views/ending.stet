@@ -26,7 +26,7 @@ pub view Ending(game: Game) {
       <div><dt>"Lost at the polls"</dt><dd>"{game.house.lapsed}"</dd></div>
       <div><dt>"Never collected"</dt><dd>"{game.house.owed()}"</dd></div>
     </dl>
-    <StepButton label="Get dragged back in" on.press={speaker.end_game()}/>
+    <StepButton label="Get dragged back in" on.press={speaker.clear_finished_game()}/>
     if not game.acts.is_empty() {
       <h3 class="eyebrow">"Also now the law, thanks to you"</h3>
       <ul class="tags acts">

@@ -16,7 +16,7 @@ action start_over() {
     decline: "Stay in the chair",
     is_destructive: true,
   )
-  if is_sure { speaker.end_game() }
+  if is_sure { speaker.abandon_game() }
 }
 
 // The question is about the game as it stood, so it's withdrawn if another tab changes that.

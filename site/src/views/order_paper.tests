@@ -29,3 +29,9 @@ test "each bill and the great work show whom they help and hurt" {
     == ["▲ Ships", "▼ Fairs", "▲ Ships", "▼ Farms", "▲ Ships", "▼ Books", "▲ Mills", "▼ Books"]
   expect tab.texts(css(".work .tag")) == ["▲ Ships", "▼ Fairs"]
 }
+
+test "the rules say what the margins mean, for a player who can't point at them" {
+  tab = take_the_chair()
+  tab.press_in("Rules", "enter")
+  expect tab.has_text(css("dialog"), "“now”") and tab.has_text(css("dialog"), "“next”")
+}

@@ -1,5 +1,6 @@
 import test_tabs { css }
-import ../playing { count_of, fortune_of, length_of, take_the_chair }
+import ../playing { count_of, fortune_of, length_of, resume, take_the_chair }
+import ../rules/strategy { career }
 
 with test_tabs
 
@@ -28,4 +29,11 @@ test "sounding out the House shows the promises, and costs nothing" {
   tab.click(each("Back to the order paper", "Take up the Sober Regattas Bill"))
   expect count_of(tab) == "20 aye, 17 no, 3 abstaining"
   expect fortune_of(tab) == ["0", "3"] and tab.count(css(".seat .coin")) == 3
+}
+
+test "a great work that has passed isn't shown as unpaid for" {
+  tab = resume(career(1, :lighthouse, it => it.is_work_on_floor))
+  expect tab.has_text(css("main"), "of 60 crowns")
+  tab.click("Call the vote")
+  expect tab.is_visible("Resign at last") and not tab.has_text(css("main"), "of 60 crowns")
 }

@@ -1,5 +1,6 @@
 import test_tabs { css }
 import ../playing { count_of, fortune_of, length_of, resume, take_the_chair }
+import ../rules/bills { Work }
 import ../rules/strategy { career }
 
 with test_tabs
@@ -36,4 +37,24 @@ test "a great work that has passed isn't shown as unpaid for" {
   expect tab.has_text(css("main"), "of 60 crowns")
   tab.click("Call the vote")
   expect tab.is_visible("Resign at last") and not tab.has_text(css("main"), "of 60 crowns")
+}
+
+test "the savings bar and the picture agree, before and after any vote" {
+  set_time_limit(120s)
+  work = each(Work.lighthouse, Work.viaduct, Work.observatory)
+  session = each(3, 8)
+
+  // This stops at that session, or at the great work's vote if that comes first.
+  var game =
+    career(2, work, it => it.stage is :debate and (it.is_work_on_floor or it.session == session))
+  if each(false, true) { game.call_vote() }
+  tab = resume(game)
+
+  percent = if game.is_work_passed() { 100 } else { min(100, 100 * game.treasury / work.cost) }
+  expect (tab.attribute(css(".painted"), "style") else "").contains("inset({100 - percent}%")
+  if tab.count(css(".funds")) > 0 {
+    expect length_of(tab, ".funds") == percent
+  } else {
+    expect game.is_work_passed()
+  }
 }

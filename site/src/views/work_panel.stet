@@ -5,6 +5,8 @@ import ../speaker
 import ./parts { InterestChip }
 
 pub view WorkPanel(game: Game) {
+  if game.is_work_passed() { return }
+
   work = game.work
   promised = promises(game)
   tally = promised.tally()

@@ -318,6 +318,10 @@ pub fn Game.proceed(edit self) {
     @session == before.session and @votes_left == before.votes_left
   }
 
+  // Going on makes no offer and moves no business. Only a new session changes the order paper.
+  claim @deal == before.deal and @is_work_on_floor == before.is_work_on_floor
+  claim if @session == before.session { @paper == before.paper }
+
   // The House changes only at an election, and then just as election night tells it.
   claim if @stage is not :election(_) { @house == old @house }
   claim if @stage is :election(defeats) { names_the_losers(old @house, defeats) }

@@ -37,7 +37,24 @@ pub spec fn writes_off_the_losers(before: House, after: House, defeats: [Defeat]
     and after.redeemed == before.redeemed
 }
 
+// A number from 0 to 99 for each seat. It's drawn without a look at who sits there.
+fn draw_luck(edit rng: Rng) -> List<Int> { List.filled_by(seat_count, _ => rng.below(100)) }
+
+spec fn luck_from(rng: Rng) -> List<Int> {
+  var drawn = copy rng
+  draw_luck(edit drawn)
+}
+
+// Only the risk on a member's card and their seat's luck decide whether they lose.
+pub spec fn goes_by_the_risks(before: House, rng: Rng, defeats: [Defeat]) -> Bool {
+  every seat in 0..seat_count {
+    defeats.any(defeat => defeat.seat == seat)
+      == (luck_from(rng)[seat] < before.members[seat].footing.risk)
+  }
+}
+
 pub fn hold(edit house: House, edit rng: Rng) -> List<Defeat> {
+  claim goes_by_the_risks(old house, old rng, result)
   claim names_the_losers(old house, result)
   claim fills_the_seats(old house, house, result)
   claim writes_off_the_losers(old house, house, result)
@@ -51,9 +68,16 @@ pub fn hold(edit house: House, edit rng: Rng) -> List<Defeat> {
   }
 
   // Every seat's luck is drawn first, so that steadying one member can't cost another their seat.
-  luck = List.filled_by(seat_count, _ => rng.below(100))
+  luck = draw_luck(edit rng)
   var defeats = List<Defeat>(), everyone: List<Member> = copy house.members
   for seat in 0..seat_count {
+    invariant every defeat in defeats { defeat.seat < seat }
+    invariant every later in seat..seat_count { house.members[later] == old house.members[later] }
+    invariant every done in 0..seat {
+      defeats.any(defeat => defeat.seat == done)
+        == (luck[done] < old house.members[done].footing.risk)
+    }
+
     if luck[seat] < house.members[seat].footing.risk {
       party = pick(edit rng, Interest.all)
       newcomer = invent_member(edit rng, party, everyone)

@@ -4,7 +4,9 @@ import random
 import ./bills { Bill, Work }
 import ./casting { Proposal, first_house, order_paper }
 import ./division { Business, Division }
-import ./election { Defeat, fills_the_seats, names_the_losers, writes_off_the_losers }
+import ./election {
+  Defeat, fills_the_seats, goes_by_the_risks, names_the_losers, writes_off_the_losers,
+}
 import ./house { Deal, House, Seat, no_deal, seat_count }
 import ./members { is_same_person, safer }
 import ./voting { Mood, Motion, Offer }
@@ -324,6 +326,10 @@ pub fn Game.proceed(edit self) {
 
   // The House changes only at an election, and then just as election night tells it.
   claim if @stage is not :election(_) { @house == old @house }
+  claim if @stage is :election(defeats) {
+    goes_by_the_risks(old @house, random.stream(@seed, @session), defeats)
+  }
+
   claim if @stage is :election(defeats) { names_the_losers(old @house, defeats) }
   claim if @stage is :election(defeats) { fills_the_seats(old @house, @house, defeats) }
   claim if @stage is :election(defeats) { writes_off_the_losers(old @house, @house, defeats) }

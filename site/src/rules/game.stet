@@ -125,6 +125,7 @@ pub fn Game.refusal(self, seat: Seat, offer: Offer) -> Refusal? {
 
 // Replaces the offer to one member. Nothing is spent until the vote is called.
 pub fn Game.make_offer(edit self, seat: Seat, offer: Offer) {
+  claim never panics
   claim self == Game { ..old self, deal: @deal }
   claim every other in 0..seat_count { other == seat or @deal[other] == old @deal[other] }
   claim if old @refusal(seat, offer) is none { @deal[seat] == offer } else { self == old self }
@@ -134,6 +135,7 @@ pub fn Game.make_offer(edit self, seat: Seat, offer: Offer) {
 
 // A deal is made for one bill, so it's dropped if another takes the floor.
 pub fn Game.move_bill(edit self, bill: Bill, place: Size) {
+  claim never panics
   spec can_move =
     old (@stage is :debate and place < @paper.size and @paper.any(it => it.bill == bill))
   claim is_permutation(@paper, old @paper) and @is_work_on_floor == old @is_work_on_floor
@@ -161,6 +163,7 @@ pub fn Game.move_bill(edit self, bill: Bill, place: Size) {
 // Gives the floor to the great work, or back to the order paper. It can be put there before it's
 // paid for, to see how the House stands.
 pub fn Game.move_work(edit self, is_on_floor: Bool) {
+  claim never panics
   claim @paper == old @paper
   claim if @stage is :debate { @is_work_on_floor == is_on_floor }
   claim if @is_work_on_floor == old @is_work_on_floor {

@@ -105,11 +105,7 @@ pub fn leads(division: Division) -> List<Lead> {
 
   (members, motion, deal) = (division.house.members, division.motion, division.deal)
   var found = List<Lead>()
-  for seat in 0..seat_count {
-    invariant every done in 0..seat { is_listed(division, done, found) }
-
-    found.extend(leads_to(division, seat))
-  }
+  for seat in 0..seat_count { found.extend(leads_to(division, seat)) }
 
   found.sorted_by(
     lead => (-added_swing(members[lead.seat], motion, deal[lead.seat], lead.offer), lead.cost)

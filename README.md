@@ -12,13 +12,32 @@ Chromium.
     stet prove          # proves the claims
     stet release        # writes the site to site/dist
 
+## Open questions
+
+1. **Must every parliament be winnable?** A search of the first 1,000, which could see the elections
+   coming, won them all for the lighthouse and the viaduct. For the observatory it found no win in
+   36, such as Nos. 3, 49 and 70. It wasn't exhaustive. The page deals any number, and could skip
+   those.
+2. **Should election risks be hidden after the last election?** In sessions 7 and 8 a card still
+   says "70% election risk", which may hurry a player into spending a favor that's safe.
+3. **Must a bill that passes always grow the treasury?** Its projects can cost more than it raises,
+   and it earns no favor from a sponsor who owes three already. Projects could be capped at its
+   revenue.
+4. **Should a project on the great work be refused if it leaves too little for the work?** It's
+   listed and accepted, so that the House can be sounded out, and the vote then waits for the
+   crowns.
+5. **Should sounding out the House keep the offers on the bill that it displaces?** They're
+   withdrawn, at no cost, and have to be made again.
+6. **Should a save that's been edited by hand be refused?** If its favors add up, it's played. So a
+   player can cheat, and a treasury near 2^63 makes a passing vote panic.
+
 ## How to play
 
 1. **Order the bills.** A session has four bills and three votes. Click a bill's name to take it up,
    or drag it. Pet causes pay mostly in favors, and taxes mostly in crowns.
-2. **Find a majority.** Each face shows how that member will vote, and each coin is a favor that they
-   owe you. Click a member, or use the whip's list, to call in a favor or attach a local project.
-   The arrow keys move along the benches.
+2. **Find a majority.** Each face shows how that member will vote, and each coin is a favor that
+   they owe you. Click a member, or use the whip's list, to call in a favor or attach a local
+   project. The arrow keys move along the benches.
 3. **Call the vote.** A bill that passes pays the treasury, and puts its sponsors in your debt.
 4. **Save for the great work.** Its picture fills with color as the crowns come in, and the coins
    marked ★ will sway its vote. Elections can take them away first.
@@ -31,8 +50,8 @@ and a parliament's number gives anyone the same first members and bills.
 These are proved about the code in site/src/rules, up to the moves of `Game` that the page calls.
 
 - **Members vote from their interests.** A member's score is the sum that **Rules** gives: what they
-  love, like and dislike, the bill's unpopularity, their party's mood, a project and a favor. Nothing
-  else counts. They vote aye above 0 and no below it.
+  love, like and dislike, the bill's unpopularity, their party's mood, a project and a favor.
+  Nothing else counts. They vote aye above 0 and no below it.
 - **A favor sways a member by exactly their limit.** Anyone who objects by more still votes no, and
   a favor never loses you a supporter. A member's name, interests and limit never change while they
   sit, whether at a vote or at an election.
@@ -40,36 +59,45 @@ These are proved about the code in site/src/rules, up to the moves of `Game` tha
 - **A favor vanishes if its giver loses office.** After an election, each lost seat has a newcomer,
   who owes nothing and doesn't have the name of anyone in the old House. Every other seat has the
   same member and the same debt. The list of losers has each lost seat once, with the member who sat
-  there. Who loses, and how often, is only tested.
+  there. A seat is lost exactly when its luck, which is drawn without a look at its member, is below
+  their stated risk. That the luck runs evenly from 0 to 99 is only tested.
 - **The account of favors adds up.** Every favor ever given is still owed, redeemed or lost. A vote
   counts just the favors that it called as redeemed, an election counts just what its losers owed as
   lost, and no other move changes either figure.
 - **A bill passes exactly when its ayes are more than half of the votes cast.** The forecast is of
   the bill or the great work that has the floor, in today's House and mood, with the offers that
   you've made. The vote that's held is the one that was forecast.
-- **Only a bill that passes pays.** The treasury changes by its revenue less the cost of its projects,
-  and is never negative. Each sponsor, and each member who got a project, owes one more favor for
-  each of those, up to three. A project meets its member's wish and makes their seat a step safer.
-  The choice of sponsors is only tested.
-- **An offer is accepted exactly when you can keep it,** within three projects to a bill, and you can
-  take it back until the vote. It's withdrawn when other business takes the floor. Making offers and
-  ordering the bills cost nothing.
+- **Only a bill that passes pays.** The treasury changes by its revenue less the cost of its
+  projects, and is never negative. Each sponsor, and each member who got a project, owes one more
+  favor for each of those, up to three. A project meets its member's wish and makes their seat a
+  step safer. The choice of sponsors is only tested.
+- **An offer is accepted exactly when** its favor is owed, its project is wanted, and the bill then
+  has at most three projects, which the treasury covers. The great work's own cost isn't counted
+  until its vote. You can take an offer back until the vote, and it's withdrawn when other business
+  takes the floor. Making offers and ordering the bills cost nothing.
 - **The calendar is kept.** A session has three votes, and its mood ends with it. Elections follow
-  sessions 2, 4 and 6, and the eighth is the last. You retire exactly when the great work has passed,
-  and it can go to a vote exactly when you can pay for it and its projects.
-- **The whip tells the truth.** The whip's list is worked out with everyone whom an offer would move,
-  and each lead has the right price and changes the vote as it says. The order paper's margins are
-  the real ones, and a ★ goes to just those whose favor would change their vote on the great work,
-  mood aside. The list's order, and the page's hiding of what you can't afford, are only tested.
+  sessions 2, 4 and 6, and the eighth is the last. You retire exactly when the great work has
+  passed, and it can go to a vote exactly when you can pay for it and its projects.
+- **The whip tells the truth.** The whip's list is worked out with every favor and project that
+  would move a member, beside what they've been offered already. Each lead has the right price,
+  changes the vote as it says, and leaves the rest of that member's offer alone. The order paper's
+  margins are the real ones, and a ★ goes to just those whose favor would change their vote on the
+  great work, mood aside. The list's order, and the page's hiding of projects that cost more than
+  the treasury holds, are only tested.
+
+Two more are about the whole page: the move that gives up a game, which **Start over** makes, is
+only made after you've said yes, and every save goes through one function. That this function
+changes only the game that its tab was showing, and that the ending's button clears only a finished
+one, are checked on every call.
 
 ### Where the proofs stop
 
-- They're about calls that return. Nothing proves that a move can't panic: the compiler checks the
-  remaining indexes, sums and ranges at run time, and the tests play whole careers.
+- They're about calls that return. Making an offer and ordering the business are proved not to
+  panic, but a vote and going on from one aren't. The compiler checks at run time that no count
+  overflows, and that the names and bills don't run out, and the tests play whole careers.
 - They take the tables of bills, works, projects and risks as given.
 - They start from any game that meets the claims on `Game` and `House`. A saved game is checked
-  against those as it's loaded, and isn't played if its favors don't add up. One that's been edited
-  by hand, and still adds up, is played.
+  against those as it's loaded, and isn't played if its favors don't add up.
 - No claim covers what the page draws and says, or which move a button makes.
 
 ### What's only tested
@@ -80,7 +108,9 @@ These are proved about the code in site/src/rules, up to the moves of `Game` tha
   sitting members share a name.
 - **The rest of the advice:** whether the great work is within reach, which favors it calls when
   it's brought up, the favors at risk, and those that a bill would earn.
-- **Saving,** two tabs at once, and the fit on a phone.
+- **Saving,** two tabs at once, and a tab that has slept through a save, whose next press only
+  brings it up to date.
+- **The fit on a phone,** and that whatever a tooltip says can be found with a keyboard.
 - **The balance.** A player who looks one vote ahead builds each work in at least 21 of the first 30
   parliaments, but nothing shows that every parliament can be won.
 
@@ -88,9 +118,9 @@ These are proved about the code in site/src/rules, up to the moves of `Game` tha
 
 - An abstention isn't a vote cast, and a tie falls. The Speaker has no vote.
 - A member can be asked for one favor on a bill, so that two can't be stacked to pass their limit.
-- A favor is spent even if the bill falls. A project is paid for only if it passes, but the money has
-  to be in the treasury beforehand. Every bill but the great work raises money, though its projects
-  can cost more than it raises.
+- A favor is spent even if the bill falls. A project is paid for only if it passes, but the money
+  has to be in the treasury beforehand. Every bill but the great work raises money, though its
+  projects can cost more than it raises.
 - Order matters: a bill that passes cheers one party and sours another for the session's next vote.
 - Offers belong to the bill on the floor, and are withdrawn if another takes its place.
 - The great work takes up one of a session's votes, and can be tried again if it falls.

@@ -42,7 +42,7 @@ test "starting over is no longer on offer once another tab has begun a new parli
   expect not one.is_visible("Climb out")
 }
 
-// Every control that makes a move, and a game in which it shows.
+// Each button that makes a move, and a game in which it shows.
 fn control_and_game() -> (List<Text>, Game) {
   var debate = Game(1, :lighthouse)
   debate.call_vote()

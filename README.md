@@ -12,25 +12,6 @@ Chromium.
     stet prove          # proves the claims
     stet release        # writes the site to site/dist
 
-## Open questions
-
-1. **Must every parliament be winnable?** A search of the first 1,000, which could see the elections
-   coming, won them all for the lighthouse and the viaduct. For the observatory it found no win in
-   36, such as Nos. 3, 49 and 70. It wasn't exhaustive. The page deals any number, and could skip
-   those.
-2. **Should election risks be hidden after the last election?** In sessions 7 and 8 a card still
-   says "70% election risk", which may hurry a player into spending a favor that's safe.
-3. **Must a bill that passes always grow the treasury?** Its projects can cost more than it raises,
-   and it earns no favor from a sponsor who owes three already. Projects could be capped at its
-   revenue.
-4. **Should a project on the great work be refused if it leaves too little for the work?** It's
-   listed and accepted, so that the House can be sounded out, and the vote then waits for the
-   crowns.
-5. **Should sounding out the House keep the offers on the bill that it displaces?** They're
-   withdrawn, at no cost, and have to be made again.
-6. **Should a save that's been edited by hand be refused?** If its favors add up, it's played. So a
-   player can cheat, and a treasury near 2^63 makes a passing vote panic.
-
 ## How to play
 
 1. **Order the bills.** A session has four bills and three votes. Click a bill's name to take it up,
@@ -44,6 +25,20 @@ Chromium.
 
 **Rules**, at the top of the page, has the rest. The game is saved in the browser after each move,
 and a parliament's number gives anyone the same first members and bills.
+
+### Sounding out the House
+
+When the great work takes the floor, the offers on the bill that it displaces are set aside. They
+come back when that same bill has the floor again, even after a reload. They're dropped, at no cost,
+if another bill comes to first place or a vote is held meanwhile. While they're set aside they sway
+nobody, and tie up no favor or crown. The great work's own offers are withdrawn when it leaves the
+floor.
+
+### Limits
+
+- No parliament is promised to be winnable, and none is skipped.
+- A save that's been edited by hand is its editor's affair. If its favors add up, it's played, and a
+  treasury near 2^63 makes a passing vote panic.
 
 ## The rules that it keeps
 
@@ -122,7 +117,8 @@ one, are checked on every call.
   has to be in the treasury beforehand. Every bill but the great work raises money, though its
   projects can cost more than it raises.
 - Order matters: a bill that passes cheers one party and sours another for the session's next vote.
-- Offers belong to the bill on the floor, and are withdrawn if another takes its place.
+- Offers belong to the bill on the floor, and are withdrawn if another bill takes its place.
+- A project on the great work is accepted even if the vote must then wait for crowns.
 - The great work takes up one of a session's votes, and can be tried again if it falls.
 - An election's luck comes from the parliament's number, so reloading doesn't change it.
 

@@ -1,5 +1,6 @@
-import test_tabs { css, open_tab, wait }
-import ./playing { drift, fortune_of, take_the_chair }
+import test_tabs { BrowserTab, css, open_tab, wait }
+import ./playing { drift, fortune_of, save_of, take_the_chair }
+import ./rules/game { Game }
 
 with test_tabs
 
@@ -47,6 +48,54 @@ test "a Speaker who only calls the votes is Speaker for life" {
   expect tab.has_text(css(".story"), "on paper, {60 - treasury} crowns short.")
   tab.click("Get dragged back in")
   expect tab.is_visible("Take the chair, I suppose")
+}
+
+// Parliament No. 1 at each press of the main button, from the start to the ending.
+fn idle_career() -> List<Game> {
+  var game = Game(1, :lighthouse), steps = List<Game>()
+  loop {
+    steps.push(game)
+    if game.stage is :stuck { return steps }
+    if game.stage is :debate { game.call_vote() } else { game.proceed() }
+  }
+}
+
+fn speaks_of_risk(tab: BrowserTab, selector: Str) -> Bool {
+  text = tab.texts(css(selector)).join(" ").lower_ascii()
+  ["risk", "%", "safe", "shaky", "perilous"].any(word => text.contains(word))
+}
+
+test "the page speaks of a seat's risk exactly while an election is still to come" {
+  set_time_limit(120s)
+  steps = idle_career()
+  tab = open_tab("/")
+
+  // These are the first election and a debate before it, every step from the last vote of session 6
+  // to the first result of session 7, and then session 8 and the ending.
+  for presses in [2, 12, 36, 37, 38, 39, 40, 45, 51] {
+    game = steps[presses]
+    is_ahead = steps[presses + 1..].any(later => later.stage is :election(_))
+    tab.store(:local, "chair", save_of(game))
+
+    if game.stage is (:debate | :result(_)) {
+      expect speaks_of_risk(tab, ".member") == is_ahead
+      expect tab.is_visible("No more elections") == not is_ahead
+    }
+
+    if game.stage is :debate {
+      tab.click(css("[role=tab]:nth-child(2)"))
+      expect tab.count(css(".lead")) > 0 and speaks_of_risk(tab, ".whip") == is_ahead
+    }
+
+    tab.click("Members")
+    expect speaks_of_risk(tab, "dialog") == is_ahead
+    if not is_ahead {
+      expect not speaks_of_risk(tab, ".page")
+      expect tab.count(css(".at-risk, [class*=footing]")) == 0
+    }
+
+    tab.click("Close")
+  }
 }
 
 test "every screen fits a phone, and the vote can be called from the foot of the page" {

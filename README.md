@@ -120,6 +120,7 @@ one, are checked on every call.
 - Offers belong to the bill on the floor, and are withdrawn if another bill takes its place.
 - A project on the great work is accepted even if the vote must then wait for crowns.
 - The great work takes up one of a session's votes, and can be tried again if it falls.
+- Once the last election has been held, a card says "No more elections", and no risk is shown.
 - An election's luck comes from the parliament's number, so reloading doesn't change it.
 
 ## The code

@@ -298,6 +298,14 @@ pub fn ends_in_election(session: Int) -> Bool {
   session % 2 == 0 and session < session_count
 }
 
+// On election night, that session's election has been held already.
+pub fn Game.is_election_ahead(self) -> Bool {
+  claim result == (@session < 6 or (@session == 6 and @stage is not :election(_)))
+
+  first = @session + Int(@stage is :election(_))
+  any session in first..=session_count { ends_in_election(session) }
+}
+
 // Goes on from the result of a vote or an election to whatever comes next.
 pub fn Game.proceed(edit self) {
   spec before = old self

@@ -22,9 +22,13 @@ pub view MemberCard(game: Game, division: Division, seat: Seat) {
       <div>
         <h2>{member.name}</h2>
         <p>"Member for {constituency(seat)}"</p>
-        <p class="footing-{member.footing.name}">
-          "{member.footing.label} seat: {member.footing.risk}% election risk"
-        </p>
+        if game.is_election_ahead() {
+          <p class="footing-{member.footing.name}">
+            "{member.footing.label} seat: {member.footing.risk}% election risk"
+          </p>
+        } else {
+          <p>"No more elections"</p>
+        }
       </div>
     </header>
     <p class="tags">

@@ -48,7 +48,13 @@ pub view Roster(game: Game, on.close) {
     column("sways_work", "Great work", width: 120),
     column("favors", "Owes", width: 90, numeric: true),
     column("limit", "Limit", width: 85, numeric: true),
-    column("risk", "Election risk", width: 130, numeric: true),
+    column(
+      "risk",
+      "Election risk",
+      hidden: not game.is_election_ahead(),
+      width: 130,
+      numeric: true,
+    ),
     column("wish", "Wants", width: 160),
   ]
   live table = data_table.table(

@@ -26,7 +26,7 @@ pub view StandingOrders(on.close) {
         "Attach up to three to a bill, for +2 with each member. You pay only if it passes. The member then owes you a favor, and their seat is a step safer. Each member can have one between elections."
       </Order>
       <Order title="Elections">
-        "They follow sessions 2, 4 and 6. Each member’s card gives their risk of losing. A loser’s favors vanish, so spend those first, or steady the seat with a project. Every risk is drawn afresh afterward."
+        "They follow sessions 2, 4 and 6. Until the last has been held, each member’s card gives their risk of losing. A loser’s favors vanish, so spend those first, or steady the seat with a project. Every risk is drawn afresh afterward."
       </Order>
     </ol>
   </Sheet>

@@ -3,7 +3,6 @@ import widgets/tabs
 import ../attention
 import ../rules/division { Division }
 import ../rules/game { Game, max_projects }
-import ../rules/members { Member }
 import ../rules/voting { Offer }
 import ../rules/whip { Lead, leads, matters_to_work }
 import ../speaker
@@ -68,15 +67,16 @@ view LeadButton(game: Game, lead: Lead) {
           " ★"
         </span>
       }
-      <small>{terms(member, lead)}</small>
+      <small>{terms(game, lead)}</small>
     </span>
     <span class="change vote-{lead.to.name}">"{lead.from.label} → "<b>{lead.to.label}</b></span>
   </button>
 }
 
-fn terms(member: Member, lead: Lead) -> Text {
+fn terms(game: Game, lead: Lead) -> Text {
+  member = game.house.members[lead.seat]
   price = if lead.offer.project { crowns(lead.cost) } else { "Owes {member.favors}" }
-  "{price} · {member.footing.label} seat"
+  if game.is_election_ahead() { "{price} · {member.footing.label} seat" } else { price }
 }
 
 fn stake(division: Division) -> Text {

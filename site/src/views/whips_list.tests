@@ -3,6 +3,7 @@ import ../playing { count_of, drift, resume, take_the_chair }
 import ../rules/game { game_with }
 import ../rules/house { House }
 import ../rules/samples { farmer }
+import ../rules/members { Member }
 
 with test_tabs
 

@@ -5,9 +5,9 @@ import json
 import test_tabs { BrowserTab, css, open_tab }
 import ./rules/game { Game }
 
-pub fn take_the_chair() -> BrowserTab {
+pub fn take_the_chair(parliament: Int = 1) -> BrowserTab {
   tab = open_tab("/")
-  tab.type("Parliament No.", "1")
+  tab.type("Parliament No.", "{parliament}")
   tab.click("Take the chair, I suppose")
   tab
 }

@@ -1,5 +1,5 @@
 import test_tabs { css }
-import ../playing { count_of, fortune_of, length_of, resume, take_the_chair }
+import ../playing { count_of, drift, fortune_of, length_of, resume, take_the_chair }
 import ../rules/bills { Work }
 import ../rules/strategy { career }
 
@@ -57,4 +57,32 @@ test "the savings bar and the picture agree, before and after any vote" {
   } else {
     expect game.is_work_passed()
   }
+}
+
+test "a debtor whom the mood has brought within reach has a star while the work has the floor" {
+  tab = take_the_chair(parliament: 2)
+  drift(tab, 2)
+  zelda = ".seat[aria-label^='Zelda Crake']"
+  tab.click("Sound out the House")
+  expect tab.texts(css("{zelda} .score")) == ["+3"]
+  expect tab.has_text(css(".leads"), "Zelda Crake ★")
+  expect tab.is_visible("A favor marked ★ sways this vote. You hold 3.")
+
+  tab.click("Back to the order paper")
+  expect not tab.has_text(css(".leads"), "Zelda Crake ★")
+  expect tab.count(css("{zelda} .coin")) == 1 and tab.count(css("{zelda} .star")) == 0
+  expect tab.is_visible("A favor marked ★ sways this vote. You hold 2.")
+}
+
+test "a debtor whom the mood has won over has no star while the work has the floor" {
+  tab = take_the_chair(parliament: 2)
+  drift(tab, 4)
+  abel = ".seat[aria-label^='Abel Ibbot']"
+  expect tab.count(css("{abel} .star")) == 1
+  expect tab.is_visible("A favor marked ★ sways this vote. You hold 4.")
+
+  tab.click("Sound out the House")
+  expect tab.texts(css("{abel}:not(.called) .score")) == ["+1"]
+  expect tab.count(css("{abel} .star")) == 0
+  expect tab.is_visible("A favor marked ★ sways this vote. You hold 3.")
 }

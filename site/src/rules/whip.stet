@@ -5,7 +5,7 @@ import ./division { Business, Division }
 import ./game { Game }
 import ./house { Deal, Seat, all_seats, can_accept, no_deal, price, seat_count }
 import ./members { Member, max_favors }
-import ./voting { Mood, Motion, Offer, Vote, count, opinion, vote_for }
+import ./voting { Mood, Motion, Offer, Vote, count, opinion, stated_score, vote_for }
 
 // A way to change one member's vote, on top of whatever else they've been offered. The cost is in
 // crowns.
@@ -112,13 +112,49 @@ pub fn leads(division: Division) -> List<Lead> {
   )
 }
 
-// Whether a favor from this member would change their vote on the great work.
+// Whether a favor from this member would change their vote on the great work, mood aside.
 pub fn matters_to_work(game: Game, member: Member) -> Bool {
   spec motion = Motion { helps: game.work.helps, hurts: game.work.hurts, burden: 2 }
   spec asked = vote_for(opinion(member, motion, Offer { favor: true }))
   claim result == (asked != vote_for(opinion(member, motion, Offer {})))
 
   swing(member, Business.work(game.work).motion(none), Offer { favor: true }) > 0
+}
+
+// While the great work has the floor, a ★ follows that vote as it stands, with the mood and any
+// project that's on offer. At other times it leaves both aside.
+pub fn has_star(game: Game, seat: Seat) -> Bool {
+  spec mood = if game.is_work_on_floor { game.mood } else { none }
+  spec project = game.is_work_on_floor and game.deal[seat].project
+  spec motion = Motion { helps: game.work.helps, hurts: game.work.hurts, burden: 2, mood }
+  spec asked = stated_score(game.house.members[seat], motion, Offer { favor: true, project })
+  spec unasked = stated_score(game.house.members[seat], motion, Offer { favor: false, project })
+  claim result == (vote_for(asked) != vote_for(unasked))
+
+  matters_to_work(game, game.house.members[seat])
+}
+
+// A favor that's been called is still held until the vote.
+pub fn stars_held(game: Game) -> Int {
+  claim result == range_list(0, seat_count).count(seat => {
+    game.house.members[seat].favors > 0 and has_star(game, seat)
+  })
+
+  all_seats().count(seat => game.house.members[seat].favors > 0 and has_star(game, seat))
+}
+
+// How a member would vote if the Speaker called in their favor, or took it back.
+spec fn vote_with_favor(game: Game, seat: Seat, favor: Bool) -> Vote {
+  var tried = copy game
+  tried.make_offer(seat, Offer { ..game.deal[seat], favor })
+  vote_for(tried.forecast().opinions()[seat])
+}
+
+// On the great work's own vote, no starred favor is wasted, and no useful one goes unmarked.
+pub proof fn a_star_changes_the_vote(game: Game, seat: Seat) {
+  require game.stage is :debate and game.is_work_on_floor and game.house.members[seat].favors > 0
+  claim has_star(game, seat)
+    == (vote_with_favor(game, seat, true) != vote_with_favor(game, seat, false))
 }
 
 // How the great work would fare, in no particular mood, if every favor that helps were called in.

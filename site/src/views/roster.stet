@@ -4,7 +4,7 @@ import extra/data_table { column }
 import ../attention
 import ../rules/game { Game }
 import ../rules/house { Seat, all_seats }
-import ../rules/whip { matters_to_work }
+import ../rules/whip { has_star }
 import ./sheet { Sheet }
 
 data Entry {
@@ -32,7 +32,7 @@ fn entry_for(game: Game, seat: Seat) -> Entry {
     dislikes: member.dislikes.label,
     favors: member.favors,
     limit: member.limit,
-    sways_work: matters_to_work(game, member),
+    sways_work: has_star(game, seat),
     risk: member.footing.risk,
     wish: member.wish?.label else "nothing more",
   }

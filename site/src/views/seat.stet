@@ -5,7 +5,7 @@ import ../rules/division { Division }
 import ../rules/game { Game, ends_in_election }
 import ../rules/members { max_favors }
 import ../rules/voting { vote_for }
-import ../rules/whip { matters_to_work }
+import ../rules/whip { has_star }
 import ../seating { Place }
 import ../words { favors, signed }
 import ./portrait { Portrait }
@@ -57,7 +57,7 @@ view Coins(game: Game, place: Place) {
   for coin in reverse 0..held {
     <circle class="coin" cx="29" cy={12 - 15 * coin} r="10.5"/>
   }
-  if held > 0 and matters_to_work(game, game.house.members[place.seat]) {
+  if held > 0 and has_star(game, place.seat) {
     <path class="star" d="M29 4.5 L33.4 18 L21.9 9.7 H36.1 L24.6 18Z"/>
   }
 }

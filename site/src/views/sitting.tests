@@ -2,7 +2,9 @@
 // page alone, as a player would, and call none of the rules.
 import test_tabs { BrowserTab, css }
 import ../playing { count_of, resume }
+import ../rules/house { all_seats }
 import ../rules/strategy { career }
+import ../rules/voting { Offer }
 
 with test_tabs
 
@@ -81,4 +83,43 @@ test "every vote follows from the interests and the limit that the page shows" {
 
   // Favors were called from members with several different limits.
   expect limits.size >= 3
+}
+
+fn vote_of(tab: BrowserTab, seat: Int) -> Int {
+  number_in(tab.texts(css("#seat-{seat} .score"))[0]).clamp(-1, 1)
+}
+
+test "while the work has the floor, a debtor has a star wherever they're shown, if their favor counts" {
+  set_time_limit(120s)
+  var game =
+    career(2, :observatory, it => it.session >= 4 and it.mood is not none and it.stage is :debate)
+  members = copy game.house.members
+  debtors = all_seats().filter(seat => members[seat].favors > 0)
+  game.move_work(true)
+  for seat in debtors { game.make_offer(seat, Offer { project: true }) }
+  expect game.forecast().projects() == 3
+  tab = resume(game)
+  promised = tab.texts(css(".goal b"))
+
+  var swayed = List<Text>()
+  for seat in debtors {
+    (unasked, stars) = (vote_of(tab, seat), tab.count(css("#seat-{seat} .star")))
+    tab.click(css("#seat-{seat}"))
+    tab.click(css(".call"))
+    is_swayed = vote_of(tab, seat) != unasked
+    expect stars == Int(is_swayed) and tab.count(css("#seat-{seat} .star")) == Int(is_swayed)
+    if is_swayed { swayed.push(members[seat].name) }
+  }
+
+  expect 0 < swayed.size < debtors.size
+  expect tab.is_visible("A favor marked ★ sways this vote. You hold {swayed.size}.")
+  expect tab.texts(css(".goal b")) == promised
+  expect tab.texts(css(".lead b:has(+ .starred)")).sorted() == swayed.sorted()
+
+  tab.click("Members")
+  rows = tab.texts(css("dialog tbody tr"))
+  for seat in debtors {
+    row = rows.first_where(it => it.contains(members[seat].name)) else panic("a debtor is listed")
+    expect row.contains("★") == swayed.has(members[seat].name)
+  }
 }

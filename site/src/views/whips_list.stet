@@ -4,7 +4,7 @@ import ../attention
 import ../rules/division { Division }
 import ../rules/game { Game, max_projects }
 import ../rules/voting { Offer }
-import ../rules/whip { Lead, leads, matters_to_work }
+import ../rules/whip { Lead, has_star, leads }
 import ../speaker
 import ../words { crowns, favors }
 import ./portrait { Cameo }
@@ -62,7 +62,7 @@ view LeadButton(game: Game, lead: Lead) {
     <Cameo member={member} vote={if is_taken { lead.to } else { lead.from }}/>
     <span>
       <b>{member.name}</b>
-      if matters_to_work(game, member) {
+      if has_star(game, lead.seat) {
         <span class="starred" data-tip="Their favor would sway the vote on your great work">
           " ★"
         </span>

@@ -1,6 +1,6 @@
 // How near the great work is, in crowns and in promised votes.
 import ../rules/game { Game }
-import ../rules/whip { promises }
+import ../rules/whip { promises, stars_held }
 import ../speaker
 import ./parts { InterestChip }
 
@@ -8,8 +8,7 @@ pub view WorkPanel(game: Game) {
   if game.is_work_passed() { return }
 
   work = game.work
-  promised = promises(game)
-  tally = promised.tally()
+  tally = promises(game).tally()
 
   <section class="paper work" aria-label="Great work">
     <header class="panel-title"><h2>"The {work.title}"</h2></header>
@@ -26,7 +25,7 @@ pub view WorkPanel(game: Game) {
       <span class="vote-aye" style.flex-grow={tally.ayes}></span>
       <span class="vote-no" style.flex-grow={tally.noes}></span>
     </div>
-    <p class="hint">"A favor marked ★ sways this vote. You hold {promised.favors_called()}."</p>
+    <p class="hint">"A favor marked ★ sways this vote. You hold {stars_held(game)}."</p>
     <button
       class="toggle"
       aria-pressed={game.is_work_on_floor}

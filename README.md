@@ -76,9 +76,11 @@ These are proved about the code in site/src/rules, up to the moves of `Game` tha
 - **The whip tells the truth.** The whip's list is worked out with every favor and project that
   would move a member, beside what they've been offered already. Each lead has the right price,
   changes the vote as it says, and leaves the rest of that member's offer alone. The order paper's
-  margins are the real ones, and a ★ goes to just those whose favor would change their vote on the
-  great work, mood aside. The list's order, and the page's hiding of projects that cost more than
+  margins are the real ones. The list's order, and the page's hiding of projects that cost more than
   the treasury holds, are only tested.
+- **A ★ goes to just those whose favor would change their vote on the great work.** While the work
+  has the floor, that's the vote as it stands, with the mood and any project on offer. At other
+  times it's mood aside, as "Promised" always is. "You hold" counts the debtors who have a ★.
 
 Two more are about the whole page: the move that gives up a game, which **Start over** makes, is
 only made after you've said yes, and every save goes through one function. That this function

@@ -131,7 +131,9 @@ pub fn has_star(game: Game, seat: Seat) -> Bool {
   spec unasked = stated_score(game.house.members[seat], motion, Offer { favor: false, project })
   claim result == (vote_for(asked) != vote_for(unasked))
 
-  matters_to_work(game, game.house.members[seat])
+  member = game.house.members[seat]
+  if not game.is_work_on_floor { return matters_to_work(game, member) }
+  added_swing(member, game.business().motion(game.mood), game.deal[seat], Offer { favor: true }) > 0
 }
 
 // A favor that's been called is still held until the vote.

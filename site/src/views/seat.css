@@ -24,6 +24,10 @@
 
 @keyframes tremble { 4%, 12% { translate: -2px } 8%, 16% { translate: 2px } 20% { translate: 0 } }
 .star { fill: #5a3a00 }
+
+/* A favor that's been called for the great work keeps its star, though its coin has gone. */
+.star.bare { fill: var(--gold); stroke: var(--night); stroke-width: 4; paint-order: stroke }
+
 .prospect { fill: #1b1826cc; stroke: var(--gold); stroke-width: 2; stroke-dasharray: 4 3 }
 .project { fill: var(--paper); stroke: var(--ink); stroke-width: 1.5 }
 .hammer { color: var(--ink); font-size: 18px }

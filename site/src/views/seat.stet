@@ -49,6 +49,7 @@ pub view SeatedMember(game: Game, division: Division, place: Place, score: Int) 
 view Coins(game: Game, place: Place) {
   offer = game.deal[place.seat]
   held = game.house.members[place.seat].favors - Int(offer.favor)
+  is_called_for_work = game.is_work_on_floor and offer.favor
   is_sponsor = game.stage is :debate and game.business().sponsors().has(place.seat)
 
   for coin in held..min(held + Int(is_sponsor) + Int(offer.project), max_favors) {
@@ -57,7 +58,7 @@ view Coins(game: Game, place: Place) {
   for coin in reverse 0..held {
     <circle class="coin" cx="29" cy={12 - 15 * coin} r="10.5"/>
   }
-  if held > 0 and has_star(game, place.seat) {
-    <path class="star" d="M29 4.5 L33.4 18 L21.9 9.7 H36.1 L24.6 18Z"/>
+  if (held > 0 or is_called_for_work) and has_star(game, place.seat) {
+    <path class="star" class.bare={held == 0} d="M29 4.5 L33.4 18 L21.9 9.7 H36.1 L24.6 18Z"/>
   }
 }

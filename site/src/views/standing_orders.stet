@@ -5,7 +5,7 @@ pub view StandingOrders(on.close) {
   <Sheet title="Standing orders" on.close={on.close()}>
     <ol class="orders">
       <Order title="Getting out">
-        "Pay for your great work and pass it within eight sessions. Nearly everyone is against it, so save favors as well as crowns. Those marked ★ will change a vote on it."
+        "Pay for your great work and pass it within eight sessions. Nearly everyone is against it, so save favors as well as crowns. Those marked ★ will change a vote on it. While it has the floor, the stars follow that vote as it stands, with the mood and any projects. At other times they leave the mood aside."
       </Order>
       <Order title="How members vote">
         "A bill scores +2 with a member if it helps what they love, +1 for what they like and −1 for what they dislike. Hurting an interest scores the opposite. A tax loses 1 with everyone, and the great work loses 2. Above 0 they vote aye, below 0 they vote no, and at 0 they abstain."

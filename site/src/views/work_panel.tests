@@ -72,6 +72,8 @@ test "a debtor whom the mood has brought within reach has a star while the work 
   expect not tab.has_text(css(".leads"), "Zelda Crake ★")
   expect tab.count(css("{zelda} .coin")) == 1 and tab.count(css("{zelda} .star")) == 0
   expect tab.is_visible("A favor marked ★ sways this vote. You hold 2.")
+  tab.click("Rules")
+  expect tab.has_text(css("dialog"), "At other times they leave the mood aside.")
 }
 
 test "a debtor whom the mood has won over has no star while the work has the floor" {

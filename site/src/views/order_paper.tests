@@ -23,6 +23,34 @@ test "a bill is given the floor by a click, or by dragging it to the top" {
   expect count_of(tab) == "18 aye, 17 no, 5 abstaining"
 }
 
+test "a bill that's moved to the top takes the floor from the great work" {
+  tab = take_the_chair()
+  tab.click("Sound out the House")
+  if each(true, false) {
+    tab.drag(css(".order-paper li:nth-child(4) .prize"), css(".order-paper h2"))
+  } else {
+    tab.focus("Move Beard Tax")
+    for key in ["space", "up", "up", "up", "space"] { tab.press(key) }
+  }
+
+  expect tab.texts(css(".listing button"))[0] == "Beard Tax"
+  expect tab.texts(css(".business h2")) == ["The Beard Tax"]
+  expect count_of(tab) == "9 aye, 22 no, 9 abstaining"
+}
+
+test "other moves leave the great work on the floor" {
+  tab = take_the_chair()
+  tab.click("Sound out the House")
+  (handle, key, second) = each(
+    ("Move Encyclopedias as Ballast Bill", "up", "Encyclopedias as Ballast Bill"),
+    ("Move Sober Regattas Bill", "down", "Sober Regattas Bill"),
+  )
+  tab.focus(handle)
+  for step in ["space", key, "space"] { tab.press(step) }
+  expect tab.texts(css(".listing button"))[1] == second
+  expect count_of(tab) == "5 aye, 27 no, 8 abstaining"
+}
+
 test "each bill and the great work show whom they help and hurt" {
   tab = take_the_chair()
   expect tab.texts(css(".listing .tag"))

@@ -138,15 +138,19 @@ pub fn Game.move_bill(edit self, bill: Bill, place: Size) {
   claim never panics
   spec can_move =
     old (@stage is :debate and place < @paper.size and @paper.any(it => it.bill == bill))
-  claim is_permutation(@paper, old @paper) and @is_work_on_floor == old @is_work_on_floor
+  claim is_permutation(@paper, old @paper)
   claim if can_move { @paper[place].bill == bill } else { self == old self }
+
+  // A bill that's put first has the floor. Other moves leave the great work where it is.
+  claim if can_move { @is_work_on_floor == (old @is_work_on_floor and place != 0) }
 
   // The other bills keep their order.
   claim if can_move and old @paper.find_where(it => it.bill == bill) is some(was) {
     @paper.without(place) == old @paper.without(was)
   }
 
-  claim if @is_work_on_floor or @paper[0].bill == old @paper[0].bill {
+  claim if @is_work_on_floor
+      or (not old @is_work_on_floor and @paper[0].bill == old @paper[0].bill) {
     @deal == old @deal
   } else {
     @deal == no_deal()

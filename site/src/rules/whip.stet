@@ -138,9 +138,8 @@ pub fn has_star(game: Game, seat: Seat) -> Bool {
 
 // A favor that's been called is still held until the vote.
 pub fn stars_held(game: Game) -> Int {
-  claim result == range_list(0, seat_count).count(seat => {
-    game.house.members[seat].favors > 0 and has_star(game, seat)
-  })
+  claim result == range_list(0, seat_count)
+    .count(seat => { game.house.members[seat].favors > 0 and has_star(game, seat) })
 
   all_seats().count(seat => game.house.members[seat].favors > 0 and has_star(game, seat))
 }

@@ -15,7 +15,8 @@ Chromium.
 ## How to play
 
 1. **Order the bills.** A session has four bills and three votes. Click a bill's name to take it up,
-   or drag it. Pet causes pay mostly in favors, and taxes mostly in crowns.
+   or drag it to the top. Either displaces the great work, and other moves don't. Pet causes pay
+   mostly in favors, and taxes mostly in crowns.
 2. **Find a majority.** Each face shows how that member will vote, and each coin is a favor that
    they owe you. Click a member, or use the whip's list, to call in a favor or attach a local
    project. The arrow keys move along the benches.

@@ -36,13 +36,6 @@ fn play(move: pure fn(edit Game)) {
 
 pub fn move_bill(bill: Bill, place: Size) { play(game => game.move_bill(bill, place)) }
 
-pub fn take_up(bill: Bill) {
-  play(game => {
-    game.move_work(false)
-    game.move_bill(bill, 0)
-  })
-}
-
 pub fn bring_up_work() { play(game => whip.bring_up_work(edit game)) }
 
 pub fn shelve_work() { play(game => game.move_work(false)) }

@@ -162,6 +162,7 @@ pub fn Game.move_bill(edit self, bill: Bill, place: Size) {
   moved = @paper.remove(from)
   @paper.insert(place, moved)
   if @paper[0].bill != first and not @is_work_on_floor { @deal = no_deal() }
+  if place == 0 { @move_work(false) }
 }
 
 // Gives the floor to the great work, or back to the order paper. It can be put there before it's

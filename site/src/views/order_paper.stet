@@ -35,7 +35,11 @@ view Listing(game: Game, proposal: Proposal) {
   place = (game.paper.find(proposal) else 0) + Int(game.is_work_on_floor)
 
   <div class="listing" class.on-floor={has_floor} class.unreached={place >= game.votes_left}>
-    <button class="plain" aria-label="Take up the {bill.title}" on.click={speaker.take_up(bill)}>
+    <button
+      class="plain"
+      aria-label="Take up the {bill.title}"
+      on.click={speaker.move_bill(bill, 0)}
+    >
       {bill.title}
     </button>
     <p class="tags">

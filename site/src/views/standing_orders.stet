@@ -14,7 +14,7 @@ pub view StandingOrders(on.close) {
         "A bill needs more than half of the votes cast. Abstentions aren’t cast, and a tie falls. The count that you see is exactly what will happen."
       </Order>
       <Order title="The order of bills">
-        "A session has four bills and three votes. Click a bill’s name to take it up, or drag it. When a bill passes, the party that it helped gets +1 on the session’s next vote, and the party that it hurt gets −1. Beside each bill are its ayes less its noes, with nothing on offer: “now” if you take it up now, and “next” if the bill on the floor passes first."
+        "A session has four bills and three votes. Click a bill’s name to take it up, or drag it to the top. When a bill passes, the party that it helped gets +1 on the session’s next vote, and the party that it hurt gets −1. Beside each bill are its ayes less its noes, with nothing on offer: “now” if you take it up now, and “next” if the bill on the floor passes first."
       </Order>
       <Order title="Earning favors">
         "When a bill passes, each of its sponsors owes you a favor. Dotted coins show who they are. Nobody owes more than three."

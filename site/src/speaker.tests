@@ -1,3 +1,4 @@
+import json
 import test_tabs { css, open_tab }
 import ./playing { count_of, drift, fortune_of, resume, save_of, take_the_chair }
 import ./rules/strategy { career }
@@ -12,6 +13,22 @@ test "a half-made deal survives a reload, and a spent favor stays spent" {
   tab.click("Call the vote")
   tab.reload()
   expect tab.is_visible("Next bill") and fortune_of(tab) == ["6", "4"]
+}
+
+test "a game that was saved before offers could be set aside still opens" {
+  var game = Game(1, :lighthouse)
+  game.move_work(each(false, true))
+  game.make_offer(2, Offer { favor: true })
+  older = save_of(game).replace("\"set_aside\":{json.encode(game.set_aside)},", "")
+  expect not older.contains("set_aside")
+
+  tab = open_tab("/")
+  tab.store(:local, "chair", older)
+  tab.reload()
+  expect tab.is_visible("At stake: 1 favor, 0 of 3 projects, 0 crowns")
+  tab.click("Take up the Sober Regattas Bill")
+  expect count_of(tab) == "20 aye, 17 no, 3 abstaining"
+  expect tab.count(css(".called")) == Int(not game.is_work_on_floor)
 }
 
 test "two tabs can't spend the same favor" {

@@ -34,6 +34,8 @@ pub type Game {
   pub readonly paper: List<Proposal>,
   pub readonly deal: Deal,
   pub readonly is_work_on_floor: Bool = false,
+  // The offers on the first bill, while the great work has the floor in its place.
+  pub readonly set_aside: Deal = no_deal(),
   pub readonly treasury: Int = 0,
   pub readonly session: Session = 1,
   pub readonly votes_left: VotesLeft = votes_per_session,
@@ -45,6 +47,11 @@ pub type Game {
   claim @house.can_honor(@deal)
   claim 0 <= @house.cost_of(@deal) <= @treasury
   claim @deal.count(offer => offer.project) <= max_projects
+  // Offers that are set aside can still be kept when they come back, and never outlast a vote.
+  claim @house.can_honor(@set_aside)
+  claim 0 <= @house.cost_of(@set_aside) <= @treasury
+  claim @set_aside.count(offer => offer.project) <= max_projects
+  claim (@is_work_on_floor and @stage is :debate) or @set_aside == no_deal()
   claim @paper.size > @votes_left
   claim if @stage is :debate { @votes_left > 0 } else { @deal == no_deal() }
   // These hold for any move that's added later, too. Only a vote moves a crown, and getting ready
@@ -133,7 +140,11 @@ pub fn Game.make_offer(edit self, seat: Seat, offer: Offer) {
   if @refusal(seat, offer) is none { @deal[seat] = offer }
 }
 
-// A deal is made for one bill, so it's dropped if another takes the floor.
+spec fn Game.offers_on_first_bill(self) -> Deal {
+  if @is_work_on_floor { @set_aside } else { @deal }
+}
+
+// A deal is made for one bill, so it's dropped if another comes to first place.
 pub fn Game.move_bill(edit self, bill: Bill, place: Size) {
   claim never panics
   spec can_move =
@@ -149,19 +160,23 @@ pub fn Game.move_bill(edit self, bill: Bill, place: Size) {
     @paper.without(place) == old @paper.without(was)
   }
 
-  claim if @is_work_on_floor
-      or (not old @is_work_on_floor and @paper[0].bill == old @paper[0].bill) {
-    @deal == old @deal
+  claim if @paper[0].bill == old @paper[0].bill {
+    @offers_on_first_bill() == old @offers_on_first_bill()
   } else {
-    @deal == no_deal()
+    @offers_on_first_bill() == no_deal()
   }
+
+  claim if @is_work_on_floor { @deal == old @deal }
 
   if @stage is not :debate or place >= @paper.size { return }
   from = @paper.find_where(proposal => proposal.bill == bill) else return
   first = @paper[0].bill
   moved = @paper.remove(from)
   @paper.insert(place, moved)
-  if @paper[0].bill != first and not @is_work_on_floor { @deal = no_deal() }
+  if @paper[0].bill != first {
+    if @is_work_on_floor { @set_aside = no_deal() } else { @deal = no_deal() }
+  }
+
   if place == 0 { @move_work(false) }
 }
 
@@ -171,15 +186,19 @@ pub fn Game.move_work(edit self, is_on_floor: Bool) {
   claim never panics
   claim @paper == old @paper
   claim if @stage is :debate { @is_work_on_floor == is_on_floor }
-  claim if @is_work_on_floor == old @is_work_on_floor {
-    self == old self
-  } else {
-    @deal == no_deal()
-  }
+  claim if @is_work_on_floor == old @is_work_on_floor { self == old self }
+
+  // The bill keeps its offers, and the great work starts with none each time.
+  claim @offers_on_first_bill() == old @offers_on_first_bill()
+  claim if @is_work_on_floor and not old @is_work_on_floor { @deal == no_deal() }
 
   if @stage is not :debate or @is_work_on_floor == is_on_floor { return }
   @is_work_on_floor = is_on_floor
-  @deal = no_deal()
+  if is_on_floor {
+    @set_aside = replace(edit @deal, no_deal())
+  } else {
+    @deal = replace(edit @set_aside, no_deal())
+  }
 }
 
 // The crowns that have to be found before the vote can be called.
@@ -282,6 +301,7 @@ pub fn Game.call_vote(edit self) {
   if not @is_work_on_floor { _ = @paper.remove(0) }
   @is_work_on_floor = false
   @deal = no_deal()
+  @set_aside = no_deal()
   @votes_left -= 1
   @stage = :result(division)
 }

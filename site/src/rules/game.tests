@@ -68,6 +68,47 @@ test "a deal lasts only while its bill has the floor" {
   expect game.deal == no_deal()
 }
 
+// The great work has the floor, and a favor and a project on the Sheep Bill are set aside.
+fn sounding_game(treasury: Int) -> Game {
+  var game = divided_game(treasury: treasury)
+  game.make_offer(20, Offer { favor: true, project: true })
+  game.move_work(true)
+  game
+}
+
+test "offers that are set aside come back with their bill, and the great work's don't" {
+  var game = sounding_game(3)
+  expect game.deal == no_deal()
+
+  // The three crowns aren't tied up, so they can be offered to someone else.
+  game.make_offer(21, Offer { favor: true, project: true })
+  game.move_bill(:lunch, 1)
+  expect game.deal[21].project
+
+  if each(true, false) { game.move_work(false) } else { game.move_bill(:sheep, 0) }
+  expect game.deal[20] == Offer { favor: true, project: true } and game.deal[21] == Offer {}
+  game.move_work(true)
+  expect game.deal == no_deal()
+}
+
+test "offers that are set aside are dropped once another bill has come to first place" {
+  var game = sounding_game(3)
+  (bill, place) = each((Bill.sheep, Size(1)), (Bill.hens, Size(0)))
+  game.move_bill(bill, place)
+  game.move_bill(:sheep, 0)
+  expect game == divided_game(treasury: 3)
+}
+
+test "a vote on the great work drops the offers that were set aside, and spends none of them" {
+  var game = sounding_game(Work.viaduct.cost)
+  game.make_offer(21, Offer { favor: true })
+  game.call_vote()
+  game.proceed()
+  expect game.paper[0].bill == :sheep and game.deal == no_deal()
+  expect (game.house.members[20].favors, game.house.members[21].favors) == (2, 1)
+  expect game.treasury == Work.viaduct.cost
+}
+
 test "calling a vote twice holds it once" {
   var game = divided_game()
   game.call_vote()

@@ -49,9 +49,9 @@ test "every vote follows from the interests and the limit that the page shows" {
       and it.paper[0].bill.kind == :tax
   })
 
-  // Moving the great work withdraws the offers, and leaves either the tax or the work on the floor.
-  game.move_work(true)
+  // Either the tax or the work has the floor, with nothing on offer.
   game.move_work(each(false, true))
+  for seat in all_seats() { game.make_offer(seat, Offer {}) }
   tab = resume(game)
   bill = tab.texts(css(".business .tag"))
   expect bill.size == 4

@@ -25,6 +25,9 @@ pub view StandingOrders(on.close) {
       <Order title="Local projects">
         "Attach up to three to a bill, for +2 with each member. You pay only if it passes. The member then owes you a favor, and their seat is a step safer. Each member can have one between elections."
       </Order>
+      <Order title="Sounding out the House">
+        "When the great work takes the floor, your offers on the bill that it displaces are set aside. They sway nobody and tie up no favor or crown, and they come back when that bill has the floor again. They’re dropped, at no cost, if another bill comes to first place or a vote is held meanwhile. Offers on the great work are withdrawn when it leaves the floor."
+      </Order>
       <Order title="Elections">
         "They follow sessions 2, 4 and 6. Until the last has been held, each member’s card gives their risk of losing. A loser’s favors vanish, so spend those first, or steady the seat with a project. Every risk is drawn afresh afterward."
       </Order>

@@ -1,4 +1,4 @@
-import test_tabs { css }
+import test_tabs { BrowserTab, css }
 import ../playing { count_of, drift, fortune_of, length_of, resume, take_the_chair }
 import ../rules/bills { Work }
 import ../rules/strategy { career }
@@ -30,6 +30,37 @@ test "sounding out the House shows the promises, and costs nothing" {
   tab.click(each("Back to the order paper", "Take up the Sober Regattas Bill"))
   expect count_of(tab) == "20 aye, 17 no, 3 abstaining"
   expect fortune_of(tab) == ["0", "3"] and tab.count(css(".seat .coin")) == 3
+}
+
+fn sound_out_over_a_favor() -> BrowserTab {
+  tab = take_the_chair()
+  tab.click("Take up the Beard Tax")
+  tab.click(css(".lead b", text: "Rosalind Pardo"))
+  expect count_of(tab) == "10 aye, 21 no, 9 abstaining"
+  tab.click("Sound out the House")
+  expect count_of(tab) == "5 aye, 27 no, 8 abstaining"
+  tab
+}
+
+test "sounding out the House keeps a bill's offers, even over a reload" {
+  tab = sound_out_over_a_favor()
+  tab.reload()
+  tab.click(each("Back to the order paper", "Take up the Beard Tax"))
+  expect count_of(tab) == "10 aye, 21 no, 9 abstaining"
+  expect tab.is_visible("At stake: 1 favor, 0 of 3 projects, 0 crowns")
+  expect fortune_of(tab) == ["0", "3"]
+  tab.click("Rules")
+  expect tab.has_text(css("dialog"), "your offers on the bill that it displaces are set aside")
+}
+
+test "taking up another bill from the great work drops the offers that were set aside" {
+  tab = sound_out_over_a_favor()
+  tab.click("Take up the Sober Regattas Bill")
+  expect count_of(tab) == "20 aye, 17 no, 3 abstaining"
+  expect tab.is_visible("At stake: 0 favors, 0 of 3 projects, 0 crowns")
+  tab.click("Take up the Beard Tax")
+  expect count_of(tab) == "9 aye, 22 no, 9 abstaining"
+  expect tab.is_visible("At stake: 0 favors, 0 of 3 projects, 0 crowns")
 }
 
 test "a great work that has passed isn't shown as unpaid for" {

@@ -69,8 +69,13 @@ These are proved about the code in site/src/rules, up to the moves of `Game` tha
   step safer. The choice of sponsors is only tested.
 - **An offer is accepted exactly when** its favor is owed, its project is wanted, and the bill then
   has at most three projects, which the treasury covers. The great work's own cost isn't counted
-  until its vote. You can take an offer back until the vote, and it's withdrawn when other business
-  takes the floor. Making offers and ordering the bills cost nothing.
+  until its vote. You can take an offer back until the vote, and a bill's offers are withdrawn when
+  another comes to first place. Making offers and ordering the bills cost nothing, and a bill that's
+  put first has the floor.
+- **Sounding out the House and going straight back leaves the game exactly as it was,** by the
+  button or by the bill's name. Offers are set aside, brought back and dropped just as it says
+  above. While they're set aside they change no forecast and block no offer, and a vote spends only
+  the favors and crowns offered on the business that it decides.
 - **The calendar is kept.** A session has three votes, and its mood ends with it. Elections follow
   sessions 2, 4 and 6, and the eighth is the last. You retire exactly when the great work has
   passed, and it can go to a vote exactly when you can pay for it and its projects.

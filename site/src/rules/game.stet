@@ -306,6 +306,20 @@ pub fn Game.call_vote(edit self) {
   @stage = :result(division)
 }
 
+spec fn Game.after_vote(self) -> Game {
+  var voted = copy self
+  voted.call_vote()
+  voted
+}
+
+// Offers that are set aside sway nobody and tie up nothing, and a vote spends none of them.
+pub proof fn set_aside_counts_for_nothing(game: Game, seat: Seat, offer: Offer) {
+  spec without = Game { ..game, set_aside: no_deal() }
+  claim game.forecast() == without.forecast() and game.can_vote() == without.can_vote()
+  claim game.refusal(seat, offer) == without.refusal(seat, offer)
+  claim if game.can_vote() { game.after_vote() == without.after_vote() }
+}
+
 pub fn Game.is_work_passed(self) -> Bool {
   claim result == match @stage {
     :result(division) => division.business is :work(_) and division.passes()

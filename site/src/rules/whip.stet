@@ -179,7 +179,9 @@ pub fn promises(game: Game) -> Division {
 pub fn bring_up_work(edit game: Game) {
   claim game.house == old game.house and game.treasury == old game.treasury
   claim game.stage == old game.stage and game.votes_left == old game.votes_left
-  claim if game.stage is :debate { game.is_work_on_floor }
+  claim if game.stage is :debate { game.is_work_on_floor } else { game == old game }
+  claim game.paper == old game.paper
+  claim if not old game.is_work_on_floor { game.set_aside == old game.deal }
 
   game.move_work(true)
   motion = game.forecast().motion
@@ -187,6 +189,20 @@ pub fn bring_up_work(edit game: Game) {
     offer = Offer { favor: true }
     if swing(game.house.members[seat], motion, offer) > 0 { game.make_offer(seat, offer) }
   }
+}
+
+// Sounding out the House and going straight back, by the button or by the bill's name, leaves the
+// game exactly as it was.
+pub proof fn sounding_out_changes_nothing(game: Game, is_by_name: Bool) {
+  require not game.is_work_on_floor
+  claim after_sounding_out(game, is_by_name) == game
+}
+
+spec fn after_sounding_out(game: Game, is_by_name: Bool) -> Game {
+  var tried = copy game
+  bring_up_work(edit tried)
+  if is_by_name { tried.move_bill(game.paper[0].bill, 0) } else { tried.move_work(false) }
+  tried
 }
 
 // Whether the great work would pass on this vote, by favors alone.

@@ -1,5 +1,5 @@
-import test_tabs { css }
-import ../playing { count_of, fortune_of, length_of, take_the_chair }
+import test_tabs { BrowserTab, css }
+import ../playing { count_of, drift, fortune_of, length_of, take_the_chair }
 
 with test_tabs
 
@@ -56,4 +56,23 @@ test "dotted coins are promised only for the bill that's being debated" {
   expect tab.count(css(".prospect")) == 2
   tab.click("Call the vote")
   expect tab.count(css(".prospect")) == 0
+}
+
+fn expect_vote_in_sight(tab: BrowserTab, width: Int, height: Int) {
+  for box in tab.bounding_boxes(css(".count, .count p, .step")) {
+    expect 0.0 <= box.x and box.x + box.width <= F64(width)
+    expect 0.0 <= box.y and box.y + box.height <= F64(height)
+  }
+}
+
+test "in a short window, the count and the main button are in sight after every press" {
+  set_time_limit(120s)
+  (width, height) = each((800, 500), (844, 390))
+  tab = take_the_chair()
+  tab.resize(width, height)
+  expect_vote_in_sight(tab, width, height)
+  for _ in 0..6 {
+    drift(tab, 1)
+    expect_vote_in_sight(tab, width, height)
+  }
 }

@@ -1,5 +1,7 @@
 import test_tabs { BrowserTab, css }
-import ../playing { count_of, drift, fortune_of, length_of, take_the_chair }
+import ../playing { count_of, drift, fortune_of, length_of, resume, take_the_chair }
+import ../rules/game { Game }
+import ../rules/whip { bring_up_work }
 
 with test_tabs
 
@@ -74,5 +76,41 @@ test "in a short window, the count and the main button are in sight after every 
   for _ in 0..6 {
     drift(tab, 1)
     expect_vote_in_sight(tab, width, height)
+  }
+}
+
+// Common windows, and those on each side of a width or a height at which the layout changes.
+const windows: List<(Int, Int)> = [
+  (1024, 600), (1280, 450), (1366, 650), (1920, 1080), (768, 1024), (667, 375), (568, 320),
+  (390, 800), (320, 568), (559, 400), (560, 400), (671, 500), (672, 500), (1119, 700), (1120, 591),
+  (1120, 592),
+]
+
+test "in any window the vote stays in sight, and the foot of each column can be scrolled clear of it" {
+  set_time_limit(120s)
+
+  // These have the longest lines beside the button: a result, a bill that's behind, and the great
+  // work unpaid for.
+  var game = Game(1, :lighthouse)
+  game.call_vote()
+  if each(false, true) {
+    game.proceed()
+    if each(false, true) { bring_up_work(edit game) }
+  }
+
+  tab = resume(game)
+
+  for (width, height) in windows {
+    tab.resize(width, height)
+    tab.scroll_by(css(".count"), 0.0, -9000.0)
+    expect_vote_in_sight(tab, width, height)
+
+    tab.scroll_by(css(".count"), 0.0, 9000.0)
+    expect_vote_in_sight(tab, width, height)
+    bar = tab.bounding_box(css(".vote-bar"))
+    expect bar.height < F64(height) / 3.0
+    for box in tab.bounding_boxes(css(".agenda, .diagram, .lobby")) {
+      expect box.y + box.height <= F64(height) and not box.overlaps(bar)
+    }
   }
 }

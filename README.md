@@ -113,7 +113,9 @@ one, are checked on every call.
   it's brought up, the favors at risk, and those that a bill would earn.
 - **Saving,** two tabs at once, and a tab that has slept through a save, whose next press only
   brings it up to date.
-- **The fit on a phone,** and that whatever a tooltip says can be found with a keyboard.
+- **The layout.** Every screen fits a phone, and the count and the main button stay in sight through
+  a debate and a result, in windows from 568×320 and 320×568 up.
+- **Tooltips.** Whatever one says can be found with a keyboard.
 - **The balance.** A player who looks one vote ahead builds each work in at least 21 of the first 30
   parliaments, but nothing shows that every parliament can be won.
 

@@ -22,7 +22,11 @@
   --old-gold: #7d5200;
 }
 
-@media (width < 42rem) { :root { scroll-padding-bottom: 8rem } }
+/* Where views/floor.css pins the vote bar to the foot of the window, the page leaves it this room. */
+:root { --vote-bar-room: 0rem; scroll-padding-bottom: var(--vote-bar-room) }
+@media (width < 70rem) or (height < 37rem) { :root { --vote-bar-room: 6rem } }
+@media (width < 35rem) { :root { --vote-bar-room: 9.5rem } }
+
 @media (width >= 1800px) and (height >= 850px) { :root { font-size: 120% } }
 @media (width >= 2400px) and (height >= 1150px) { :root { font-size: 150% } }
 

@@ -60,8 +60,10 @@
   min-height: 3rem;
 }
 
-@media (width < 42rem) {
-  .diagram { margin-inline: -0.9rem }
+@media (width < 42rem) { .diagram { margin-inline: -0.9rem } }
+
+/* Wherever the sitting doesn't fit the window, the vote bar is pinned to the window's foot. */
+@media (width < 70rem) or (height < 37rem) {
   .count b { font-size: 1.5rem }
   .verdict { font-size: 0.85rem; line-height: 1.25 }
 
@@ -69,9 +71,17 @@
     position: fixed;
     inset: auto 0 0;
     z-index: 2;
-    gap: 0.2rem;
-    padding: 0.5rem 1rem;
+    align-items: center;
+    gap: 0.2rem 1.5rem;
+    width: auto;
+    padding: 0.5rem max(1rem, 50% - 30rem);
     border-top: 1px solid #f2c14e40;
     background: var(--night);
+  }
+
+  @media (width >= 35rem) {
+    .vote-bar { grid-template-columns: 1fr 2fr; padding-block: 0.3rem }
+    .count { grid-template-columns: 3.8rem 1fr 3.2rem }
+    .count p.vote-abstain { grid-column: 1 / -1 }
   }
 }

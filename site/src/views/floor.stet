@@ -23,7 +23,7 @@ pub view Floor(game: Game, division: Division) {
   </section>
 }
 
-// The count and the main button, which stay in sight on a phone.
+// The count and the main button, which stay in sight in any window.
 view VoteBar(game: Game, division: Division) {
   <div class="vote-bar">
     <Count tally={division.tally()}/>

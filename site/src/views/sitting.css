@@ -1,14 +1,17 @@
-.sitting { display: grid; grid-template-columns: minmax(0, 1fr); gap: 1rem; padding: 0.9rem 1rem }
+.sitting {
+  display: grid;
+  grid-template-columns: minmax(0, 1fr);
+  gap: 1rem;
+  padding: 0.9rem 1rem max(0.9rem, var(--vote-bar-room));
+}
+
 .agenda, .middle, .lobby { display: flex; flex-direction: column; gap: 0.7rem; min-height: 0 }
 .agenda { order: 1 }
 .middle { justify-content: center }
 
-/* This leaves room for the vote bar. */
-@media (width < 42rem) { .sitting { padding-bottom: 8rem } }
-
 @media (42rem <= width < 70rem) {
   .sitting { grid-template-columns: repeat(2, minmax(0, 1fr)) }
-  .middle { grid-column: 1 / -1; max-height: max(34rem, 88dvh) }
+  .middle { grid-column: 1 / -1; max-height: max(27rem, 88dvh - 7rem) }
 }
 
 /* On a wide screen the whole sitting fits the window, and only the side columns scroll. */

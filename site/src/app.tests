@@ -1,4 +1,4 @@
-import test_tabs { BrowserTab, css, open_tab, wait }
+import test_tabs { BrowserTab, css, open_blank_tab, open_tab, wait }
 import ./playing { drift, fortune_of, save_of, take_the_chair }
 import ./rules/game { Game }
 
@@ -114,6 +114,48 @@ test "every screen fits a phone, and the vote can be called from the foot of the
     wait(2s)
     expect not tab.overflows_horizontally(css("html"))
   }
+}
+
+// Whether all of this is on a phone's screen, above the vote bar.
+fn is_in_sight(tab: BrowserTab, selector: Str) -> Bool {
+  box = tab.bounding_box(css(selector))
+  0.0 <= box.y and box.y + box.height <= tab.bounding_box(css(".vote-bar")).y
+}
+
+fn take_the_chair_on_a_phone() -> BrowserTab {
+  tab = open_blank_tab()
+  tab.add_touch_screen()
+  tab.resize(390, 800)
+  tab.visit("/")
+  tab.type("Parliament No.", "1")
+  tab.tap("Take the chair, I suppose")
+  tab
+}
+
+test "on a phone, the order paper is one tap from the first screen of each debate" {
+  tab = take_the_chair_on_a_phone()
+  for _ in 0..2 {
+    expect is_in_sight(tab, ".to-order-paper") and is_in_sight(tab, ".chamber")
+    tab.tap("Go to the order paper")
+    expect is_in_sight(tab, ".order-paper") and tab.is_focused(css(".order-paper"))
+    drift(tab, 2)
+  }
+
+  tab.resize(1280, 800)
+  expect not tab.is_visible("Go to the order paper")
+}
+
+test "on a phone, a tapped member's card comes into sight, and the chamber stays in it" {
+  tab = take_the_chair_on_a_phone()
+  if each(true, false) {
+    tab.tap(css("#seat-12"))
+  } else {
+    tab.tap("Members")
+    tab.tap(css("dialog .link", text: "Maud Sallow"))
+  }
+
+  expect tab.texts(css(".member h2")) == ["Maud Sallow"]
+  expect is_in_sight(tab, ".member") and is_in_sight(tab, ".chamber")
 }
 
 test "no sequence of clicks breaks the page" {

@@ -16,6 +16,12 @@ pub fn choose(seat: Seat?) {
   @pointed_at = none
 }
 
+// On a phone the card is below the chamber, where the vote bar would hide its buttons.
+pub fn show_card(seat: Seat) {
+  choose(seat)
+  if Window.matches_media("(width < 42rem)") { Window.scroll_into_view("member-card") }
+}
+
 pub fn point_at(seat: Seat?) { @pointed_at = seat }
 
 fn biggest_debtor(game: Game?) -> Seat? {

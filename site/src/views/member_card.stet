@@ -16,7 +16,7 @@ pub view MemberCard(game: Game, division: Division, seat: Seat) {
   offer = division.deal[seat]
   score = opinion(member, division.motion, offer)
 
-  <section class="paper member" aria-label="Member">
+  <section id="member-card" class="paper member" aria-label="Member">
     <header>
       <Cameo member={member} vote={vote_for(score)}/>
       <div>

@@ -1,4 +1,4 @@
-.order-paper { padding-bottom: 0.3rem }
+.order-paper { padding-bottom: 0.3rem; outline: none; scroll-margin-top: 0.5rem }
 .order-paper :global(ul) { gap: 0; margin-inline: -0.9rem; padding: 0 }
 
 .order-paper :global(li) {

@@ -9,7 +9,7 @@ import ../words { crowns, favors, signed }
 import ./parts { InterestChip }
 
 pub view OrderPaper(game: Game) {
-  <section class="paper order-paper" aria-label="Order paper">
+  <section id="order-paper" class="paper order-paper" tabindex="-1" aria-label="Order paper">
     <header class="panel-title">
       <h2>"Order paper"</h2>
       <p>"{Int(game.votes_left).with_noun("vote", "votes")} left"</p>

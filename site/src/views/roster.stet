@@ -66,7 +66,7 @@ pub view Roster(game: Game, on.close) {
   )
 
   fn show_card(seat: Seat) {
-    attention.choose(seat)
+    attention.show_card(seat)
     on.close()
   }
 

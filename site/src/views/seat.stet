@@ -26,7 +26,7 @@ pub view SeatedMember(game: Game, division: Division, place: Place, score: Int) 
     role="button"
     tabindex={if seat == attention.chosen { 0 } else { -1 }}
     aria-label="{member.name}: {vote.label}, owes {favors(member.favors)}"
-    on.click={attention.choose(seat)}
+    on.click={attention.show_card(seat)}
     on.keydown.enter={attention.choose(seat)}
     on.pointerenter={attention.point_at(seat)}
     on.pointerleave={attention.point_at(none)}

@@ -9,6 +9,9 @@
 .agenda { order: 1 }
 .middle { justify-content: center }
 
+.to-order-paper { min-height: 2.75rem; padding-block: 0; font: 700 1.05rem var(--font-heading) }
+@media (width >= 42rem) { .to-order-paper { display: none } }
+
 @media (42rem <= width < 70rem) {
   .sitting { grid-template-columns: repeat(2, minmax(0, 1fr)) }
   .middle { grid-column: 1 / -1; max-height: max(27rem, 88dvh - 7rem) }

@@ -1,4 +1,5 @@
 // The House at work: the agenda on the left, the floor in the middle and the lobby on the right.
+import icons { Icon }
 import ../attention
 import ../rules/division { Division }
 import ../rules/game { Game }
@@ -20,6 +21,9 @@ pub view Sitting(game: Game) {
       <WorkPanel game={game}/>
     </div>
     <div class="middle">
+      <button class="paper to-order-paper" on.click={go_to_order_paper()}>
+        "Go to the order paper"<Icon name={icons.arrow_down}/>
+      </button>
       <Clerk game={game}/>
       <Floor game={game} division={@shown}/>
     </div>
@@ -32,4 +36,10 @@ pub view Sitting(game: Game) {
       }
     </div>
   </main>
+}
+
+// On a phone, the order paper comes after the chamber, the member's card and the whip's list.
+fn go_to_order_paper() {
+  Window.focus("order-paper")
+  Window.scroll_to("order-paper")
 }

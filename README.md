@@ -115,7 +115,8 @@ one, are checked on every call.
   brings it up to date.
 - **The layout.** Every screen fits a phone, and the count and the main button stay in sight through
   a debate and a result, in sizes from 568×320 and 320×568 up. On a phone, a button at the top goes
-  to the order paper, and tapping a member brings their card into sight.
+  to the order paper, and tapping a member brings their card into sight. At every seat, a project's
+  hammer is clear of the coins and scores.
 - **Tooltips.** Whatever one says can be found with a keyboard.
 - **The balance.** A player who looks one vote ahead builds each work in at least 21 of the first 30
   parliaments, but nothing shows that every parliament can be won.

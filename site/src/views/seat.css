@@ -26,11 +26,27 @@
 .star { fill: #5a3a00 }
 
 /* A favor that's been called for the great work keeps its star, though its coin has gone. */
-.star.bare { fill: var(--gold); stroke: var(--night); stroke-width: 4; paint-order: stroke }
+.star.bare {
+  fill: var(--gold);
+  stroke: var(--night);
+  stroke-width: 4;
+  stroke-linejoin: round;
+  paint-order: stroke;
+}
 
-.prospect { fill: #1b1826cc; stroke: var(--gold); stroke-width: 2; stroke-dasharray: 4 3 }
-.project { fill: var(--paper); stroke: var(--ink); stroke-width: 1.5 }
-.hammer { color: var(--ink); font-size: 18px }
+.blank { fill: #fff; stroke: var(--night); stroke-width: 1.5 }
+
+.dots {
+  fill: none;
+  stroke: var(--old-gold);
+  stroke-width: 3;
+  stroke-dasharray: 0 1;
+  stroke-linecap: round;
+}
+
+.project { fill: #123f6b; stroke: #7dbdf0; stroke-width: 1.5 }
+.hammer { color: #fff }
+.hammer :global(svg) { fill: currentColor }
 
 /* When the vote is called, the ayes rise and the noes shake their heads, from left to right. */
 .divided.vote-aye .figure { animation: rise 0.5s }

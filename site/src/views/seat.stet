@@ -11,6 +11,7 @@ import ../words { favors, signed }
 import ./portrait { Portrait }
 
 // The vote comes from `division`. The coins come from the game, so new ones appear with a result.
+// The hammer is high on the left, where no neighbor's coins or score can reach it.
 pub view SeatedMember(game: Game, division: Division, place: Place, score: Int) {
   seat = place.seat
   member = game.house.members[seat]
@@ -39,26 +40,31 @@ pub view SeatedMember(game: Game, division: Division, place: Place, score: Int) 
     <text class="score" y="36.5">{signed(score)}</text>
     <Coins game={game} place={place}/>
     if division.deal[seat].project {
-      <circle class="project" cx="-28" cy="10" r="13"/>
-      <g class="hammer" transform="translate(-37 1)"><Icon name={icons.hammer}/></g>
+      <circle class="project" cx="-17" cy="-12" r="11.5"/>
+      <g class="hammer" transform="translate(-25.4 -20.4) scale(0.7)">
+        <Icon name={icons.hammer}/>
+      </g>
     }
   </g>
 }
 
-// A solid coin is a favor that's owed, and an outline is one that this bill would earn.
+// A solid coin is a favor that's owed, and a dotted one is a favor that this bill would earn.
 view Coins(game: Game, place: Place) {
   offer = game.deal[place.seat]
   held = game.house.members[place.seat].favors - Int(offer.favor)
   is_called_for_work = game.is_work_on_floor and offer.favor
   is_sponsor = game.stage is :debate and game.business().sponsors().has(place.seat)
 
-  for coin in held..min(held + Int(is_sponsor) + Int(offer.project), max_favors) {
-    <circle class="prospect" cx="29" cy={12 - 15 * coin} r="9"/>
+  for coin in reverse held..min(held + Int(is_sponsor) + Int(offer.project), max_favors) {
+    <g class="prospect" transform="translate(25 {12 - 15 * coin})">
+      <circle class="blank" r="10.5"/>
+      <circle class="dots" r="6.8" pathLength="8"/>
+    </g>
   }
   for coin in reverse 0..held {
-    <circle class="coin" cx="29" cy={12 - 15 * coin} r="10.5"/>
+    <circle class="coin" cx="25" cy={12 - 15 * coin} r="10.5"/>
   }
   if (held > 0 or is_called_for_work) and has_star(game, place.seat) {
-    <path class="star" class.bare={held == 0} d="M29 4.5 L33.4 18 L21.9 9.7 H36.1 L24.6 18Z"/>
+    <path class="star" class.bare={held == 0} d="M25 4.5 L29.4 18 L17.9 9.7 H32.1 L20.6 18Z"/>
   }
 }

@@ -75,7 +75,8 @@ These are proved about the code in site/src/rules, up to the moves of `Game` tha
 - **Sounding out the House and going straight back leaves the game exactly as it was,** by the
   button or by the bill's name. Offers are set aside, brought back and dropped just as it says
   above. While they're set aside they change no forecast and block no offer, and a vote spends only
-  the favors and crowns offered on the business that it decides.
+  the favors and crowns offered on the business that it decides. That they survive a reload is only
+  tested.
 - **The calendar is kept.** A session has three votes, and its mood ends with it. Elections follow
   sessions 2, 4 and 6, and the eighth is the last. You retire exactly when the great work has
   passed, and it can go to a vote exactly when you can pay for it and its projects.
@@ -106,13 +107,14 @@ one, are checked on every call.
 ### What's only tested
 
 - **The page.** One test works out all forty votes from nothing but the interests and limits that
-  the page shows. Others read back the count, election night's cards and the ending's figures.
+  the page shows. Others read back the count, the stars, election night's cards and the ending's
+  figures, and check that risks show only while an election is to come.
 - **The casting:** the first House and its three debtors, the bills that are dealt, and that no two
   sitting members share a name.
 - **The rest of the advice:** whether the great work is within reach, which favors it calls when
   it's brought up, the favors at risk, and those that a bill would earn.
-- **Saving,** two tabs at once, and a tab that has slept through a save, whose next press only
-  brings it up to date.
+- **Saving,** older saves, two tabs at once, and a tab that has slept through a save, whose next
+  press only brings it up to date.
 - **The layout.** Every screen fits a phone, and the count and the main button stay in sight through
   a debate and a result, in sizes from 568×320 and 320×568 up. On a phone, a button at the top goes
   to the order paper, and tapping a member brings their card into sight. At every seat, a project's

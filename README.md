@@ -12,14 +12,20 @@ Chromium.
     stet prove          # proves the claims
     stet release        # writes the site to site/dist
 
+## Open question
+
+- **Should a grudge keep a member from sponsoring bills?** The ticket counts a grudge in votes,
+  forecasts, margins and stars, and doesn't name sponsors. So they're still chosen by their interests
+  alone, and one who bears a grudge may not vote for their own bill.
+
 ## How to play
 
 1. **Order the bills.** A session has four bills and three votes. Click a bill's name to take it up,
    or drag it to the top. Either displaces the great work, and other moves don't. Pet causes pay
    mostly in favors, and taxes mostly in crowns.
 2. **Find a majority.** Each face shows how that member will vote, and each coin is a favor that
-   they owe you. Click a member, or use the whip's list, to call in a favor or attach a local
-   project. The arrow keys move along the benches.
+   they owe you. Click a member, or use the whip's list, to call in a favor, attach a local
+   project or pledge a later bill. The arrow keys move along the benches.
 3. **Call the vote.** A bill that passes pays the treasury, and puts its sponsors in your debt.
 4. **Save for the great work.** Its picture fills with color as the crowns come in, and the coins
    marked ★ will sway its vote. Elections can take them away first.
@@ -34,6 +40,41 @@ come back when that same bill has the floor again, even after a reload. They're 
 if another bill comes to first place or a vote is held meanwhile. While they're set aside they sway
 nobody, and tie up no favor or crown. The great work's own offers are withdrawn when it leaves the
 floor.
+
+### Pledges
+
+**Next session** shows the four bills that will be dealt next, each with its ayes less its noes in
+today's House, with no mood or offers. Session 8 shows none.
+
+A pledge is your word to one member that a named bill will pass. It adds +2 to their score on this
+vote alone, on top of any favor or project.
+
+- The bill must help the interest that they love. It must be one of next session's, or one of
+  today's that isn't on the floor. On a session's last vote, only next session's will do.
+- A member holds one pledge at a time, and a bill is pledged to one member at a time, counting those
+  on offer. None can be offered on the great work, or to a member with a grudge.
+- Until the vote, it's taken back, withdrawn and set aside like any offer. When the vote is held it
+  becomes **open**, whether that vote passes or falls.
+- It's **kept** when its bill passes. That earns nothing more, and the member can take another.
+- It's **broken** when its bill falls, or is still unheard once the last vote of the bill's session
+  has been held. That comes before any election. A warning by the main button names the holder
+  first.
+- It's **void** if its holder loses office first, and the bill can then be pledged again.
+
+A member whose pledge is broken cancels every favor that they owe, including any earned on that very
+vote. They also bear a **grudge** for as long as they sit: −2 on every later vote, the great work's
+too, which counts in every forecast, margin and ★. They can still take projects and come to owe new
+favors. A newcomer inherits neither pledge nor grudge.
+
+These must always hold:
+
+- Every pledge given is in exactly one state: open, kept, broken or void. Once settled, it never
+  changes.
+- An open pledge is held by the sitting member who was given it, and names a bill that's still to be
+  heard, this session or next.
+- A member bears a grudge exactly when a pledge to them has been broken, and the page shows
+  everything that decides their vote.
+- With no pledges given, every parliament plays as it did before there were any.
 
 ### Limits
 

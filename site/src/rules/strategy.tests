@@ -1,5 +1,7 @@
 // A Speaker who looks one vote ahead, which is enough to check that the game is fair.
+import codec
 import json
+import sha256
 import ./bills { Bill, Work }
 import ./game { Game, Seed }
 import ./house { Seat }
@@ -119,4 +121,25 @@ test "a whole career reads back as it was saved, at every step" {
   saved.push(last)
   expect saved.any(game => game.stage is :election(_))
   for game in saved { expect json.try_decode<Game>(json.encode(game)) == game }
+}
+
+// The count of each vote in turn, and then the House and the accounts as they were left.
+fn minutes_of(seed: Seed, work: Work) -> Text {
+  var minutes = ""
+  last = career(seed, work, game => {
+    tally = game.forecast().tally()
+    minutes.add("{game.business().title()} {tally.ayes} {tally.noes} {game.treasury}\n")
+    false
+  })
+
+  for member in last.house.members { minutes.add("{member.name} {member.favors}\n") }
+  minutes + "{last.house.earned} {last.house.redeemed} {last.house.lapsed}"
+}
+
+// The digest was taken from the last build that had no pledges.
+test "with no pledges given, thirty parliaments play as they did before there were any" {
+  set_time_limit(120s)
+  minutes = List.filled_by(30, index => minutes_of(Seed(index + 1), Work.all[index % 3]))
+  expect codec.hex(sha256.sha256(minutes.join("\n")))
+    == "409ed9cb24bf937f08ea567d5db1557f3d2e5b31cc4bd58bf94a950beedc930d"
 }

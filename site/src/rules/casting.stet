@@ -79,17 +79,30 @@ pub fn pick_footing(edit rng: Rng) -> Footing { pick(edit rng, footings) }
 
 pub fn pick<T: Copy>(edit rng: Rng, choices: [T]) -> T { choices[rng.below(choices.size)] }
 
-// Each session takes the next bills from decks that the seed shuffles, so none comes up twice.
-pub fn order_paper(seed: Int, session: Int, house: House) -> List<Proposal> {
+// A session's bills don't depend on the House, so they can be shown before they're dealt.
+pub fn bills_for(seed: Int, session: Int) -> List<Bill> {
   claim result.size == 4
 
   var rng = random.new(seed)
+  deal_bills(edit rng, session)
+}
+
+pub fn order_paper(seed: Int, session: Int, house: House) -> List<Proposal> {
+  claim result.size == 4
+  claim result.map(proposal => proposal.bill) == bills_for(seed, session)
+
+  var rng = random.new(seed)
+  bills = deal_bills(edit rng, session)
+  bills.map(bill => Proposal { bill, sponsors: keenest(edit rng, house, bill) })
+}
+
+// Each session takes the next bills from decks that the seed shuffles, so none comes up twice.
+fn deal_bills(edit rng: Rng, session: Int) -> List<Bill> {
   causes = deck(edit rng, :cause)
   measures = deck(edit rng, :measure)
   taxes = deck(edit rng, :tax)
   turn = session - 1
-  bills = [measures[2 * turn], causes[turn], measures[2 * turn + 1], taxes[turn]]
-  bills.map(bill => Proposal { bill, sponsors: keenest(edit rng, house, bill) })
+  [measures[2 * turn], causes[turn], measures[2 * turn + 1], taxes[turn]]
 }
 
 fn deck(edit rng: Rng, kind: Kind) -> List<Bill> {

@@ -2,7 +2,7 @@
 import json { Json }
 import random
 import ./bills { Bill, Work }
-import ./casting { Proposal, first_house, order_paper }
+import ./casting { Proposal, bills_for, first_house, order_paper }
 import ./division { Business, Division }
 import ./election {
   Defeat, fills_the_seats, goes_by_the_risks, names_the_losers, writes_off_the_losers,
@@ -79,6 +79,15 @@ pub fn Game.new(seed: Seed, work: Work) -> Game {
   paper = order_paper(seed, 1, house)
   Game { seed, work, house, paper, deal: no_deal() }
 }
+
+// The bills that will be dealt in the session after this one.
+pub fn bills_after(seed: Seed, session: Session) -> List<Bill> {
+  claim result.size == (if session == 8 { 0 } else { 4 })
+
+  if session == session_count { [] } else { bills_for(seed, session + 1) }
+}
+
+pub fn Game.next_bills(self) -> List<Bill> { bills_after(@seed, @session) }
 
 pub fn Game.business(self) -> Business {
   claim if @is_work_on_floor { result == :work(@work) } else { result == :bill(@paper[0]) }
@@ -373,6 +382,9 @@ pub fn Game.proceed(edit self) {
   // Going on makes no offer and moves no business. Only a new session changes the order paper.
   claim @deal == before.deal and @is_work_on_floor == before.is_work_on_floor
   claim if @session == before.session { @paper == before.paper }
+
+  // The bills that were shown for next session are the ones that are dealt.
+  claim if @session != before.session { @paper.map(it => it.bill) == before.next_bills() }
 
   // The House changes only at an election, and then just as election night tells it.
   claim if @stage is not :election(_) { @house == old @house }

@@ -231,6 +231,13 @@ pub fn margin_now(game: Game, bill: Bill) -> Int {
   unaided_margin(game, motion_for(bill, game.mood))
 }
 
+// Today's mood will have ended before next session's bills are heard.
+pub fn margin_without_mood(game: Game, bill: Bill) -> Int {
+  claim result == stated_margin(game, bill, none)
+
+  unaided_margin(game, motion_for(bill))
+}
+
 // A bill's margin if the business on the floor passes first.
 pub fn margin_after_this(game: Game, bill: Bill) -> Int {
   spec first = game.forecast().motion

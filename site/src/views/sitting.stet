@@ -7,6 +7,7 @@ import ./clerk { Clerk }
 import ./floor { Floor }
 import ./gratitude { Gratitude }
 import ./member_card { MemberCard }
+import ./next_session { NextSession }
 import ./order_paper { OrderPaper }
 import ./whips_list { WhipsList }
 import ./work_panel { WorkPanel }
@@ -19,6 +20,7 @@ pub view Sitting(game: Game) {
     <div class="agenda">
       <OrderPaper game={game}/>
       <WorkPanel game={game}/>
+      <NextSession game={game}/>
     </div>
     <div class="middle">
       <button class="paper to-order-paper" on.click={go_to_order_paper()}>

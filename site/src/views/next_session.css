@@ -1,0 +1,15 @@
+.next-session { padding-bottom: 0.3rem; font-size: 0.85rem }
+
+.next-session li {
+  display: grid;
+  grid-template-columns: 1fr auto;
+  gap: 0.1rem 0.4rem;
+  margin: 0;
+  padding-block: 0.3rem;
+  border-top: 1px solid var(--rule);
+}
+
+.next-session h3 { font-size: 1rem; line-height: 1.2; letter-spacing: 0 }
+.standing { color: var(--vote-deep) }
+.tags { grid-column: 1 / -1 }
+.revenue { display: flex; align-items: center; gap: 0.25em; margin-left: auto }

@@ -106,6 +106,8 @@ fn deal_bills(edit rng: Rng, session: Int) -> List<Bill> {
 }
 
 fn deck(edit rng: Rng, kind: Kind) -> List<Bill> {
+  claim result.size == (if kind == :measure { 20 } else { 10 })
+
   var bills = Bill.all.filter(bill => bill.kind == kind)
   rng.shuffle(edit bills)
   bills

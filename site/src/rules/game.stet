@@ -23,7 +23,13 @@ pub type VotesLeft = Int where 0 <= it <= votes_per_session
 // The Speaker retires once the great work passes, and is stuck for life if it never does.
 pub type Stage = debate | result(Division) | election(List<Defeat>) | retired | stuck
 
-pub type Refusal = not_in_debate | no_favor_owed | no_project_wanted | too_many_projects | too_dear
+pub type Refusal =
+  | not_in_debate
+  | no_favor_owed
+  | no_project_wanted
+  | too_many_projects
+  | too_dear
+  | bad_pledge
 
 pub type Game {
   pub readonly seed: Seed,
@@ -53,6 +59,20 @@ pub type Game {
   claim @set_aside.count(offer => offer.project) <= max_projects
   claim (@is_work_on_floor and @stage is :debate) or @set_aside == no_deal()
   claim @paper.size > @votes_left
+  // A pledge is offered only on a bill, to a member who'd take it, and it names a later bill.
+  claim @house.can_give_pledges(@deal) and @house.can_give_pledges(@set_aside)
+  claim every offer in @deal {
+    if offer.pledge is some(bill) {
+      not @is_work_on_floor
+        and bill != @paper[0].bill
+        and is_to_come(bill, @paper, @votes_left - 1, @seed, @session)
+    }
+  }
+  claim every offer in @set_aside {
+    if offer.pledge is some(bill) {
+      bill != @paper[0].bill and is_to_come(bill, @paper, @votes_left - 1, @seed, @session)
+    }
+  }
   claim if @stage is :debate { @votes_left > 0 } else { @deal == no_deal() }
   // These hold for any move that's added later, too. Only a vote moves a crown, and getting ready
   // for one costs nothing.
@@ -81,13 +101,22 @@ pub fn Game.new(seed: Seed, work: Work) -> Game {
 }
 
 // The bills that will be dealt in the session after this one.
-pub fn bills_after(seed: Seed, session: Session) -> List<Bill> {
-  claim result.size == (if session == 8 { 0 } else { 4 })
+fn bills_after(seed: Seed, session: Session) -> List<Bill> {
+  claim never panics
 
   if session == session_count { [] } else { bills_for(seed, session + 1) }
 }
 
-pub fn Game.next_bills(self) -> List<Bill> { bills_after(@seed, @session) }
+pub fn Game.next_bills(self) -> List<Bill> {
+  claim result.size == (if @session == 8 { 0 } else { 4 })
+
+  bills_after(@seed, @session)
+}
+
+// Whether the bill can still be heard, at one of this many votes today or else next session.
+fn is_to_come(bill: Bill, paper: [Proposal], votes: Int, seed: Seed, session: Session) -> Bool {
+  (votes > 0 and paper.any(it => it.bill == bill)) or bills_after(seed, session).has(bill)
+}
 
 pub fn Game.business(self) -> Business {
   claim if @is_work_on_floor { result == :work(@work) } else { result == :bill(@paper[0]) }
@@ -112,6 +141,33 @@ pub fn Game.forecast(self) -> Division {
   Division { business, motion: business.motion(@mood), house: @house, deal: @deal }
 }
 
+// Whether the Speaker may pledge this bill to this member, in place of any that's on offer to them.
+pub fn Game.can_pledge(self, seat: Seat, bill: Bill) -> Bool {
+  spec is_today = @votes_left >= 2 and @paper.any(it => it.bill == bill)
+  spec is_next = @session < 8 and bills_for(@seed, @session + 1).has(bill)
+  claim result
+    == (@stage is :debate
+      and not @is_work_on_floor
+      and bill.helps == @house.members[seat].loves
+      and bill != @paper[0].bill
+      and (is_today or is_next)
+      and not any other, offer in @deal { other != seat and offer.pledge == bill })
+
+  @stage is :debate
+    and not @is_work_on_floor
+    and @house.can_pledge(@deal, seat, bill)
+    and bill != @paper[0].bill
+    and is_to_come(bill, @paper, @votes_left - 1, @seed, @session)
+}
+
+// The bills to choose from, with today's first.
+pub fn Game.pledgeable(self, seat: Seat) -> List<Bill> {
+  claim every bill: Bill { result.has(bill) == @can_pledge(seat, bill) }
+
+  bills = @paper.map(proposal => proposal.bill) + @next_bills()
+  bills.filter(bill => @can_pledge(seat, bill))
+}
+
 pub fn Game.refusal(self, seat: Seat, offer: Offer) -> Refusal? {
   // Every offer that the Speaker can keep is accepted, and no other.
   spec asked = @house.members[seat]
@@ -121,6 +177,7 @@ pub fn Game.refusal(self, seat: Seat, offer: Offer) -> Refusal? {
     == (@stage is :debate
       and (asked.favors > 0 or not offer.favor)
       and (asked.wish is not none or not offer.project)
+      and (if offer.pledge is some(bill) { @can_pledge(seat, bill) } else { true })
       and @deal.count(made => made.project) + added <= 3
       and @house.cost_of(@deal) + added * Int(asked.wish?.cost else 0) <= @treasury)
 
@@ -134,6 +191,7 @@ pub fn Game.refusal(self, seat: Seat, offer: Offer) -> Refusal? {
   if @stage is not :debate { return :not_in_debate }
   if offer.favor and member.favors == 0 { return :no_favor_owed }
   if offer.project and member.wish is none { return :no_project_wanted }
+  if offer.pledge is some(bill) and not @can_pledge(seat, bill) { return :bad_pledge }
   if deal.count(made => made.project) > max_projects { return :too_many_projects }
   if @house.cost_of(deal) > @treasury { return :too_dear }
   none

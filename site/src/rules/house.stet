@@ -1,5 +1,6 @@
 // The forty members, and the account of every favor that they've given.
 import json { Json }
+import ./bills { Bill }
 import ./members { Footing, Member, Project, is_same_person, max_favors, safer }
 import ./voting { Motion, Offer, opinion }
 
@@ -14,7 +15,9 @@ pub type Deal = List<Offer> where it.size == seat_count
 pub fn all_seats() -> List<Seat> { List.filled_by(seat_count, seat => Seat(seat)) }
 
 pub fn no_deal() -> Deal {
-  claim every offer in result { not offer.favor and not offer.project }
+  claim every offer in result {
+    not offer.favor and not offer.project and offer.pledge is none
+  }
 
   List.filled(seat_count, Offer {})
 }
@@ -72,6 +75,18 @@ pub fn House.can_honor(self, deal: Deal) -> Bool {
   }
 
   every seat in 0..seat_count { can_accept(@members[seat], deal[seat]) }
+}
+
+// Whether this member would take a pledge of the bill, beside those on offer to the others.
+pub fn House.can_pledge(self, deal: Deal, seat: Seat, bill: Bill) -> Bool {
+  bill.helps == @members[seat].loves
+    and every other in 0..seat_count { other == seat or deal[other].pledge != bill }
+}
+
+pub fn House.can_give_pledges(self, deal: Deal) -> Bool {
+  every seat in 0..seat_count {
+    if deal[seat].pledge is some(bill) { @can_pledge(deal, seat, bill) } else { true }
+  }
 }
 
 // What the deal's projects will cost if the bill passes.

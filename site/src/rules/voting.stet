@@ -1,8 +1,10 @@
 // How one member makes up their mind, and how the votes are counted.
 import json { Json }
+import ./bills { Bill }
 import ./members { Interest, Member }
 
 pub const project_sway = 2
+pub const pledge_sway = 2
 
 // How much every member holds against a bill, whatever their interests.
 pub type Burden = Int where 0 <= it <= 2
@@ -13,8 +15,9 @@ pub data Mood { cheered: Interest, sore: Interest }
 // What the House is asked to vote on.
 pub data Motion { helps: Interest, hurts: Interest, burden: Burden, mood: Mood? = none }
 
-// What the Speaker brings to bear on one member. There's no way to write two favors at once.
-pub data Offer { favor: Bool = false, project: Bool = false }
+// What the Speaker brings to bear on one member. There's no way to write two favors at once. A
+// pledge is the Speaker's word that the bill which it names will pass.
+pub data Offer { favor: Bool = false, project: Bool = false, pledge: Bill? = none }
 
 pub table Vote | label: Str {
   aye          | "Aye"
@@ -27,12 +30,13 @@ pub data Tally { ayes: Size, abstentions: Size, noes: Size }
 pub Mood is Json
 pub Offer is Json
 
+// This and `minus` add or remove the other's favor and project, and leave the pledge as it is.
 pub fn Offer.plus(self, other: Offer) -> Offer {
-  Offer { favor: @favor or other.favor, project: @project or other.project }
+  Offer { ..self, favor: @favor or other.favor, project: @project or other.project }
 }
 
 pub fn Offer.minus(self, other: Offer) -> Offer {
-  Offer { favor: @favor and not other.favor, project: @project and not other.project }
+  Offer { ..self, favor: @favor and not other.favor, project: @project and not other.project }
 }
 
 pub fn Motion.aftermath(self) -> Mood { Mood { cheered: @helps, sore: @hurts } }
@@ -53,6 +57,7 @@ pub spec fn stated_score(member: Member, motion: Motion, offer: Offer) -> Int {
     + (if motion.mood is some(mood) { stated_cheer(member, mood) } else { 0 })
     + (if offer.project { 2 } else { 0 })
     + (if offer.favor { Int(member.limit) } else { 0 })
+    + (if offer.pledge is none { 0 } else { 2 })
 }
 
 spec fn stated_worth(member: Member, interest: Interest) -> Int {
@@ -75,7 +80,8 @@ pub fn opinion(member: Member, motion: Motion, offer: Offer) -> Int {
   interests = member.regard_for(motion.helps) - member.regard_for(motion.hurts)
   project = if offer.project { project_sway } else { 0 }
   favor: Int = if offer.favor { member.limit } else { 0 }
-  interests - motion.burden + mood_of(member, motion.mood) + project + favor
+  pledge = if offer.pledge is none { 0 } else { pledge_sway }
+  interests - motion.burden + mood_of(member, motion.mood) + project + favor + pledge
 }
 
 pub fn vote_for(score: Int) -> Vote {
@@ -113,9 +119,9 @@ pub proof fn nothing_hidden_sways(one: Member, other: Member, motion: Motion, of
   claim opinion(one, motion, offer) == opinion(other, motion, offer)
 }
 
-pub proof fn a_favor_has_its_limit(member: Member, motion: Motion, project: Bool) {
-  spec unasked = opinion(member, motion, Offer { favor: false, project })
-  spec asked = opinion(member, motion, Offer { favor: true, project })
+pub proof fn a_favor_has_its_limit(member: Member, motion: Motion, offer: Offer) {
+  spec unasked = opinion(member, motion, Offer { ..offer, favor: false })
+  spec asked = opinion(member, motion, Offer { ..offer, favor: true })
   claim asked == unasked + member.limit
 
   // Nobody who objects by more than their limit is moved, and asking never loses a supporter.

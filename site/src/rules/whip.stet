@@ -7,8 +7,8 @@ import ./house { Deal, Seat, all_seats, can_accept, no_deal, price, seat_count }
 import ./members { Member, max_favors }
 import ./voting { Mood, Motion, Offer, Vote, count, opinion, stated_score, vote_for }
 
-// A way to change one member's vote, on top of whatever else they've been offered. The cost is in
-// crowns.
+// A way to change one member's vote by a favor, a project or both, on top of whatever else they've
+// been offered. The cost is in crowns.
 pub data Lead { seat: Seat, offer: Offer, from: Vote, to: Vote, cost: Int = 0 }
 
 pub fn Lead.is_taken(self, deal: Deal) -> Bool {
@@ -24,6 +24,7 @@ pub fn Lead.toggled(self, deal: Deal) -> Offer {
   // It makes or withdraws what the lead names, and leaves the rest of the offer alone.
   claim result.favor == (if @offer.favor { not @is_taken(deal) } else { deal[@seat].favor })
   claim result.project == (if @offer.project { not @is_taken(deal) } else { deal[@seat].project })
+  claim result.pledge == deal[@seat].pledge
 
   if @is_taken(deal) { deal[@seat].minus(@offer) } else { deal[@seat].plus(@offer) }
 }
@@ -46,12 +47,15 @@ fn added_swing(member: Member, motion: Motion, made: Offer, offer: Offer) -> Int
 fn useful_offers(member: Member, motion: Motion, made: Offer) -> List<Offer> {
   (favor, project) = (Offer { favor: true }, Offer { project: true })
   both = Offer { favor: true, project: true }
-  by_either = max(swing(member, motion, favor), swing(member, motion, project))
+  pledged = made.minus(both)
+  by_either =
+    max(swing(member, motion, pledged.plus(favor)), swing(member, motion, pledged.plus(project)))
+  by_both = swing(member, motion, pledged.plus(both))
 
   var offers = [favor, project].filter(offer => added_swing(member, motion, made, offer) > 0)
 
   // Once half of the pair is on offer, the other half is listed by itself.
-  if made.favor == made.project and swing(member, motion, both) > by_either { offers.push(both) }
+  if made.favor == made.project and by_both > by_either { offers.push(both) }
   offers.filter(offer => can_accept(member, offer))
 }
 
@@ -75,7 +79,9 @@ spec fn is_listed(division: Division, seat: Int, found: [Lead]) -> Bool {
   every offer: Offer {
     then = vote_for(opinion(member, division.motion, made.plus(offer)))
     is_pair = offer.favor and offer.project
-    if can_accept(member, offer) and then != vote_for(opinion(member, division.motion, made)) {
+    if offer.pledge is none
+        and can_accept(member, offer)
+        and then != vote_for(opinion(member, division.motion, made)) {
       found.any(lead => lead.seat == seat and lead.to == then and (is_pair or lead.offer == offer))
     }
   }

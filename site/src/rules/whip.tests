@@ -76,3 +76,17 @@ test "taking a lead leaves its part of the list as it was" (seed: Seed, pick: u8
   expect leads(game.forecast()).filter(it => it.offer == lead.offer)
     == before.filter(it => it.offer == lead.offer)
 }
+
+test "the leads allow for a pledge that's on offer, and leave it there" {
+  // This farmer scores −3 on the Mechanical Hens, so with a pledge either half of the pair is
+  // enough.
+  var game = game_with(House(List.filled(seat_count, Member { ..farmer(), favors: 1 })), 99)
+  game.move_bill(:hens, 0)
+  game.make_offer(0, Offer { pledge: :marshes })
+  found = leads(game.forecast()).filter(lead => lead.seat == 0)
+  expect found == [
+    Lead { seat: 0, offer: Offer { favor: true }, from: :no, to: :aye },
+    Lead { seat: 0, offer: Offer { project: true }, from: :no, to: :aye, cost: 3 },
+  ]
+  expect found[0].toggled(game.deal) == Offer { favor: true, pledge: :marshes }
+}

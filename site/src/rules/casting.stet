@@ -113,10 +113,17 @@ fn deck(edit rng: Rng, kind: Kind) -> List<Bill> {
   bills
 }
 
+// A grudge is against the Speaker, and makes nobody less keen on a bill.
 fn keenest(edit rng: Rng, house: House, bill: Bill) -> List<Seat> {
   var seats = all_seats()
   rng.shuffle(edit seats)
-  seats.sort_by(seat => -opinion(house.members[seat], motion_for(bill), Offer {}))
+  seats.sort_by(
+    seat => -opinion(
+      Member { ..house.members[seat], has_grudge: false },
+      motion_for(bill),
+      Offer {},
+    )
+  )
   seats.truncate(bill.kind.sponsors)
   seats
 }

@@ -9,6 +9,7 @@ import ./election {
 }
 import ./house { Deal, House, Seat, no_deal, seat_count }
 import ./members { is_same_person, safer }
+import ./pledges { Verdict }
 import ./voting { Mood, Motion, Offer }
 
 pub const session_count = 8
@@ -71,6 +72,13 @@ pub type Game {
   claim every offer in @set_aside {
     if offer.pledge is some(bill) {
       bill != @paper[0].bill and is_to_come(bill, @paper, @votes_left - 1, @seed, @session)
+    }
+  }
+  // An open pledge names a bill that's still to be heard, this session or next.
+  // allow(slow-guard): The order paper has four bills at most.
+  claim every pledge in @house.pledges {
+    if pledge.standing == :open {
+      is_to_come(pledge.bill, @paper, @votes_left, @seed, @session)
     }
   }
   claim if @stage is :debate { @votes_left > 0 } else { @deal == no_deal() }
@@ -149,6 +157,10 @@ pub fn Game.can_pledge(self, seat: Seat, bill: Bill) -> Bool {
     == (@stage is :debate
       and not @is_work_on_floor
       and bill.helps == @house.members[seat].loves
+      and not @house.members[seat].has_grudge
+      and not (any given in @house.pledges {
+        given.standing == :open and (given.seat == seat or given.bill == bill)
+      })
       and bill != @paper[0].bill
       and (is_today or is_next)
       and not any other, offer in @deal { other != seat and offer.pledge == bill })
@@ -293,6 +305,14 @@ pub fn Game.can_vote(self) -> Bool {
   @stage is :debate and @shortfall() == 0
 }
 
+// What would become of today's bills if the vote were called now.
+pub fn Game.verdict(self) -> Verdict {
+  heard: Bill? = if @is_work_on_floor { none } else { @paper[0].bill }
+  passed = if @forecast().passes() { heard } else { none }
+  ended = @paper.map(it => it.bill).filter(bill => heard == bill or @votes_left == 1)
+  Verdict { passed, lost: ended.filter(bill => passed != bill) }
+}
+
 pub fn Game.call_vote(edit self) {
   spec before = old self
   spec passed = before.forecast().passes()
@@ -304,13 +324,16 @@ pub fn Game.call_vote(edit self) {
     @treasury == before.treasury + (if passed { gain } else { 0 })
   }
 
-  // Each favor that was called is used up, and only a bill that passes earns new ones.
+  // Each favor that was called is used up, and only a bill that passes earns new ones. A member
+  // who takes up a grudge cancels them all.
   claim if before.can_vote() {
     every seat in 0..seat_count {
       offer = before.deal[seat]
       left = before.house.members[seat].favors - Int(offer.favor)
       thanks = Int(offer.project) + Int(before.business().sponsors().has(seat))
-      @house.members[seat].favors == (if passed { min(left + thanks, 3) } else { left })
+      owed = if passed { min(left + thanks, 3) } else { left }
+      is_let_down = @house.members[seat].has_grudge and not before.house.members[seat].has_grudge
+      @house.members[seat].favors == (if is_let_down { 0 } else { owed })
     }
   }
 
@@ -355,7 +378,7 @@ pub fn Game.call_vote(edit self) {
   }
 
   if not @can_vote() { return }
-  division = @forecast()
+  (division, verdict) = (@forecast(), @verdict())
   @house.redeem(@deal)
   @mood = none
   if division.passes() {
@@ -364,6 +387,10 @@ pub fn Game.call_vote(edit self) {
     @mood = division.motion.aftermath()
     if division.business is :bill(proposal) { @acts.push(proposal.bill) }
   }
+
+  // This follows the rewards, since a broken pledge cancels those too.
+  @house.settle_pledges(verdict)
+  @house.give_pledges(@deal)
 
   if not @is_work_on_floor { _ = @paper.remove(0) }
   @is_work_on_floor = false

@@ -1,7 +1,9 @@
-// The forty members, and the account of every favor that they've given.
+// The forty members, and the account of every favor that they've given and every pledge that
+// they've been given.
 import json { Json }
 import ./bills { Bill }
 import ./members { Footing, Member, Project, is_same_person, max_favors, safer }
+import ./pledges { Pledge, Verdict, keeps_the_record }
 import ./voting { Motion, Offer, opinion }
 
 pub const seat_count = 40
@@ -27,10 +29,37 @@ pub type House {
   pub readonly earned: Int,
   pub readonly redeemed: Int = 0,
   pub readonly lapsed: Int = 0,
+  pub readonly cancelled: Int = 0,
+  // Every pledge that's been given, oldest first.
+  pub readonly pledges: List<Pledge> = [],
 }
-  // Every favor ever earned is still owed, was redeemed, or left with its giver. None is in two
-  // places.
-  claim @earned == @members.sum(member => Int(member.favors)) + @redeemed + @lapsed
+  // Every favor ever earned is still owed, was redeemed, left with its giver or was cancelled. None
+  // is in two places.
+  claim @earned == @members.sum(member => Int(member.favors)) + @redeemed + @lapsed + @cancelled
+  // A pledge was given to the member in its seat or to one before them, who still sits if it's
+  // open.
+  claim every pledge in @pledges {
+    pledge.tenure <= @members[pledge.seat].tenure
+      and (pledge.standing != :open
+        or (pledge.is_holder_sitting(@members) and not @members[pledge.seat].has_grudge))
+  }
+  // No member holds two pledges, and no bill is pledged twice.
+  // allow(slow-guard): A parliament has 32 bills, so it gives a few dozen pledges at most.
+  claim every at, one in @pledges {
+    every other_at, other in @pledges {
+      if at != other_at and one.standing == :open and other.standing == :open {
+        one.seat != other.seat and one.bill != other.bill
+      }
+    }
+  }
+  // A member bears a grudge exactly when a pledge to them has been broken.
+  claim every seat, member in @members {
+    member.has_grudge == any pledge in @pledges {
+      pledge.seat == seat and pledge.tenure == member.tenure and pledge.standing == :broken
+    }
+  }
+  claim every method { keeps_the_record(old @pledges, @pledges) }
+  claim every method except [settle_pledges, break_pledge] { @cancelled == old @cancelled }
   // Only losing a seat changes who sits in it, or makes a favor lapse.
   claim every method except [unseat] {
     @lapsed == old @lapsed
@@ -41,12 +70,14 @@ pub type House {
 pub House is Json
 
 pub fn House.new(take members: Members) -> House {
+  require members.all(member => not member.has_grudge)
+
   earned = members.sum(member => Int(member.favors))
   House { members, earned }
 }
 
 pub fn House.owed(self) -> Int {
-  claim result == @earned - @redeemed - @lapsed
+  claim result == @earned - @redeemed - @lapsed - @cancelled
 
   @members.sum(member => Int(member.favors))
 }
@@ -77,9 +108,13 @@ pub fn House.can_honor(self, deal: Deal) -> Bool {
   every seat in 0..seat_count { can_accept(@members[seat], deal[seat]) }
 }
 
+pub fn House.open_pledges(self) -> List<Pledge> { @pledges.filter(it => it.standing == :open) }
+
 // Whether this member would take a pledge of the bill, beside those on offer to the others.
 pub fn House.can_pledge(self, deal: Deal, seat: Seat, bill: Bill) -> Bool {
   bill.helps == @members[seat].loves
+    and not @members[seat].has_grudge
+    and not @pledges.any(it => it.standing == :open and (it.seat == seat or it.bill == bill))
     and every other in 0..seat_count { other == seat or deal[other].pledge != bill }
 }
 
@@ -157,12 +192,57 @@ pub fn House.reward(edit self, deal: Deal, sponsors: [Seat]) {
   }
 }
 
+// The vote has been held, so the pledges that were on offer are open.
+pub fn House.give_pledges(edit self, deal: Deal) {
+  require @can_give_pledges(deal)
+
+  for seat, offer in deal {
+    if offer.pledge is some(bill) {
+      @pledges.push(Pledge { seat, tenure: @members[seat].tenure, bill })
+    }
+  }
+}
+
+pub fn House.settle_pledges(edit self, verdict: Verdict) {
+  for at in 0..@pledges.size {
+    if @pledges[at].is_broken_by(verdict) {
+      @break_pledge(at)
+    } else {
+      @pledges[at].standing = @pledges[at].standing_after(verdict)
+    }
+  }
+}
+
+fn House.break_pledge(edit self, at: Int) {
+  proved require 0 <= at < @pledges.size and @pledges[at].standing == :open
+
+  seat = @pledges[at].seat
+  @pledges[at].standing = :broken
+  @pledges[at].cancelled = @members[seat].favors
+  @cancelled += @members[seat].favors
+  @members[seat].favors = 0
+  @members[seat].has_grudge = true
+}
+
 pub fn House.unseat(edit self, seat: Seat, take newcomer: Member) {
-  claim @members[seat].favors == 0
+  claim @members[seat].favors == 0 and not @members[seat].has_grudge
   claim @lapsed == old @lapsed + old @members[seat].favors
 
   @lapsed += @members[seat].favors
-  @members[seat] = Member { ..newcomer, favors: 0 }
+  @members[seat] = Member {
+    ..newcomer,
+    favors: 0,
+    has_grudge: false,
+    tenure: @members[seat].tenure + 1,
+  }
+
+  @pledges = @pledges.map(pledge => {
+    if pledge.seat == seat and pledge.standing == :open {
+      Pledge { ..pledge, standing: :void }
+    } else {
+      pledge
+    }
+  })
 }
 
 pub fn House.reelect(edit self, seat: Seat, footing: Footing, next_wish: Project) {

@@ -52,14 +52,24 @@ pub data Member {
   wish: Project?,
   // What they owe the Speaker. It's kept on the member, so that it can't outlast them.
   favors: Favors = 0,
+  // The Speaker has broken a pledge to them.
+  has_grudge: Bool = false,
+  // Each newcomer to a seat takes the next number. A name could come round again, but this can't.
+  tenure: Int = 0,
 }
 
 pub Member is Json
 
-// Only a member's debt, footing and wish may change while they sit. That keeps their name, face,
-// interests and limit, and any field that's added later.
+// Only a member's debt, grudge, footing and wish may change while they sit. That keeps their name,
+// face, interests and limit, and any field that's added later.
 pub spec fn is_same_person(one: Member, other: Member) -> Bool {
-  other == Member { ..one, favors: other.favors, footing: other.footing, wish: other.wish }
+  other == Member {
+    ..one,
+    favors: other.favors,
+    has_grudge: other.has_grudge,
+    footing: other.footing,
+    wish: other.wish,
+  }
 }
 
 pub fn Member.regard_for(self, interest: Interest) -> Int {

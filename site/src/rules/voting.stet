@@ -5,6 +5,7 @@ import ./members { Interest, Member }
 
 pub const project_sway = 2
 pub const pledge_sway = 2
+pub const grudge_sway = -2
 
 // How much every member holds against a bill, whatever their interests.
 pub type Burden = Int where 0 <= it <= 2
@@ -58,6 +59,7 @@ pub spec fn stated_score(member: Member, motion: Motion, offer: Offer) -> Int {
     + (if offer.project { 2 } else { 0 })
     + (if offer.favor { Int(member.limit) } else { 0 })
     + (if offer.pledge is none { 0 } else { 2 })
+    - (if member.has_grudge { 2 } else { 0 })
 }
 
 spec fn stated_worth(member: Member, interest: Interest) -> Int {
@@ -81,7 +83,8 @@ pub fn opinion(member: Member, motion: Motion, offer: Offer) -> Int {
   project = if offer.project { project_sway } else { 0 }
   favor: Int = if offer.favor { member.limit } else { 0 }
   pledge = if offer.pledge is none { 0 } else { pledge_sway }
-  interests - motion.burden + mood_of(member, motion.mood) + project + favor + pledge
+  grudge = if member.has_grudge { grudge_sway } else { 0 }
+  interests - motion.burden + mood_of(member, motion.mood) + project + favor + pledge + grudge
 }
 
 pub fn vote_for(score: Int) -> Vote {
@@ -112,10 +115,11 @@ pub fn Tally.passes(self) -> Bool {
 
 pub fn Tally.margin(self) -> Int { Int(@ayes) - @noes }
 
-// Two members who show the same interests and limit think alike, whatever else differs.
+// Two members who show the same interests, limit and grudge think alike, whatever else differs.
 pub proof fn nothing_hidden_sways(one: Member, other: Member, motion: Motion, offer: Offer) {
   require one.loves == other.loves and one.likes == other.likes and one.dislikes == other.dislikes
   require one.limit == other.limit or not offer.favor
+  require one.has_grudge == other.has_grudge
   claim opinion(one, motion, offer) == opinion(other, motion, offer)
 }
 

@@ -62,7 +62,7 @@ dialog { background: var(--paper); color: var(--ink) }
 .toggle { border: 1px solid var(--rule); background: #fffdf6 }
 .toggle:enabled:hover { border-color: var(--old-gold) }
 
-.toggle[aria-pressed="true"] {
+.toggle:is([aria-pressed="true"], .chosen) {
   border-color: var(--old-gold);
   background: #fbe29a;
   color: var(--ink);

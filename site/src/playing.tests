@@ -38,3 +38,21 @@ pub fn length_of(tab: BrowserTab, selector: Str) -> Int? {
   style = try tab.attribute(css(selector), "style")
   style.bytes.filter(byte => byte.is_digit()).utf8_lossy().to_int()
 }
+
+pub fn seat_named(name: Str) -> Text { ".seat[aria-label^='{name}']" }
+
+pub fn pledge(tab: BrowserTab, name: Str, bill: Str) {
+  tab.click(css(seat_named(name)))
+  tab.click(css(".lever.pledge"))
+  tab.click(css(".pledge-menu b", text: bill))
+}
+
+// The bills that this member's card offers to pledge them.
+pub fn choices_for(tab: BrowserTab, name: Str) -> List<Text> {
+  tab.click(css(seat_named(name)))
+  if tab.is_disabled(css(".lever.pledge")) { return [] }
+  tab.click(css(".lever.pledge"))
+  bills = tab.texts(css(".pledge-menu b"))
+  tab.press("escape")
+  bills
+}

@@ -172,12 +172,16 @@ pub fn Game.can_pledge(self, seat: Seat, bill: Bill) -> Bool {
     and is_to_come(bill, @paper, @votes_left - 1, @seed, @session)
 }
 
-// The bills to choose from, with today's first.
+// The bills that could be heard after this vote, with today's first.
+pub fn Game.later_bills(self) -> List<Bill> {
+  today = if @votes_left > 1 { @paper[1..].map(it => it.bill) } else { [] }
+  today + @next_bills()
+}
+
 pub fn Game.pledgeable(self, seat: Seat) -> List<Bill> {
   claim every bill: Bill { result.has(bill) == @can_pledge(seat, bill) }
 
-  bills = @paper.map(proposal => proposal.bill) + @next_bills()
-  bills.filter(bill => @can_pledge(seat, bill))
+  @later_bills().filter(bill => @can_pledge(seat, bill))
 }
 
 pub fn Game.refusal(self, seat: Seat, offer: Offer) -> Refusal? {

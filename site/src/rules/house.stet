@@ -108,7 +108,14 @@ pub fn House.can_honor(self, deal: Deal) -> Bool {
   every seat in 0..seat_count { can_accept(@members[seat], deal[seat]) }
 }
 
-pub fn House.open_pledges(self) -> List<Pledge> { @pledges.filter(it => it.standing == :open) }
+// The bill that's been pledged to this member, while the pledge is open.
+pub fn House.pledge_to(self, seat: Seat) -> Bill? {
+  claim every bill: Bill {
+    (result == bill) == any it in @pledges { it.standing == :open and it.seat == seat and it.bill == bill }
+  }
+
+  @pledges.first_where(it => it.standing == :open and it.seat == seat)?.bill
+}
 
 // Whether this member would take a pledge of the bill, beside those on offer to the others.
 pub fn House.can_pledge(self, deal: Deal, seat: Seat, bill: Bill) -> Bool {

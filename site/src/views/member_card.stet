@@ -5,16 +5,22 @@ import ../rules/division { Division }
 import ../rules/game { Game, Refusal, max_projects }
 import ../rules/house { Seat }
 import ../rules/members { Member }
-import ../rules/voting { Motion, Offer, mood_of, opinion, project_sway, vote_for }
+import ../rules/voting {
+  Motion, Offer, grudge_sway, mood_of, opinion, pledge_sway, project_sway, vote_for,
+}
 import ../speaker
 import ../words { constituency, crowns, favors, signed }
 import ./parts { InterestChip }
+import ./pledge_menu { PledgeMenu }
 import ./portrait { Cameo }
 
 pub view MemberCard(game: Game, division: Division, seat: Seat) {
   member = game.house.members[seat]
   offer = division.deal[seat]
-  score = opinion(member, division.motion, offer)
+
+  // The sum is for the member as they voted, so it leaves out a grudge that this vote gave them.
+  voter = division.house.members[seat]
+  score = opinion(voter, division.motion, offer)
 
   <section id="member-card" class="paper member" aria-label="Member">
     <header>
@@ -36,12 +42,13 @@ pub view MemberCard(game: Game, division: Division, seat: Seat) {
       <InterestChip verb="Likes" interest={member.likes}/>
       <InterestChip verb="Dislikes" interest={member.dislikes}/>
     </p>
-    <Reckoning member={member} motion={division.motion} offer={offer}/>
+    <Reckoning member={voter} motion={division.motion} offer={offer}/>
     <p class="conclusion vote-{vote_for(score).name}">
-      <q>{remark(score, offer)}</q>
+      <q>{remark(voter, score, offer)}</q>
       <strong>"{signed(score)} {vote_for(score).label}"</strong>
     </p>
     <Levers game={game} seat={seat}/>
+    <PledgeLever game={game} seat={seat}/>
   </section>
 }
 
@@ -53,6 +60,8 @@ view Reckoning(member: Member, motion: Motion, offer: Offer) {
     <Term label="Party mood" amount={mood_of(member, motion.mood)}/>
     <Term label="Your favor" amount={if offer.favor { member.limit } else { 0 }}/>
     <Term label="Local project" amount={if offer.project { project_sway } else { 0 }}/>
+    <Term label="Your pledge" amount={if offer.pledge is none { 0 } else { pledge_sway }}/>
+    <Term label="Grudge" amount={if member.has_grudge { grudge_sway } else { 0 }}/>
   </dl>
 }
 
@@ -104,11 +113,51 @@ fn project_note(member: Member, refusal: Refusal?) -> Text {
   }
 }
 
-fn remark(score: Int, offer: Offer) -> Text {
+// It's as tall for one member as for the next, so that the whip's list below it holds still.
+view PledgeLever(game: Game, seat: Seat) {
+  (title, note) = pledge_words(game, seat)
+
+  <PledgeMenu game={game} seat={seat} class="toggle lever pledge">
+    <Icon name={icons.scroll}/>
+    <span>{title}<small>{note}</small></span>
+    <b>{signed(pledge_sway)}</b>
+  </PledgeMenu>
+}
+
+fn pledge_words(game: Game, seat: Seat) -> (Text, Text) {
+  if game.house.members[seat].has_grudge {
+    return ("Bears a grudge", "Won’t take your word again.")
+  }
+
+  if game.house.pledge_to(seat) is some(bill) { return ("Holds a pledge already", bill.title) }
+  if game.deal[seat].pledge is some(bill) { return ("Pledge on offer", bill.title) }
+  ("Pledge a later bill", pledge_note(game, seat))
+}
+
+fn pledge_note(game: Game, seat: Seat) -> Text {
+  if game.stage is not :debate { return "Only before a vote." }
+  if game.is_work_on_floor { return "Not on the great work." }
+
+  choices = game.pledgeable(seat).size
+  if choices > 0 {
+    return "{choices.with_noun("bill", "bills")} to choose from."
+  }
+
+  loves = game.house.members[seat].loves
+  if game.later_bills().any(bill => bill.helps == loves) {
+    return "Each bill for {loves.label} is taken."
+  }
+
+  "No bill to come helps {loves.label}."
+}
+
+fn remark(member: Member, score: Int, offer: Offer) -> Text {
   if offer.favor and score < 0 { return "I owe you, but not that much." }
   if offer.favor and score == 0 { return "I could be out of the room." }
   if offer.favor { return "That’s one that I owed you." }
   if offer.project and score > 0 { return "I see its merits, suddenly." }
+  if offer.pledge is not none and score >= 0 { return "I shall hold you to that." }
+  if member.has_grudge and score <= 0 { return "You gave me your word." }
   match score.clamp(-3, 3) {
     -3 => "Over my dead body."
     -2 => "An outrage, I’m told."

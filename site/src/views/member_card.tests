@@ -10,7 +10,7 @@ test "a card shows the interests behind a vote, and a favor changes it" {
   expect tab.is_visible("Perilous seat: 70% election risk") and tab.is_visible("−2 No")
 
   tab.click(css(".call"))
-  expect tab.texts(css(".reckoning dd")) == ["−1", "−1", "0", "0", "+3", "0"]
+  expect tab.texts(css(".reckoning dd")) == ["−1", "−1", "0", "0", "+3", "0", "0", "0"]
   expect tab.is_visible("+1 Aye")
   expect count_of(tab) == "21 aye, 16 no, 3 abstaining"
   tab.click(css(".call"))
@@ -22,7 +22,7 @@ test "a favor sways only to its limit, and is gone even if the bill falls" {
   tab.click("Take up the Beard Tax")
   tab.click(css("#seat-12"))
   tab.click(css(".call"))
-  expect tab.texts(css(".reckoning dd")) == ["0", "−2", "−1", "0", "+3", "0"]
+  expect tab.texts(css(".reckoning dd")) == ["0", "−2", "−1", "0", "+3", "0", "0", "0"]
   expect tab.is_visible("0 Abstain")
   tab.click("Let it fall")
   expect tab.is_visible("The bill falls, and takes 1 favor with it.")
@@ -63,7 +63,7 @@ test "the sum on a card includes the party's mood and a project" {
   tab.click("Next bill")
   tab.click(css("#seat-36"))
   tab.click(css(".attach"))
-  expect tab.texts(css(".reckoning dd")) == ["0", "0", "0", "−1", "0", "+2"]
+  expect tab.texts(css(".reckoning dd")) == ["0", "0", "0", "−1", "0", "+2", "0", "0"]
   expect tab.is_visible("+1 Aye")
 }
 

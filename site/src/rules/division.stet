@@ -76,3 +76,5 @@ pub fn Division.cost(self) -> Int { @house.cost_of(@deal) }
 pub fn Division.favors_called(self) -> Int { @deal.count(offer => offer.favor) }
 
 pub fn Division.projects(self) -> Int { @deal.count(offer => offer.project) }
+
+pub fn Division.pledges(self) -> Int { @deal.count(offer => offer.pledge is not none) }

@@ -118,6 +118,50 @@ pub fn leads(division: Division) -> List<Lead> {
   )
 }
 
+// A member whose vote a pledge would change, on top of whatever else they've been offered. Any
+// bill that they can be pledged does as well as another.
+pub data Waverer { key seat: Seat, from: Vote, to: Vote }
+
+spec fn vote_with_pledge(game: Game, seat: Int, pledge: Bill?) -> Vote {
+  offer = Offer { ..game.deal[seat], pledge }
+  vote_for(stated_score(game.house.members[seat], game.forecast().motion, offer))
+}
+
+fn waverer_at(game: Game, seat: Seat) -> Waverer? {
+  bill = try game.pledgeable(seat).first()
+  (member, motion) = (game.house.members[seat], game.business().motion(game.mood))
+  from = vote_for(opinion(member, motion, Offer { ..game.deal[seat], pledge: none }))
+  to = vote_for(opinion(member, motion, Offer { ..game.deal[seat], pledge: bill }))
+  if from == to { none } else { Waverer { seat, from, to } }
+}
+
+// Those whom a pledge would turn from no to aye come first.
+pub fn waverers(game: Game) -> List<Waverer> {
+  claim every found in result {
+    found.from == vote_with_pledge(game, found.seat, none)
+      and found.to != found.from
+      and any bill: Bill {
+        game.can_pledge(found.seat, bill) and found.to == vote_with_pledge(game, found.seat, bill)
+      }
+  }
+
+  // Nobody whom a pledge would move is left out.
+  claim every seat in 0..seat_count {
+    every bill: Bill {
+      if game.can_pledge(seat, bill) and vote_with_pledge(game, seat, bill) != vote_with_pledge(game, seat, none) {
+        result.any(found => found.seat == seat)
+      }
+    }
+  }
+
+  var found = List<Waverer>()
+  for seat in 0..seat_count {
+    if waverer_at(game, seat) is some(waverer) { found.push(waverer) }
+  }
+
+  found.sorted_by(it => (it.from, it.to) != (:no, :aye))
+}
+
 // Whether a favor from this member would change their vote on the great work, mood aside.
 pub fn matters_to_work(game: Game, member: Member) -> Bool {
   spec motion = Motion { helps: game.work.helps, hurts: game.work.hurts, burden: 2 }

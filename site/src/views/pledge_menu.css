@@ -1,3 +1,2 @@
-:global(.pledge-menu) { background: var(--paper); color: var(--ink) }
 :global(.pledge-menu button) { height: auto; padding-block: 0.35rem; line-height: 1.25 }
 small { display: block; color: var(--faded); font-size: 0.8rem }

@@ -1,5 +1,5 @@
 .whip { display: flex; flex-direction: column; min-height: 13rem; font-size: 0.87rem }
-.whip :global([role="tablist"]) { flex: none }
+.whip :global([role="tablist"]) { flex: none; justify-content: space-between; gap: 0 }
 
 .leads {
   display: grid;
@@ -19,7 +19,7 @@
 
 .lead {
   display: grid;
-  grid-template-columns: 2.1rem 1fr auto;
+  grid-template-columns: 2.1rem minmax(0, 1fr) auto;
   gap: 0.4rem;
   width: 100%;
   height: 2.6rem;
@@ -30,7 +30,15 @@
   text-align: start;
 }
 
-.lead small { display: block; color: var(--faded); font-size: 0.78rem; white-space: nowrap }
+.lead small {
+  display: block;
+  overflow: hidden;
+  color: var(--faded);
+  font-size: 0.78rem;
+  text-overflow: ellipsis;
+  white-space: nowrap;
+}
+
 .change { font-size: 0.78rem; white-space: nowrap }
 .change b { color: var(--vote-deep) }
 .starred { color: #a86f00 }

@@ -60,3 +60,34 @@ test "a project from the list is added to a favor that's been called, and doesn'
   expect tab.is_visible("At stake: 1 favor, 1 of 3 projects, 3 crowns")
   expect count_of(tab) == "1 aye, 39 no, 0 abstaining"
 }
+
+test "the list finds those whom a pledge would move, and lets the Speaker choose the bill" {
+  set_time_limit(120s)
+  tab = take_the_chair()
+  tab.click(css("[role=tab]:nth-child(4)"))
+
+  // These are the Millers and Scholars who score from −2 to 0. The Farmers and Revelers have no
+  // bill to come, and every Mariner votes aye already.
+  expect tab.texts(css("[aria-selected=true]")) == ["Pledges 10"]
+  changes = tab.texts(css(".lead .change"))
+  expect changes[..5].all(change => change == "No → Aye")
+  expect ["Abstain → Aye", "No → Abstain"].map(it => changes.count(change => change == it))
+    == [2, 3]
+
+  tab.click(css(".lead b", text: "Ravi Jupp"))
+  expect tab.texts(css(".pledge-menu b"))
+    == ["Sea Serpent Sanctuary Bill", "Footnote Protection Bill"]
+  tab.click(css(".pledge-menu b", text: "Footnote Protection Bill"))
+  expect count_of(tab) == "21 aye, 16 no, 3 abstaining"
+  expect tab.texts(css(".lead.chosen small")) == ["Footnote Protection Bill"]
+  expect tab.is_visible("At stake: 0 favors, 0 of 3 projects, 0 crowns, 1 pledge")
+
+  // A favor wins Maud Sallow over, so a pledge would be wasted on her.
+  expect tab.has_text(css(".leads"), "Maud Sallow")
+  tab.click(css("#seat-12"))
+  tab.click(css(".call"))
+  expect not tab.has_text(css(".leads"), "Maud Sallow")
+
+  tab.click("Sound out the House")
+  expect tab.is_visible("No pledge that you can give on this would change a vote.")
+}

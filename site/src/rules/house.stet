@@ -117,6 +117,13 @@ pub fn House.pledge_to(self, seat: Seat) -> Bill? {
   @pledges.first_where(it => it.standing == :open and it.seat == seat)?.bill
 }
 
+// The member to whom this bill has been pledged, while the pledge is open.
+pub fn House.holder_of(self, bill: Bill) -> Seat? {
+  claim every seat: Seat { (result == seat) == (@pledge_to(seat) == bill) }
+
+  @pledges.first_where(it => it.standing == :open and it.bill == bill)?.seat
+}
+
 // Whether this member would take a pledge of the bill, beside those on offer to the others.
 pub fn House.can_pledge(self, deal: Deal, seat: Seat, bill: Bill) -> Bool {
   bill.helps == @members[seat].loves

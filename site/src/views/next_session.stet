@@ -3,7 +3,7 @@ import icons { Icon }
 import ../rules/game { Game }
 import ../rules/whip { margin_without_mood }
 import ../words { crowns, signed }
-import ./parts { InterestChip }
+import ./parts { InterestChip, PledgedTo }
 
 pub view NextSession(game: Game) {
   bills = game.next_bills()
@@ -26,6 +26,7 @@ pub view NextSession(game: Game) {
             <InterestChip verb="▼" interest={bill.hurts}/>
             <span class="revenue"><Icon name={icons.crown}/>{crowns(bill.revenue)}</span>
           </p>
+          <PledgedTo game={game} bill={bill}/>
         </li>
       }
     </ul>

@@ -6,7 +6,7 @@ import ../rules/game { Game }
 import ../rules/whip { favors_from, margin_after_this, margin_now }
 import ../speaker
 import ../words { crowns, favors, signed }
-import ./parts { InterestChip }
+import ./parts { InterestChip, PledgedTo }
 
 pub view OrderPaper(game: Game) {
   <section id="order-paper" class="paper order-paper" tabindex="-1" aria-label="Order paper">
@@ -68,6 +68,7 @@ view Listing(game: Game, proposal: Proposal) {
         }
       }
     </div>
+    <PledgedTo game={game} bill={bill}/>
   </div>
 }
 

@@ -16,3 +16,12 @@
 
 .step:enabled:hover { filter: brightness(1.1) }
 .step:focus-visible { outline: 2px solid var(--chalk); outline-offset: 2px }
+
+.pledged {
+  display: flex;
+  grid-column: 1 / -1;
+  align-items: center;
+  gap: 0.3em;
+  color: #8a1aa8;
+  font-weight: 700;
+}

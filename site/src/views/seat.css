@@ -48,6 +48,15 @@
 .hammer { color: #fff }
 .hammer :global(svg) { fill: currentColor }
 
+.mark { --mark: #e05cff; color: #2b0836 }
+.ring { fill: none; stroke: var(--mark); stroke-width: 6 }
+.patch { fill: var(--mark) }
+.mark :global(svg) { stroke-width: 3 }
+.mark-offered .ring { stroke-dasharray: 1.3 0.7 }
+.mark-grudge { --mark: #000; color: #fff }
+.mark-grudge .ring { filter: drop-shadow(0 0 1px #fff) drop-shadow(0 0 1px #fff) }
+.mark-grudge :global(svg) { fill: currentColor; stroke-width: 1 }
+
 /* When the vote is called, the ayes rise and the noes shake their heads, from left to right. */
 .divided.vote-aye .figure { animation: rise 0.5s }
 .divided.vote-no .figure { animation: shake 0.5s }

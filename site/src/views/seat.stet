@@ -3,6 +3,7 @@ import icons { Icon }
 import ../attention
 import ../rules/division { Division }
 import ../rules/game { Game, ends_in_election }
+import ../rules/house { Seat }
 import ../rules/members { max_favors }
 import ../rules/voting { vote_for }
 import ../rules/whip { has_star }
@@ -10,12 +11,26 @@ import ../seating { Place }
 import ../words { favors, signed }
 import ./portrait { Portrait }
 
+// A member has one of these at most, so they share a place.
+table Mark | label: Str {
+  offered  | ", is offered a pledge"
+  holder   | ", holds a pledge"
+  grudge   | ", bears a grudge"
+}
+
+fn mark_for(game: Game, seat: Seat) -> Mark? {
+  if game.house.members[seat].has_grudge { return :grudge }
+  if game.house.pledge_to(seat) is not none { return :holder }
+  if game.deal[seat].pledge is not none { :offered } else { none }
+}
+
 // The vote comes from `division`. The coins come from the game, so new ones appear with a result.
 // The hammer is high on the left, where no neighbor's coins or score can reach it.
 pub view SeatedMember(game: Game, division: Division, place: Place, score: Int) {
   seat = place.seat
   member = game.house.members[seat]
   vote = vote_for(score)
+  mark = mark_for(game, seat)
 
   <g
     id="seat-{seat}"
@@ -26,16 +41,21 @@ pub view SeatedMember(game: Game, division: Division, place: Place, score: Int) 
     transform="translate({place.spot.x()} {place.spot.y()})"
     role="button"
     tabindex={if seat == attention.chosen { 0 } else { -1 }}
-    aria-label="{member.name}: {vote.label}, owes {favors(member.favors)}"
+    aria-label="{member.name}: {vote.label}, owes {favors(member.favors)}{mark?.label else ""}"
     on.click={attention.show_card(seat)}
     on.keydown.enter={attention.choose(seat)}
     on.pointerenter={attention.point_at(seat)}
     on.pointerleave={attention.point_at(none)}
   >
-    <circle class="halo" class.lit={seat == attention.shown} r="35"/>
+    <circle
+      class="halo"
+      class.lit={seat == attention.shown}
+      r={if mark is none { 35 } else { 39 }}
+    />
     <g class="figure" style.animation-delay="{place.spot.turn / 2.0}s">
       <Portrait member={member} vote={vote}/>
     </g>
+    if mark is some(shown) { <Badge mark={shown}/> }
     <rect class="plate" x="-17" y="20" width="34" height="21" rx="10"/>
     <text class="score" y="36.5">{signed(score)}</text>
     <Coins game={game} place={place}/>
@@ -45,6 +65,18 @@ pub view SeatedMember(game: Game, division: Division, place: Place, score: Int) 
         <Icon name={icons.hammer}/>
       </g>
     }
+  </g>
+}
+
+// The badge is square, where coins and hammers are round, and sits below the hammer. The ring can
+// be seen on a phone, where the badge is tiny.
+view Badge(mark: Mark) {
+  <g class="mark mark-{mark.name}">
+    <circle class="ring" r="31" pathLength="24"/>
+    <rect class="patch" x="-29" y="1" width="20" height="17.5" rx="2"/>
+    <g transform="translate(-26.5 2.2) scale(0.63)">
+      <Icon name={if mark == :grudge { icons.zap } else { icons.scroll }}/>
+    </g>
   </g>
 }
 

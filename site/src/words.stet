@@ -21,4 +21,10 @@ pub fn favors(count: Int) -> Text { count.with_noun("favor", "favors") }
 
 pub fn crowns(count: Int) -> Text { count.with_noun("crown", "crowns") }
 
+pub fn listed(names: [Text]) -> Text {
+  if names.size < 2 { return names.join("") }
+  "{names[..names.size - 1].join(", ")} and {names[names.size - 1]}"
+}
+
+expect listed(["Ada"]) == "Ada" and listed(["Ada", "Bea", "Cy"]) == "Ada, Bea and Cy"
 expect Set.of(constituencies).size == 40

@@ -9,7 +9,7 @@ import ./election {
 }
 import ./house { Deal, House, Seat, no_deal, seat_count }
 import ./members { is_same_person, safer }
-import ./pledges { Verdict }
+import ./pledges { Pledge, Verdict }
 import ./voting { Mood, Motion, Offer }
 
 pub const session_count = 8
@@ -315,6 +315,13 @@ pub fn Game.verdict(self) -> Verdict {
   passed = if @forecast().passes() { heard } else { none }
   ended = @paper.map(it => it.bill).filter(bill => heard == bill or @votes_left == 1)
   Verdict { passed, lost: ended.filter(bill => passed != bill) }
+}
+
+// The pledges that would be broken if the vote were called now.
+pub fn Game.would_break(self) -> List<Pledge> {
+  if not @can_vote() { return [] }
+  verdict = @verdict()
+  @house.pledges.filter(pledge => pledge.is_broken_by(verdict))
 }
 
 pub fn Game.call_vote(edit self) {

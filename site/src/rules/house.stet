@@ -124,6 +124,16 @@ pub fn House.holder_of(self, bill: Bill) -> Seat? {
   @pledges.first_where(it => it.standing == :open and it.bill == bill)?.seat
 }
 
+// The pledges that were open in an earlier House, and have been settled since.
+pub fn House.settled_since(self, before: House) -> List<Pledge> {
+  var settled = List<Pledge>()
+  for at, now in @pledges {
+    if now.standing != :open and before.pledges.get(at)?.standing == :open { settled.push(now) }
+  }
+
+  settled
+}
+
 // Whether this member would take a pledge of the bill, beside those on offer to the others.
 pub fn House.can_pledge(self, deal: Deal, seat: Seat, bill: Bill) -> Bool {
   bill.helps == @members[seat].loves

@@ -174,3 +174,22 @@ test "a grudge counts in the margins, the promises and the stars, but not in who
     expect order_paper(1, session, game.house) == order_paper(1, session, plain.house)
   }
 }
+
+// Each of session 2's bills is pledged, and the great work is about to take its last vote too.
+pub fn four_about_to_break() -> Game {
+  names = ["Septimus Bellwether", "Winifred Applejohn", "Cordelia Catchpole", "Rosalind Jellicoe"]
+  bills: List<Bill> = [:serpents, :footnotes, :bridges, :bunting]
+  var members = List.filled(40, farmer())
+  for at, bill in bills { members[at] = Member { ..farmer(), name: names[at], loves: bill.helps } }
+
+  var game = game_with(House(members), 90)
+  for at, bill in bills { pledge(edit game, names[at], bill) }
+  press(edit game, 6)
+  for _ in 0..2 {
+    game.move_work(true)
+    press(edit game, 2)
+  }
+
+  game.move_work(true)
+  game
+}

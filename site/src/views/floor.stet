@@ -2,14 +2,16 @@
 import ../blurbs { blurb }
 import ../rules/division { Business, Division }
 import ../rules/game { Game, ends_in_election, votes_per_session }
+import ../rules/pledges { Pledge }
 import ../rules/voting { Tally }
 import ../speaker
-import ../words { crowns, favors, signed }
+import ../words { crowns, favors, listed, signed }
 import ./chamber { Chamber }
 import ./parts { InterestChip, StepButton }
 
 pub view Floor(game: Game, division: Division) {
   <section class="floor" aria-label="The floor">
+    <Settlements game={game} division={division}/>
     <Heading game={game} division={division}/>
     <div class="diagram">
       <Chamber game={game} division={division}/>
@@ -27,18 +29,58 @@ pub view Floor(game: Game, division: Division) {
 view VoteBar(game: Game, division: Division) {
   <div class="vote-bar">
     <Count tally={division.tally()}/>
+    <Warning game={game}/>
     <div class="verdict">
       <p role="status">
         {if game.stage is :debate { outlook(game, division) } else { outcome(game, division) }}
       </p>
       <StepButton
         label={step_label(game, division)}
-        is_urged={game.stage is not :debate or division.passes()}
+        is_urged={
+          game.stage is not :debate or (division.passes() and game.would_break().is_empty())
+        }
         is_disabled={game.shortfall() > 0}
         on.press={if game.stage is :debate { speaker.call_vote() } else { speaker.proceed() }}
       />
     </div>
   </div>
+}
+
+view Warning(game: Game) {
+  names = game.would_break().map(pledge => game.house.members[pledge.seat].name)
+
+  if names.is_empty() { return }
+
+  <p class="breach" role="alert">
+    "This vote breaks your {if names.size == 1 { "pledge" } else { "pledges" }} to {listed(names)}."
+  </p>
+}
+
+// What the vote that was just taken did to the Speaker's pledges. It's at the top, where a small
+// screen returns after each press.
+view Settlements(game: Game, division: Division) {
+  <div class="settlements" aria-live="polite">
+    for pledge in game.house.settled_since(division.house) key pledge.seat {
+      <p class={pledge.standing.name}>
+        <b>"Pledge {pledge.standing.name}. "</b>{settlement(game, pledge)}
+      </p>
+    }
+  </div>
+}
+
+fn settlement(game: Game, pledge: Pledge) -> Text {
+  name = game.house.members[pledge.seat].name
+  if pledge.standing == :kept {
+    return "{name} has the {pledge.bill.title}, as you promised."
+  }
+
+  loss = if pledge.cancelled == 0 {
+    "had no favors to cancel"
+  } else {
+    "cancels {favors(pledge.cancelled)}"
+  }
+
+  "{name} {loss}, and bears a grudge over the {pledge.bill.title}."
 }
 
 view Heading(game: Game, division: Division) {
@@ -90,10 +132,12 @@ fn outlook(game: Game, division: Division) -> Text {
 fn outcome(game: Game, division: Division) -> Text {
   called = division.favors_called()
   if not division.passes() {
-    return if called == 0 {
-      "The bill falls, unmourned."
+    if called > 0 { return "The bill falls, and takes {favors(called)} with it." }
+    is_mourned = not game.house.settled_since(division.house).is_empty()
+    return if is_mourned {
+      "The bill falls, and your word is broken."
     } else {
-      "The bill falls, and takes {favors(called)} with it."
+      "The bill falls, unmourned."
     }
   }
 

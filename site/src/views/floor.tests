@@ -1,6 +1,7 @@
 import test_tabs { BrowserTab, css }
-import ../playing { count_of, drift, fortune_of, length_of, resume, take_the_chair }
+import ../playing { count_of, drift, fortune_of, length_of, pledge, resume, take_the_chair }
 import ../rules/game { Game }
+import ../rules/pledging { four_about_to_break }
 import ../rules/whip { bring_up_work }
 
 with test_tabs
@@ -61,7 +62,7 @@ test "dotted coins are promised only for the bill that's being debated" {
 }
 
 fn expect_vote_in_sight(tab: BrowserTab, width: Int, height: Int) {
-  for box in tab.bounding_boxes(css(".count, .count p, .step")) {
+  for box in tab.bounding_boxes(css(".count, .count p, .step, .breach")) {
     expect 0.0 <= box.x and box.x + box.width <= F64(width)
     expect 0.0 <= box.y and box.y + box.height <= F64(height)
   }
@@ -98,8 +99,10 @@ test "in any window the vote stays in sight, and the foot of each column can be 
     if each(false, true) { bring_up_work(edit game) }
   }
 
-  tab = resume(game)
+  expect_vote_fits_every_window(resume(game))
+}
 
+fn expect_vote_fits_every_window(tab: BrowserTab) {
   for (width, height) in windows {
     tab.resize(width, height)
     tab.scroll_by(css(".count"), 0.0, -9000.0)
@@ -113,4 +116,61 @@ test "in any window the vote stays in sight, and the foot of each column can be 
       expect box.y + box.height <= F64(height) and not box.overlaps(bar)
     }
   }
+}
+
+test "the longest warning stays in sight with the vote, in any window" {
+  set_time_limit(120s)
+  tab = resume(four_about_to_break())
+  expect tab.texts(css(".breach")) == [
+    "This vote breaks your pledges to Septimus Bellwether, Winifred Applejohn, Cordelia Catchpole and Rosalind Jellicoe.",
+  ]
+  expect_vote_fits_every_window(tab)
+  drift(tab, 1)
+  expect tab.count(css(".settlements .broken")) == 4
+}
+
+test "a warning names the holder of a bill that would fall, until it would pass" {
+  set_time_limit(120s)
+  tab = take_the_chair()
+  pledge(tab, "Rosalind Pardo", "Sea Serpent Sanctuary Bill")
+  for _ in 0..6 {
+    expect tab.count(css(".breach, .settlements p")) == 0
+    drift(tab, 1)
+  }
+
+  expect tab.texts(css(".breach")) == ["This vote breaks your pledge to Rosalind Pardo."]
+  if each(true, false) {
+    tab.click("Let it fall")
+    tab.reload()
+    expect tab.texts(css(".settlements p")) == [
+      "Pledge broken. Rosalind Pardo cancels 1 favor, and bears a grudge over the Sea Serpent Sanctuary Bill.",
+    ]
+    expect tab.is_visible("The bill falls, and your word is broken.")
+  } else {
+    for _ in 0..2 { tab.click(css(".lead:nth-child(1 of [aria-pressed=false])")) }
+    expect tab.count(css(".breach")) == 0
+    tab.click("Call the vote")
+    expect tab.texts(css(".settlements p"))
+      == ["Pledge kept. Rosalind Pardo has the Sea Serpent Sanctuary Bill, as you promised."]
+  }
+
+  expect tab.count(css(".breach")) == 0
+  drift(tab, 1)
+  expect tab.count(css(".breach, .settlements p")) == 0
+}
+
+test "on a session's last vote, a warning names the holder of a bill that would go unheard" {
+  set_time_limit(120s)
+  tab = take_the_chair()
+  pledge(tab, "Felix Pocock", "Ships’ Cats (Rank) Bill")
+  drift(tab, 2)
+  tab.click("Take up the Beard Tax")
+  expect tab.count(css(".breach")) == 0
+  drift(tab, 2)
+  tab.click("Take up the Encyclopedias as Ballast Bill")
+  expect tab.texts(css(".breach")) == ["This vote breaks your pledge to Felix Pocock."]
+  tab.click("Call the vote")
+  expect tab.texts(css(".settlements p")) == [
+    "Pledge broken. Felix Pocock cancels 1 favor, and bears a grudge over the Ships’ Cats (Rank) Bill.",
+  ]
 }

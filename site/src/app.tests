@@ -40,9 +40,9 @@ test "a Speaker who only calls the votes is Speaker for life" {
   tab = take_the_chair()
   drift(tab, 24 * 2 + 3)
   expect tab.is_visible("Speaker for life")
-  [earned, called, lost, left] = tab.texts(css(".record dd")).filter_map(figure => figure.to_int())
-    else panic("the record should have four figures")
-  expect called == 0 and lost > 0 and earned == lost + left
+  [earned, called, lost, cancelled, left] = tab.texts(css(".record dd")).filter_map(figure => figure.to_int())
+    else panic("the record should have five figures")
+  expect called == 0 and cancelled == 0 and lost > 0 and earned == lost + left
   expect fortune_of(tab)[1] == "{left}"
   treasury = fortune_of(tab)[0].to_int() else panic("the treasury should be a number")
   expect tab.has_text(css(".story"), "on paper, {60 - treasury} crowns short.")

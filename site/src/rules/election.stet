@@ -1,6 +1,7 @@
 // The voters have their say. They don't care what their member owes the Speaker.
 import json { Json }
 import random { Rng }
+import ./bills { Bill }
 import ./casting { invent_member, pick, pick_footing }
 import ./house { House, Seat, seat_count }
 import ./members { Interest, Member, Project, is_same_person }
@@ -8,6 +9,11 @@ import ./members { Interest, Member, Project, is_same_person }
 pub data Defeat { key seat: Seat, loser: Member }
 
 pub Defeat is Json
+
+// The bill whose pledge became void with this defeat. The House is the one after the election.
+pub fn Defeat.voided(self, house: House) -> Bill? {
+  house.pledges.first_where(it => it.standing == :void and it.seat == @seat and it.tenure == @loser.tenure)?.bill
+}
 
 // Each defeat names the member who sat there, just as they were, and no seat is listed twice.
 pub spec fn names_the_losers(before: House, defeats: [Defeat]) -> Bool {

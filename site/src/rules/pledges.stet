@@ -5,10 +5,10 @@ import ./house { Members, Seat }
 import ./members { Favors }
 
 pub table Standing | label: Str {
-  open             | "Still open"
   kept             | "Kept"
   broken           | "Broken"
   void             | "Void"
+  open | "Still open"
 }
 
 pub data Pledge {

@@ -20,7 +20,7 @@
 
 @keyframes declare { from { opacity: 0; translate: 0 1rem } }
 
-.defeats h3, .loss { grid-column: 1 / -1 }
+.defeats h3, .loss, .void { grid-column: 1 / -1 }
 .defeats h3 { font-size: 1.05rem }
 
 .loser, .successor {
@@ -43,3 +43,4 @@
 }
 
 .debtor .loss { border-radius: 4px; background: #9f2620; color: #fff; font-weight: 700 }
+.void { color: #8a1aa8 }

@@ -1,15 +1,17 @@
 // Who lost their seat, and what they took with them.
 import icons { Icon }
+import ../rules/bills { Bill }
 import ../rules/election { Defeat }
 import ../rules/game { Game }
 import ../rules/members { Member }
 import ../speaker
-import ../words { constituency, favors }
+import ../words { constituency, favors, listed }
 import ./parts { StepButton }
 import ./portrait { Cameo }
 
 pub view ElectionNight(game: Game, defeats: [Defeat]) {
   lost = defeats.sum(defeat => Int(defeat.loser.favors))
+  voided = defeats.filter(defeat => defeat.voided(game.house) is not none)
 
   <main class="interlude">
     <p class="eyebrow">"Election night"</p>
@@ -17,6 +19,7 @@ pub view ElectionNight(game: Game, defeats: [Defeat]) {
     <p class="story">
       "{defeats.size.with_noun("seat changes", "seats change")} hands. You lose {favors(lost)}, and are still owed {game.house.owed()}."
     </p>
+    if not voided.is_empty() { <p class="story">{void_notice(voided)}</p> }
     <StepButton label="Open session {game.session + 1}" on.press={speaker.proceed()}/>
     <ul class="defeats">
       for at, defeat in defeats.sorted_by(defeat => -defeat.loser.favors) {
@@ -25,14 +28,18 @@ pub view ElectionNight(game: Game, defeats: [Defeat]) {
           class.debtor={defeat.loser.favors > 0}
           style.animation-delay="{80 * at}ms"
         >
-          <Handover defeat={defeat} successor={game.house.members[defeat.seat]}/>
+          <Handover
+            defeat={defeat}
+            successor={game.house.members[defeat.seat]}
+            voided={defeat.voided(game.house)}
+          />
         </li>
       }
     </ul>
   </main>
 }
 
-view Handover(defeat: Defeat, successor: Member) {
+view Handover(defeat: Defeat, successor: Member, voided: Bill?) {
   <h3>{constituency(defeat.seat)}</h3>
   <p class="loser"><Cameo member={defeat.loser} vote={:no}/>{defeat.loser.name}</p>
   <p><Icon name={icons.arrow_right}/><span class="sr-only">"loses to"</span></p>
@@ -41,6 +48,16 @@ view Handover(defeat: Defeat, successor: Member) {
     for _coin in 0..defeat.loser.favors { <span class="token"></span> }
     if defeat.loser.favors > 0 { "{favors(defeat.loser.favors)} gone" } else { "Owed you nothing" }
   </p>
+  if voided is some(bill) { <p class="void"><b>"Pledge void: "</b>{bill.title}</p> }
+}
+
+fn void_notice(defeats: [Defeat]) -> Text {
+  names = listed(defeats.map(defeat => defeat.loser.name))
+  if defeats.size == 1 {
+    "Your pledge to {names} is void."
+  } else {
+    "Your pledges to {names} are void."
+  }
 }
 
 table headline(favors_lost: Int) -> Str {

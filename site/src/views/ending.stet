@@ -1,5 +1,6 @@
 // The last screen: retirement or the chair for life, and the record of how it came about.
 import ../rules/game { Game }
+import ../rules/pledges { Standing }
 import ../rules/whip { promises }
 import ../speaker
 import ../words { crowns }
@@ -20,13 +21,23 @@ pub view Ending(game: Game) {
       if is_free { "You may go home" } else { "Speaker for life" }
     </h2>
     <p class="story">{epitaph(game)}</p>
+    <StepButton label="Get dragged back in" on.press={speaker.clear_finished_game()}/>
     <dl class="record">
       <div><dt>"Favors in all"</dt><dd>"{game.house.earned}"</dd></div>
       <div><dt>"Called in"</dt><dd>"{game.house.redeemed}"</dd></div>
       <div><dt>"Lost at the polls"</dt><dd>"{game.house.lapsed}"</dd></div>
+      <div><dt>"Cancelled"</dt><dd>"{game.house.cancelled}"</dd></div>
       <div><dt>"Never collected"</dt><dd>"{game.house.owed()}"</dd></div>
     </dl>
-    <StepButton label="Get dragged back in" on.press={speaker.clear_finished_game()}/>
+    <dl class="pledges">
+      <div><dt>"Pledges in all"</dt><dd>"{game.house.pledges.size}"</dd></div>
+      for standing in Standing.all {
+        <div>
+          <dt>{standing.label}</dt>
+          <dd>"{game.house.pledges.count(pledge => pledge.standing == standing)}"</dd>
+        </div>
+      }
+    </dl>
     if not game.acts.is_empty() {
       <h3 class="eyebrow">"Also now the law, thanks to you"</h3>
       <ul class="tags acts">

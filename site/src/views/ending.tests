@@ -1,9 +1,10 @@
-import test_tabs { css }
-import ../playing { resume }
+import test_tabs { BrowserTab, css }
+import ../playing { count_of, drift, pledge, resume, seat_named, take_the_chair }
 import ../rules/bills { Work }
 import ../rules/house { House }
 import ../rules/members { Interest, Member }
-import ../rules/game { last_vote }
+import ../rules/game { game_with, last_vote }
+import ../rules/pledging
 import ../rules/samples { farmer }
 import ../rules/strategy { career }
 
@@ -34,6 +35,7 @@ test "the record agrees with a ledger that's kept from the offers and the debts"
     "Favors in all", "{called + lost + left}",
     "Called in", "{called}",
     "Lost at the polls", "{lost}",
+    "Cancelled", "0",
     "Never collected", "{left}",
   ]
 }
@@ -50,4 +52,67 @@ test "a Speaker who had the crowns is told whether the votes were there" {
   tab.click("Let it fall")
   tab.click("End the session")
   expect tab.has_text(css(".story"), "The Grand Viaduct stays on paper, {reason}.")
+}
+
+fn figures(tab: BrowserTab, list: Str) -> Text { tab.texts(css("{list} :is(dt, dd)")).join(" ") }
+
+test "a pledge whose holder loses office is void, and its bill then falls at no cost" {
+  set_time_limit(120s)
+  tab = take_the_chair()
+  drift(tab, 6)
+  pledge(tab, "Cyril Dimmock", "Skittles in Libraries Bill")
+  pledge(tab, "Abel Vane", "Dignity of Marrows Bill")
+  expect count_of(tab) == "20 aye, 19 no, 1 abstaining"
+
+  drift(tab, 6)
+  expect tab.is_visible("Your pledge to Cyril Dimmock is void.")
+  expect tab.texts(css(".void")) == ["Pledge void: Skittles in Libraries Bill"]
+  expect tab.texts(css("li:has(.void) .loser")) == ["Cyril Dimmock"]
+
+  drift(tab, 1)
+  expect tab.texts(css(".pledged")) == ["Pledged to Abel Vane"]
+  expect count_of(tab) == "17 aye, 18 no, 5 abstaining" and tab.count(css(".breach")) == 0
+  drift(tab, 2)
+  expect count_of(tab) == "19 aye, 15 no, 6 abstaining" and tab.count(css(".mark-grudge")) == 0
+
+  // The next election doesn't report it again.
+  drift(tab, 10)
+  expect tab.is_visible("Election night") and not tab.has_text(css("main"), "void")
+  drift(tab, 26)
+  expect figures(tab, ".pledges") == "Pledges in all 2 Kept 1 Broken 0 Void 1 Still open 0"
+  expect figures(tab, ".record").contains("Cancelled 0 ")
+}
+
+test "a broken pledge outlasts its holder, and cancelled favors are counted apart from lost ones" {
+  set_time_limit(120s)
+  tab = take_the_chair()
+  pledge(tab, "Maud Sallow", "Sea Serpent Sanctuary Bill")
+  expect count_of(tab) == "20 aye, 16 no, 4 abstaining"
+  drift(tab, 11)
+  expect tab.count(css("{seat_named("Maud Sallow")} .mark-grudge")) == 1
+  drift(tab, 1)
+  expect tab.has_text(css(".defeats"), "Maud Sallow") and not tab.has_text(css("main"), "void")
+  drift(tab, 1)
+  expect tab.count(css("#seat-12{seat_named("Bridget Snell")}")) == 1
+    and tab.count(css(".mark")) == 0
+
+  drift(tab, 38)
+  expect figures(tab, ".pledges") == "Pledges in all 1 Kept 0 Broken 1 Void 0 Still open 0"
+  expect figures(tab, ".record")
+    == "Favors in all 35 Called in 0 Lost at the polls 10 Cancelled 1 Never collected 24"
+  tab.resize(320, 640)
+  button = tab.bounding_box(css(".step"))
+  expect not tab.overflows_horizontally(css("html")) and button.y + button.height <= 640.0
+}
+
+test "a Speaker who resigns before a pledged bill is due leaves the pledge open" {
+  miller = Member { ..farmer(), loves: :mills, dislikes: :farms }
+  var game = game_with(House(List.filled(40, miller)), 90)
+  pledging.pledge(edit game, "Ada Furrow", :hens)
+  pledging.press(edit game, 2)
+  game.move_work(true)
+  pledging.press(edit game, 2)
+  tab = resume(game)
+  expect tab.is_visible("You may go home")
+  expect figures(tab, ".pledges") == "Pledges in all 1 Kept 0 Broken 0 Void 0 Still open 1"
 }

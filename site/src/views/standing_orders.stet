@@ -25,8 +25,20 @@ pub view StandingOrders(on.close) {
       <Order title="Local projects">
         "Attach up to three to a bill, for +2 with each member. You pay only if it passes. The member then owes you a favor, and their seat is a step safer. Each member can have one between elections."
       </Order>
+      <Order title="Next session">
+        "You can see the four bills that will be dealt next, except in session 8. Beside each are its ayes less its noes in today’s House, with no mood or offers."
+      </Order>
+      <Order title="Giving a pledge">
+        "Give a member your word that a later bill will pass, for +2 on this vote alone, on top of any favor or project. The bill must help what they love. It can be one of next session’s, or one of today’s that isn’t on the floor, unless this is the session’s last vote. A member holds one pledge at a time, and a bill is pledged to one member at a time. None can be offered on the great work. A purple ring and a scroll mark the holder, and the ring is dashed while you can still take it back. Once the vote is held the pledge is open, whether that vote passes or falls."
+      </Order>
+      <Order title="Settling a pledge">
+        "It’s kept when its bill passes, which earns nothing more. It’s broken when its bill falls, or is still unheard after the last vote of the bill’s session, and you’re warned before that vote. It’s void if its holder loses office first, and the bill can then be pledged again."
+      </Order>
+      <Order title="Grudges">
+        "A member whose pledge is broken cancels every favor that they owe, even one earned on that very vote. For as long as they sit they bear a grudge, marked by a black ring and a bolt: −2 on every later vote, the great work’s too. Every count, margin and ★ allows for it. They take no more pledges, but can still have projects and owe you new favors. A newcomer inherits neither pledge nor grudge."
+      </Order>
       <Order title="Sounding out the House">
-        "When the great work takes the floor, your offers on the bill that it displaces are set aside. They sway nobody and tie up no favor or crown, and they come back when that bill has the floor again. They’re dropped, at no cost, if another bill comes to first place or a vote is held meanwhile. Offers on the great work are withdrawn when it leaves the floor."
+        "When the great work takes the floor, your offers on the bill that it displaces are set aside. They sway nobody and tie up no favor, crown or pledge, and they come back when that bill has the floor again. They’re dropped, at no cost, if another bill comes to first place or a vote is held meanwhile. Offers on the great work are withdrawn when it leaves the floor."
       </Order>
       <Order title="Elections">
         "They follow sessions 2, 4 and 6. Until the last has been held, each member’s card gives their risk of losing. A loser’s favors vanish, so spend those first, or steady the seat with a project. Every risk is drawn afresh afterward."

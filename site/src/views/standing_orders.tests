@@ -25,3 +25,11 @@ test "every tooltip can be reached by the keyboard, or is in the rules" {
   expect tab.count(css("[data-tip]")) > 0
   expect tab.texts(css("[data-tip]:not(button, a, input, [tabindex='0']{exceptions})")) == []
 }
+
+test "the rules explain next session, pledges and grudges" {
+  tab = take_the_chair()
+  tab.click("Rules")
+  for title in ["Next session", "Giving a pledge", "Settling a pledge", "Grudges"] {
+    expect tab.texts(css("dialog h3")).has(title)
+  }
+}

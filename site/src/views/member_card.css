@@ -11,6 +11,7 @@
 .member h2 { font-size: 1.3rem; letter-spacing: 0 }
 .tags { flex-wrap: nowrap; gap: 0.2rem; margin-block: 0.15rem }
 .tags :global(.tag) { flex: auto; justify-content: center; padding-inline: 0.2em }
+@media (width < 22.5rem) { .tags { font-size: 0.78rem } }
 
 .reckoning { display: grid; grid-template-columns: 1fr 1fr; gap: 0 1.2rem; color: var(--faded) }
 .reckoning div { display: flex; justify-content: space-between }

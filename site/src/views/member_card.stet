@@ -139,6 +139,7 @@ fn pledge_note(game: Game, seat: Seat) -> Text {
   if game.is_work_on_floor { return "Not on the great work." }
 
   choices = game.pledgeable(seat).size
+  if game.later_bills().is_empty() { return "No bill is left to pledge." }
   if choices > 0 {
     return "{choices.with_noun("bill", "bills")} to choose from."
   }
@@ -148,7 +149,8 @@ fn pledge_note(game: Game, seat: Seat) -> Text {
     return "Each bill for {loves.label} is taken."
   }
 
-  "No bill to come helps {loves.label}."
+  if game.votes_left == 1 { return "Next session has none for {loves.label}." }
+  "No other bill in sight helps {loves.label}."
 }
 
 fn remark(member: Member, score: Int, offer: Offer) -> Text {

@@ -17,7 +17,7 @@ test "a pledge is offered, set aside and withdrawn like any offer" {
   set_time_limit(120s)
   tab = take_the_chair()
   expect choices_for(tab, "Zelda Haddock") == []
-    and note_of(tab).starts_with("No bill to come helps")
+    and note_of(tab).starts_with("No other bill in sight helps")
   expect choices_for(tab, "Ravi Jupp") == [serpent, footnotes]
   pledge(tab, "Ravi Jupp", footnotes)
   expect count_of(tab) == "21 aye, 16 no, 3 abstaining" and sum_of(tab) == ["+2", "0", "+1 Aye"]
@@ -100,6 +100,7 @@ test "a pledge that's left unheard cancels a favor that was earned on the sessio
   drift(tab, 2)
   tab.click("Take up the Encyclopedias as Ballast Bill")
   expect choices_for(tab, "Olive Yeo") == ["Bunting Excise"]
+  expect choices_for(tab, "Abel Vane") == [] and note_of(tab) == "Next session has none for Farms."
 
   tab.click("Call the vote")
   expect count_of(tab) == "20 aye, 18 no, 2 abstaining" and fortune_of(tab)[1] == "6"

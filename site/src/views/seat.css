@@ -54,7 +54,11 @@
 .mark :global(svg) { stroke-width: 3 }
 .mark-offered .ring { stroke-dasharray: 1.3 0.7 }
 .mark-grudge { --mark: #000; color: #fff }
-.mark-grudge .ring { filter: drop-shadow(0 0 1px #fff) drop-shadow(0 0 1px #fff) }
+
+.mark-grudge .ring {
+  filter: drop-shadow(0 0 1px #fff) drop-shadow(0 0 1px #fff) drop-shadow(0 0 1px #fff);
+}
+
 .mark-grudge :global(svg) { fill: currentColor; stroke-width: 1 }
 
 /* When the vote is called, the ayes rise and the noes shake their heads, from left to right. */

@@ -11,7 +11,6 @@
 .member h2 { font-size: 1.3rem; letter-spacing: 0 }
 .tags { flex-wrap: nowrap; gap: 0.2rem; margin-block: 0.15rem }
 .tags :global(.tag) { flex: auto; justify-content: center; padding-inline: 0.2em }
-@media (width < 22.5rem) { .tags { font-size: 0.78rem } }
 
 .reckoning { display: grid; grid-template-columns: 1fr 1fr; gap: 0 1.2rem; color: var(--faded) }
 .reckoning div { display: flex; justify-content: space-between }
@@ -49,6 +48,7 @@
 }
 
 .lever small { display: block; color: var(--faded); font-size: 0.8rem; font-weight: 400 }
+@media (width < 22.5rem) { .tags, .lever small { font-size: 0.74rem } }
 .lever .token { font-size: 1.2rem }
 
 /* A lever that can't be pulled still states the member's limit or wish, so it has to stay legible. */

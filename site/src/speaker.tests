@@ -1,6 +1,9 @@
 import json
 import test_tabs { css, open_tab }
-import ./playing { count_of, drift, fortune_of, resume, save_of, take_the_chair }
+import ./playing {
+  choices_for, count_of, drift, fortune_of, pledge, resume, save_of, take_the_chair,
+}
+import ./rules/pledging { press }
 import ./rules/strategy { career }
 
 with test_tabs
@@ -29,6 +32,45 @@ test "a game that was saved before offers could be set aside still opens" {
   tab.click("Take up the Sober Regattas Bill")
   expect count_of(tab) == "20 aye, 17 no, 3 abstaining"
   expect tab.count(css(".called")) == Int(not game.is_work_on_floor)
+}
+
+test "a game that was saved before there were pledges opens as it was, and can take one" {
+  set_time_limit(120s)
+  var game = Game(1, :lighthouse)
+  presses = each(0, 11, 12)
+  press(edit game, presses)
+  var older = save_of(game)
+  for field in [
+    `,"has_grudge":false`,
+    `,"tenure":0`,
+    `,"tenure":1`,
+    `,"cancelled":0`,
+    `,"pledges":[]`,
+  ] {
+    older = older.replace(field, "")
+  }
+
+  expect not ["grudge", "tenure", "cancelled", "pledge"].any(word => older.contains(word))
+  tab = open_tab("/")
+  tab.store(:local, "chair", older)
+  tab.reload()
+  expect fortune_of(tab) == ["{game.treasury}", "{game.house.owed()}"]
+
+  drift(tab, 13 - presses)
+  pledge(tab, "Abel Vane", "Dignity of Marrows Bill")
+  drift(tab, 1)
+  tab.reload()
+  expect tab.texts(css(".pledged")) == ["Pledged to Abel Vane"]
+}
+
+test "two tabs can't pledge the same bill" {
+  set_time_limit(120s)
+  one = take_the_chair()
+  other = open_tab("/")
+  pledge(one, "Ravi Jupp", "Footnote Protection Bill")
+  pledge(other, "Maud Sallow", "Sea Serpent Sanctuary Bill")
+  expect choices_for(other, "Maud Sallow") == ["Sea Serpent Sanctuary Bill"]
+  expect choices_for(one, "Ravi Jupp") == ["Footnote Protection Bill"]
 }
 
 test "two tabs can't spend the same favor" {
@@ -74,6 +116,7 @@ fn control_and_game() -> (List<Text>, Game) {
     ([css(".call")], debate),
     ([css(".attach")], debate),
     ([css(".lead:first-child")], debate),
+    ([css("#seat-1"), css(".lever.pledge"), css(".pledge-menu button:first-child")], debate),
     (["Sound out the House"], debate),
     (["Back to the order paper"], sounding),
     (["Next bill"], result),

@@ -8,7 +8,7 @@ pub table Standing | label: Str {
   kept             | "Kept"
   broken           | "Broken"
   void             | "Void"
-  open | "Still open"
+  open             | "Still open"
 }
 
 pub data Pledge {

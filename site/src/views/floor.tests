@@ -118,7 +118,7 @@ fn expect_vote_fits_every_window(tab: BrowserTab) {
   }
 }
 
-test "the longest warning stays in sight with the vote, in any window" {
+test "the longest warning, and its result, leave the vote in sight in any window" {
   set_time_limit(120s)
   tab = resume(four_about_to_break())
   expect tab.texts(css(".breach")) == [
@@ -127,6 +127,7 @@ test "the longest warning stays in sight with the vote, in any window" {
   expect_vote_fits_every_window(tab)
   drift(tab, 1)
   expect tab.count(css(".settlements .broken")) == 4
+  expect_vote_fits_every_window(tab)
 }
 
 test "a warning names the holder of a bill that would fall, until it would pass" {

@@ -2,7 +2,9 @@
 // page alone, as a player would, and call none of the rules.
 import test_tabs { BrowserTab, css }
 import ../playing { count_of, resume }
+import ../rules/game { Game }
 import ../rules/house { all_seats }
+import ../rules/pledging { pledge, press }
 import ../rules/strategy { career }
 import ../rules/voting { Offer }
 
@@ -83,6 +85,30 @@ test "every vote follows from the interests and the limit that the page shows" {
 
   // Favors were called from members with several different limits.
   expect limits.size >= 3
+}
+
+test "with pledges and grudges about, every vote still follows from what the page shows" {
+  set_time_limit(120s)
+  var game = Game(1, :lighthouse)
+  pledge(edit game, "Rosalind Pardo", :serpents)
+  pledge(edit game, "Ravi Jupp", :footnotes)
+  press(edit game, 8)
+  pledge(edit game, "Abel Vane", :marrows)
+  game.move_work(each(false, true))
+  tab = resume(game)
+  bill = tab.texts(css(".business .tag"))
+  expect tab.count(css(".mark")) == (if game.is_work_on_floor { 2 } else { 3 })
+
+  for seat in 0..40 {
+    tab.click(css("#seat-{seat}"))
+    offered = tab.count(css("#seat-{seat} .mark-offered"))
+    grudge = tab.count(css("#seat-{seat} .mark-grudge"))
+    expect_score(
+      tab,
+      seat,
+      score_from(tab.texts(css(".member .tag")), bill) + 2 * offered - 2 * grudge,
+    )
+  }
 }
 
 fn vote_of(tab: BrowserTab, seat: Int) -> Int {

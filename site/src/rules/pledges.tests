@@ -1,0 +1,147 @@
+// A clerk who follows a whole career from the words of the rules for pledges, and calls none of
+// their code. The Speaker moves at random.
+import json
+import random { Rng }
+import ./bills { Work }
+import ./casting { pick }
+import ./game { Game, Seed }
+import ./house { all_seats }
+import ./members { Member }
+import ./voting { Offer, opinion }
+
+data Entry { name: Text, bill: Bill, session: Int, standing: Standing = :open }
+
+data Clerk {
+  // The session in which each bill is dealt.
+  dealt: Map<Bill, Int>,
+  entries: List<Entry> = [],
+  grudges: Set<Text> = Set(),
+  cancelled: Int = 0,
+}
+
+// The bills are learned by watching another Speaker sit through the same parliament.
+fn clerk_for(seed: Seed) -> Clerk {
+  var idle = Game(seed, :lighthouse), dealt = Map<Bill, Int>()
+  while idle.stage is not :stuck {
+    for proposal in idle.paper { dealt[proposal.bill] = idle.session }
+    idle.call_vote()
+    idle.proceed()
+  }
+
+  Clerk { dealt }
+}
+
+fn Clerk.allows(self, game: Game, seat: Seat, bill: Bill) -> Bool {
+  member = game.house.members[seat]
+  is_today = game.paper[1..].any(it => it.bill == bill) and game.vote_number() != 3
+  not game.is_work_on_floor
+    and bill.helps == member.loves
+    and (is_today or @dealt.get(bill) == game.session + 1)
+    and not @grudges.has(member.name)
+    and not @entries.any(it => it.standing == :open and (it.name == member.name or it.bill == bill))
+    and not all_seats().any(other => other != seat and game.deal[other].pledge == bill)
+}
+
+fn Clerk.check_debate(self, game: Game) {
+  // The rest of each score is the one that the member would have had with neither.
+  forecast = game.forecast()
+  scores = forecast.opinions()
+  for seat, member in game.house.members {
+    expect Set.of(game.pledgeable(seat)) == Set.of(Bill.all.filter(it => @allows(game, seat, it)))
+    offer = game.deal[seat]
+    plain = opinion(Member { ..member, has_grudge: false }, forecast.motion, Offer {
+      ..offer,
+      pledge: none,
+    })
+
+    expect scores[seat]
+      == plain + 2 * Int(offer.pledge is not none) - 2 * Int(@grudges.has(member.name))
+  }
+}
+
+fn Clerk.hold_vote(edit self, edit game: Game) {
+  before = game
+  passed = before.forecast().passes()
+  game.call_vote()
+
+  var let_down = List<Text>()
+  for edit entry in @entries {
+    if entry.standing != :open { continue }
+    if not before.is_work_on_floor and before.paper[0].bill == entry.bill {
+      entry.standing = if passed { :kept } else { :broken }
+    } else if before.vote_number() == 3 and before.session == entry.session {
+      entry.standing = :broken
+    }
+
+    if entry.standing == :broken { let_down.push(entry.name) }
+  }
+
+  expect before.would_break().map(it => before.house.members[it.seat].name) == let_down
+  for seat, member in before.house.members {
+    offer = before.deal[seat]
+    thanks = Int(offer.project) + Int(before.business().sponsors().has(seat))
+    var owed = min(3, member.favors - Int(offer.favor) + Int(passed) * thanks)
+    if let_down.has(member.name) {
+      @grudges.add(member.name)
+      @cancelled += owed
+      owed = 0
+    }
+
+    expect game.house.members[seat].favors == owed
+    if offer.pledge is some(bill) {
+      session = @dealt.get(bill) else panic("a pledged bill should be dealt")
+      @entries.push(Entry { name: member.name, bill, session })
+    }
+  }
+}
+
+fn Clerk.see_who_sits(edit self, members: [Member]) {
+  names = members.map(member => member.name)
+  @grudges.retain(name => names.has(name))
+  for edit entry in @entries {
+    if entry.standing == :open and not names.has(entry.name) { entry.standing = :void }
+  }
+}
+
+fn meddle(edit game: Game, edit rng: Rng) {
+  seat = pick(edit rng, all_seats())
+  bills = game.pledgeable(seat)
+  match rng.below(12) {
+    0 => game.move_bill(pick(edit rng, game.paper).bill, rng.below(game.paper.size))
+    1 => game.move_work(rng.below(2) == 0)
+    2 => game.make_offer(seat, Offer {})
+    3 => game.make_offer(seat, Offer { ..game.deal[seat], project: true })
+    4 => game.make_offer(seat, Offer { ..game.deal[seat], pledge: pick(edit rng, Bill.all) })
+    5..=8 => game.make_offer(seat, Offer { ..game.deal[seat], favor: true })
+    else => if not bills.is_empty() {
+      game.make_offer(seat, Offer { ..game.deal[seat], pledge: pick(edit rng, bills) })
+    }
+  }
+}
+
+test "whole careers of random pledges agree with the clerk, and read back as they were saved" {
+  set_time_limit(120s)
+  var seen = Set<Standing>()
+  for seed in 1..=30 {
+    var game = Game(seed, Work.lighthouse), clerk = clerk_for(seed), rng = random.new(seed)
+    while game.stage is not (:retired | :stuck) {
+      if game.stage is :debate {
+        for _ in 0..rng.below(2 + seed) { meddle(edit game, edit rng) }
+        clerk.check_debate(game)
+        expect json.try_decode<Game>(json.encode(game)) == game
+        if game.can_vote() { clerk.hold_vote(edit game) } else { game.move_work(false) }
+      } else {
+        game.proceed()
+        clerk.see_who_sits(game.house.members)
+      }
+
+      expect game.house.pledges.map(it => (it.bill, it.standing))
+        == clerk.entries.map(it => (it.bill, it.standing))
+      expect game.house.cancelled == clerk.cancelled
+      expect json.try_decode<Game>(json.encode(game)) == game
+      for entry in clerk.entries { seen.add(entry.standing) }
+    }
+  }
+
+  expect seen.size == 4
+}

@@ -40,7 +40,8 @@ test "a Speaker who only calls the votes is Speaker for life" {
   tab = take_the_chair()
   drift(tab, 24 * 2 + 3)
   expect tab.is_visible("Speaker for life")
-  [earned, called, lost, cancelled, left] = tab.texts(css(".record dd")).filter_map(figure => figure.to_int())
+  [earned, called, lost, cancelled, left] = tab.texts(css(".record dd"))
+      .filter_map(figure => figure.to_int())
     else panic("the record should have five figures")
   expect called == 0 and cancelled == 0 and lost > 0 and earned == lost + left
   expect fortune_of(tab)[1] == "{left}"

@@ -5,6 +5,7 @@ import ./bills { Bill }
 import ./casting { invent_member, pick, pick_footing }
 import ./house { House, Seat, seat_count }
 import ./members { Interest, Member, Project, is_same_person }
+import ./pledges { Pledge }
 
 pub data Defeat { key seat: Seat, loser: Member }
 
@@ -12,7 +13,9 @@ pub Defeat is Json
 
 // The bill whose pledge became void with this defeat. The House is the one after the election.
 pub fn Defeat.voided(self, house: House) -> Bill? {
-  house.pledges.first_where(it => it.standing == :void and it.seat == @seat and it.tenure == @loser.tenure)?.bill
+  house.pledges.first_where(
+    it => it.standing == :void and it.seat == @seat and it.tenure == @loser.tenure
+  )?.bill
 }
 
 // Each defeat names the member who sat there, just as they were, and no seat is listed twice.
@@ -23,24 +26,36 @@ pub spec fn names_the_losers(before: House, defeats: [Defeat]) -> Bool {
     }
 }
 
-// A lost seat goes to a stranger to the old House, who owes nothing. Every other seat has the same
-// person, with the same debt.
+// A lost seat goes to a stranger to the old House, who owes nothing and bears no grudge. Every
+// other seat has the same person, with the same debt and grudge.
 pub spec fn fills_the_seats(before: House, after: House, defeats: [Defeat]) -> Bool {
   every seat in 0..seat_count {
     (was, now) = (before.members[seat], after.members[seat])
     if defeats.any(defeat => defeat.seat == seat) {
-      now.favors == 0 and every known in before.members { now.name != known.name }
+      now.favors == 0
+        and not now.has_grudge
+        and now.tenure > was.tenure
+        and every known in before.members { now.name != known.name }
     } else {
-      now.favors == was.favors and is_same_person(was, now)
+      now.favors == was.favors and now.has_grudge == was.has_grudge and is_same_person(was, now)
     }
   }
 }
 
-// What the losers owed is counted as lost, and no favor is earned or redeemed.
+// What the losers owed is counted as lost, and no favor is earned, redeemed or cancelled.
 pub spec fn writes_off_the_losers(before: House, after: House, defeats: [Defeat]) -> Bool {
   after.lapsed == before.lapsed + defeats.sum(defeat => Int(defeat.loser.favors))
     and after.earned == before.earned
     and after.redeemed == before.redeemed
+    and after.cancelled == before.cancelled
+}
+
+// The losers' open pledges become void, and no other pledge changes.
+pub spec fn voids_the_losers_pledges(before: House, after: House, defeats: [Defeat]) -> Bool {
+  after.pledges.size == before.pledges.size and every at, was in before.pledges {
+    is_void = was.standing == :open and defeats.any(defeat => defeat.seat == was.seat)
+    after.pledges[at] == (if is_void { Pledge { ..was, standing: :void } } else { was })
+  }
 }
 
 // A number from 0 to 99 for each seat. It's drawn without a look at who sits there.
@@ -64,6 +79,7 @@ pub fn hold(edit house: House, edit rng: Rng) -> List<Defeat> {
   claim names_the_losers(old house, result)
   claim fills_the_seats(old house, house, result)
   claim writes_off_the_losers(old house, house, result)
+  claim voids_the_losers_pledges(old house, house, result)
 
   // Everyone wants a project for the new term, and nobody gives up one that's still to be built.
   claim every seat, was in old house.members {

@@ -5,11 +5,12 @@ import ./bills { Bill, Work }
 import ./casting { Proposal, bills_for, first_house, order_paper }
 import ./division { Business, Division }
 import ./election {
-  Defeat, fills_the_seats, goes_by_the_risks, names_the_losers, writes_off_the_losers,
+  Defeat, fills_the_seats, goes_by_the_risks, names_the_losers, voids_the_losers_pledges,
+  writes_off_the_losers,
 }
-import ./house { Deal, House, Seat, no_deal, seat_count }
+import ./house { Deal, House, Seat, no_deal, opens_the_offers, seat_count }
 import ./members { is_same_person, safer }
-import ./pledges { Pledge, Verdict }
+import ./pledges { Pledge, Standing, Verdict, keeps_the_record }
 import ./voting { Mood, Motion, Offer }
 
 pub const session_count = 8
@@ -85,6 +86,7 @@ pub type Game {
   // These hold for any move that's added later, too. Only a vote moves a crown, and getting ready
   // for one costs nothing.
   claim every method { @seed == old @seed and @work == old @work }
+  claim every method { keeps_the_record(old @house.pledges, @house.pledges) }
   claim every method except [call_vote] { @treasury == old @treasury and @acts == old @acts }
   claim every pub method except [call_vote, proceed] {
     @house == old @house
@@ -101,6 +103,7 @@ pub fn Game.new(seed: Seed, work: Work) -> Game {
   claim result.session == 1 and result.votes_left == 3 and result.paper.size == 4
   claim result.stage is :debate and result.mood is none and result.deal == no_deal()
   claim result.house.redeemed == 0 and result.house.lapsed == 0
+  claim result.house.cancelled == 0 and result.house.pledges.is_empty()
 
   var rng = random.stream(seed, 0)
   house = first_house(edit rng)
@@ -310,15 +313,51 @@ pub fn Game.can_vote(self) -> Bool {
 }
 
 // What would become of today's bills if the vote were called now.
-pub fn Game.verdict(self) -> Verdict {
+fn Game.verdict(self) -> Verdict {
+  claim every pledge: Pledge { pledge.standing_after(result) == @stated_fate(pledge) }
+
   heard: Bill? = if @is_work_on_floor { none } else { @paper[0].bill }
   passed = if @forecast().passes() { heard } else { none }
   ended = @paper.map(it => it.bill).filter(bill => heard == bill or @votes_left == 1)
   Verdict { passed, lost: ended.filter(bill => passed != bill) }
 }
 
+// What the vote in hand makes of a pledge, as the standing orders explain it.
+spec fn Game.stated_fate(self, pledge: Pledge) -> Standing {
+  if pledge.standing != :open {
+    pledge.standing
+  } else if not @is_work_on_floor and @paper[0].bill == pledge.bill {
+    if @forecast().passes() { :kept } else { :broken }
+  } else if @votes_left == 1 and @paper.any(it => it.bill == pledge.bill) {
+    :broken
+  } else {
+    :open
+  }
+}
+
+spec fn Game.lets_down(self, seat: Int) -> Bool {
+  any pledge in @house.pledges {
+    pledge.seat == seat and pledge.standing == :open and @stated_fate(pledge) == :broken
+  }
+}
+
+// What a member owes after the vote in hand, unless it breaks a pledge to them.
+spec fn Game.stated_debt(self, seat: Int) -> Int {
+  left = @house.members[seat].favors - Int(@deal[seat].favor)
+  thanks = Int(@deal[seat].project) + Int(@business().sponsors().has(seat))
+  if @forecast().passes() { min(left + thanks, 3) } else { left }
+}
+
 // The pledges that would be broken if the vote were called now.
 pub fn Game.would_break(self) -> List<Pledge> {
+  claim every pledge: Pledge {
+    result.has(pledge)
+      == (@can_vote()
+        and @house.pledges.has(pledge)
+        and pledge.standing == :open
+        and @stated_fate(pledge) == :broken)
+  }
+
   if not @can_vote() { return [] }
   verdict = @verdict()
   @house.pledges.filter(pledge => pledge.is_broken_by(verdict))
@@ -336,17 +375,40 @@ pub fn Game.call_vote(edit self) {
   }
 
   // Each favor that was called is used up, and only a bill that passes earns new ones. A member
-  // who takes up a grudge cancels them all.
+  // whose pledge is broken then cancels them all, and bears a grudge.
   claim if before.can_vote() {
     every seat in 0..seat_count {
-      offer = before.deal[seat]
-      left = before.house.members[seat].favors - Int(offer.favor)
-      thanks = Int(offer.project) + Int(before.business().sponsors().has(seat))
-      owed = if passed { min(left + thanks, 3) } else { left }
-      is_let_down = @house.members[seat].has_grudge and not before.house.members[seat].has_grudge
-      @house.members[seat].favors == (if is_let_down { 0 } else { owed })
+      @house.members[seat].favors
+        == (if before.lets_down(seat) { 0 } else { before.stated_debt(seat) })
     }
   }
+
+  claim if before.can_vote() {
+    every seat, was in before.house.members {
+      @house.members[seat].has_grudge == (was.has_grudge or before.lets_down(seat))
+    }
+  }
+
+  // Nobody takes up a grudge or cancels a favor without a warning that names them.
+  claim every seat, was in before.house.members {
+    now = @house.members[seat]
+    before.would_break().any(pledge => pledge.seat == seat)
+      or (now.has_grudge == was.has_grudge
+        and now.favors >= was.favors - Int(before.deal[seat].favor))
+  }
+
+  // The pledges that were open are settled, and each that's broken records what was cancelled.
+  claim if before.can_vote() {
+    every at, was in before.house.pledges {
+      now = @house.pledges[at]
+      is_breach = was.standing == :open and now.standing == :broken
+      now.standing == before.stated_fate(was)
+        and now.cancelled == (if is_breach { before.stated_debt(was.seat) } else { was.cancelled })
+    }
+  }
+
+  // Those that were on offer become open, whether the vote passes or falls, and no others do.
+  claim if before.can_vote() { opens_the_offers(before.house, @house, before.deal) }
 
   // Each favor that was called is counted as redeemed, and none as lost.
   claim if before.can_vote() {
@@ -490,6 +552,7 @@ pub fn Game.proceed(edit self) {
 
   claim if @stage is :election(defeats) { names_the_losers(old @house, defeats) }
   claim if @stage is :election(defeats) { fills_the_seats(old @house, @house, defeats) }
+  claim if @stage is :election(defeats) { voids_the_losers_pledges(old @house, @house, defeats) }
   claim if @stage is :election(defeats) { writes_off_the_losers(old @house, @house, defeats) }
 
   if @stage is not (:result(_) | :election(_)) { return }
@@ -515,6 +578,8 @@ fn Game.hold_election(edit self) {
 }
 
 fn Game.open_next_session(edit self) {
+  proved require @stage is not :debate and @votes_left == 0
+
   @session += 1
   @paper = order_paper(@seed, @session, @house)
   @votes_left = votes_per_session

@@ -36,6 +36,8 @@ pub type House {
   // Every favor ever earned is still owed, was redeemed, left with its giver or was cancelled. None
   // is in two places.
   claim @earned == @members.sum(member => Int(member.favors)) + @redeemed + @lapsed + @cancelled
+  claim @cancelled == @pledges.sum(pledge => Int(pledge.cancelled))
+  claim every pledge in @pledges { pledge.standing == :broken or pledge.cancelled == 0 }
   // A pledge was given to the member in its seat or to one before them, who still sits if it's
   // open.
   claim every pledge in @pledges {
@@ -111,7 +113,8 @@ pub fn House.can_honor(self, deal: Deal) -> Bool {
 // The bill that's been pledged to this member, while the pledge is open.
 pub fn House.pledge_to(self, seat: Seat) -> Bill? {
   claim every bill: Bill {
-    (result == bill) == any it in @pledges { it.standing == :open and it.seat == seat and it.bill == bill }
+    (result == bill)
+      == any it in @pledges { it.standing == :open and it.seat == seat and it.bill == bill }
   }
 
   @pledges.first_where(it => it.standing == :open and it.seat == seat)?.bill
@@ -216,11 +219,38 @@ pub fn House.reward(edit self, deal: Deal, sponsors: [Seat]) {
   }
 }
 
+// The record has gained just the pledges that were on offer, and each is open.
+pub spec fn opens_the_offers(before: House, after: House, deal: Deal) -> Bool {
+  (every at in before.pledges.size..after.pledges.size {
+    given = after.pledges[at]
+    given.standing == :open and deal[given.seat].pledge == given.bill
+  })
+    and every seat, offer in deal {
+      offer.pledge is none
+        or any at in before.pledges.size..after.pledges.size { after.pledges[at].seat == seat }
+    }
+}
+
 // The vote has been held, so the pledges that were on offer are open.
 pub fn House.give_pledges(edit self, deal: Deal) {
-  require @can_give_pledges(deal)
+  proved require @can_give_pledges(deal)
+  claim opens_the_offers(old self, self, deal)
+  claim every at, was in old @pledges { @pledges[at] == was }
+  claim @members == old @members and @earned == old @earned
 
   for seat, offer in deal {
+    invariant @pledges.size >= old @pledges.size
+    invariant every at, was in old @pledges { @pledges[at] == was }
+    invariant every at in (old @pledges.size)..@pledges.size {
+      given = @pledges[at]
+      given.seat < seat and given.standing == :open and deal[given.seat].pledge == given.bill
+    }
+
+    invariant every done in 0..seat {
+      deal[done].pledge is none
+        or any at in (old @pledges.size)..@pledges.size { @pledges[at].seat == done }
+    }
+
     if offer.pledge is some(bill) {
       @pledges.push(Pledge { seat, tenure: @members[seat].tenure, bill })
     }
@@ -228,7 +258,49 @@ pub fn House.give_pledges(edit self, deal: Deal) {
 }
 
 pub fn House.settle_pledges(edit self, verdict: Verdict) {
+  claim @pledges.size == old @pledges.size and @earned == old @earned
+  claim every at, was in old @pledges {
+    cancelled = if was.is_broken_by(verdict) {
+      old @members[was.seat].favors
+    } else {
+      was.cancelled
+    }
+
+    @pledges[at] == Pledge { ..was, standing: was.standing_after(verdict), cancelled }
+  }
+
+  claim every seat, was in old @members {
+    if any it in old @pledges { it.seat == seat and it.is_broken_by(verdict) } {
+      @members[seat] == Member { ..was, favors: 0, has_grudge: true }
+    } else {
+      @members[seat] == was
+    }
+  }
+
   for at in 0..@pledges.size {
+    invariant @pledges.size == old @pledges.size
+    invariant every later in at..@pledges.size { @pledges[later] == old @pledges[later] }
+    invariant every done in 0..at {
+      was = old @pledges[done]
+      cancelled = if was.is_broken_by(verdict) {
+        old @members[was.seat].favors
+      } else {
+        was.cancelled
+      }
+
+      @pledges[done] == Pledge { ..was, standing: was.standing_after(verdict), cancelled }
+    }
+
+    invariant every seat, was in old @members {
+      if any done in 0..at {
+        old @pledges[done].seat == seat and (old @pledges[done]).is_broken_by(verdict)
+      } {
+        @members[seat] == Member { ..was, favors: 0, has_grudge: true }
+      } else {
+        @members[seat] == was
+      }
+    }
+
     if @pledges[at].is_broken_by(verdict) {
       @break_pledge(at)
     } else {

@@ -180,7 +180,9 @@ pub fn four_about_to_break() -> Game {
   names = ["Septimus Bellwether", "Winifred Applejohn", "Cordelia Catchpole", "Rosalind Jellicoe"]
   bills: List<Bill> = [:serpents, :footnotes, :bridges, :bunting]
   var members = List.filled(40, farmer())
-  for at, bill in bills { members[at] = Member { ..farmer(), name: names[at], loves: bill.helps } }
+  for at, bill in bills {
+    members[at] = Member { ..farmer(), name: names[at], loves: bill.helps }
+  }
 
   var game = game_with(House(members), 90)
   for at, bill in bills { pledge(edit game, names[at], bill) }

@@ -148,7 +148,8 @@ pub fn waverers(game: Game) -> List<Waverer> {
   // Nobody whom a pledge would move is left out.
   claim every seat in 0..seat_count {
     every bill: Bill {
-      if game.can_pledge(seat, bill) and vote_with_pledge(game, seat, bill) != vote_with_pledge(game, seat, none) {
+      if game.can_pledge(seat, bill)
+          and vote_with_pledge(game, seat, bill) != vote_with_pledge(game, seat, none) {
         result.any(found => found.seat == seat)
       }
     }

@@ -278,7 +278,6 @@ pub fn House.settle_pledges(edit self, verdict: Verdict) {
   }
 
   for at in 0..@pledges.size {
-    invariant @pledges.size == old @pledges.size
     invariant every later in at..@pledges.size { @pledges[later] == old @pledges[later] }
     invariant every done in 0..at {
       was = old @pledges[done]

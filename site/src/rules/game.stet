@@ -207,6 +207,9 @@ pub fn Game.refusal(self, seat: Seat, offer: Offer) -> Refusal? {
   var deal = copy @deal
   deal[seat] = offer
 
+  // Only this member's project can change the cost.
+  prove @house.cost_of(deal) == @house.cost_of(@deal) + added * Int(asked.wish?.cost else 0)
+
   if @stage is not :debate { return :not_in_debate }
   if offer.favor and member.favors == 0 { return :no_favor_owed }
   if offer.project and member.wish is none { return :no_project_wanted }

@@ -15,8 +15,8 @@ Chromium.
 ## Open question
 
 - **Should a grudge keep a member from sponsoring bills?** The ticket counts a grudge in votes,
-  forecasts, margins and stars, and doesn't name sponsors. So they're still chosen by their interests
-  alone, and one who bears a grudge may not vote for their own bill.
+  forecasts, margins and stars, and doesn't name sponsors. So they're still chosen by their
+  interests alone, and one who bears a grudge may not vote for their own bill.
 
 ## How to play
 
@@ -38,8 +38,8 @@ and a parliament's number gives anyone the same first members and bills.
 When the great work takes the floor, the offers on the bill that it displaces are set aside. They
 come back when that same bill has the floor again, even after a reload. They're dropped, at no cost,
 if another bill comes to first place or a vote is held meanwhile. While they're set aside they sway
-nobody, and tie up no favor or crown. The great work's own offers are withdrawn when it leaves the
-floor.
+nobody, and tie up no favor, crown or pledge. The great work's own offers are withdrawn when it
+leaves the floor.
 
 ### Pledges
 
@@ -66,6 +66,9 @@ vote. They also bear a **grudge** for as long as they sit: −2 on every later v
 too, which counts in every forecast, margin and ★. They can still take projects and come to owe new
 favors. A newcomer inherits neither pledge nor grudge.
 
+In the chamber, a purple ring and a scroll mark a pledge, and the ring is dashed while it's only on
+offer. A black ring and a bolt mark a grudge.
+
 These must always hold:
 
 - Every pledge given is in exactly one state: open, kept, broken or void. Once settled, it never
@@ -87,8 +90,8 @@ These must always hold:
 These are proved about the code in site/src/rules, up to the moves of `Game` that the page calls.
 
 - **Members vote from their interests.** A member's score is the sum that **Rules** gives: what they
-  love, like and dislike, the bill's unpopularity, their party's mood, a project and a favor.
-  Nothing else counts. They vote aye above 0 and no below it.
+  love, like and dislike, the bill's unpopularity, their party's mood, a project, a favor, a
+  pledge on offer and a grudge. Nothing else counts. They vote aye above 0 and no below it.
 - **A favor sways a member by exactly their limit.** Anyone who objects by more still votes no, and
   a favor never loses you a supporter. A member's name, interests and limit never change while they
   sit, whether at a vote or at an election.
@@ -98,21 +101,33 @@ These are proved about the code in site/src/rules, up to the moves of `Game` tha
   same member and the same debt. The list of losers has each lost seat once, with the member who sat
   there. A seat is lost exactly when its luck, which is drawn without a look at its member, is below
   their stated risk. That the luck runs evenly from 0 to 99 is only tested.
-- **The account of favors adds up.** Every favor ever given is still owed, redeemed or lost. A vote
-  counts just the favors that it called as redeemed, an election counts just what its losers owed as
-  lost, and no other move changes either figure.
+- **The account of favors adds up.** Every favor ever given is still owed, redeemed, lost or
+  cancelled. A vote counts just the favors that it called as redeemed, and just what the holders of
+  its broken pledges then owed as cancelled. An election counts just what its losers owed as lost,
+  and no other move changes those figures.
 - **A bill passes exactly when its ayes are more than half of the votes cast.** The forecast is of
   the bill or the great work that has the floor, in today's House and mood, with the offers that
   you've made. The vote that's held is the one that was forecast.
 - **Only a bill that passes pays.** The treasury changes by its revenue less the cost of its
   projects, and is never negative. Each sponsor, and each member who got a project, owes one more
-  favor for each of those, up to three. A project meets its member's wish and makes their seat a
-  step safer. The choice of sponsors is only tested.
-- **An offer is accepted exactly when** its favor is owed, its project is wanted, and the bill then
-  has at most three projects, which the treasury covers. The great work's own cost isn't counted
-  until its vote. You can take an offer back until the vote, and a bill's offers are withdrawn when
-  another comes to first place. Making offers and ordering the bills cost nothing, and a bill that's
-  put first has the floor.
+  favor for each of those, up to three, unless that vote breaks a pledge to them. A project meets
+  its member's wish and makes their seat a step safer. The choice of sponsors is only tested.
+- **An offer is accepted exactly when** its favor is owed, its project is wanted, its pledge meets
+  the conditions under Pledges, and the bill then has at most three projects, which the treasury
+  covers. The great work's own cost isn't counted until its vote. You can take an offer back until
+  the vote, and a bill's offers are withdrawn when another comes to first place. Making offers and
+  ordering the bills cost nothing, and a bill that's put first has the floor.
+- **Next session's bills are the ones that are dealt,** and their margins are those of today's
+  House, with no mood or offers.
+- **A pledge is open, kept, broken or void, and once settled it never changes.** A vote opens just
+  the pledges on offer, and keeps or breaks the earlier ones just as Pledges says. An election makes
+  just its losers' open pledges void. No other move touches one.
+- **An open pledge is held by the sitting member who was given it,** and names a bill that's still
+  to be heard, this session or next. No member holds two, and no bill is pledged twice.
+- **A member bears a grudge exactly when a pledge to them has been broken.** They owe nothing after
+  the vote that breaks it. They keep the grudge while they sit, and a newcomer has none.
+- **No grudge comes unannounced.** The warning is worked out with exactly the pledges that the vote
+  would break, and nobody else cancels a favor or takes up a grudge.
 - **Sounding out the House and going straight back leaves the game exactly as it was,** by the
   button or by the bill's name. Offers are set aside, brought back and dropped just as it says
   above. While they're set aside they change no forecast and block no offer, and a vote spends only
@@ -123,7 +138,8 @@ These are proved about the code in site/src/rules, up to the moves of `Game` tha
   passed, and it can go to a vote exactly when you can pay for it and its projects.
 - **The whip tells the truth.** The whip's list is worked out with every favor and project that
   would move a member, beside what they've been offered already. Each lead has the right price,
-  changes the vote as it says, and leaves the rest of that member's offer alone. The order paper's
+  changes the vote as it says, and leaves the rest of that member's offer alone. Its Pledges are
+  exactly the members who can be pledged a bill, and whose vote that would change. The order paper's
   margins are the real ones. The list's order, and the page's hiding of projects that cost more than
   the treasury holds, are only tested.
 - **A ★ goes to just those whose favor would change their vote on the great work.** While the work
@@ -142,27 +158,32 @@ one, are checked on every call.
   overflows, and that the names and bills don't run out, and the tests play whole careers.
 - They take the tables of bills, works, projects and risks as given.
 - They start from any game that meets the claims on `Game` and `House`. A saved game is checked
-  against those as it's loaded, and isn't played if its favors don't add up.
+  against those as it's loaded, and isn't played if its favors or pledges don't add up.
 - No claim covers what the page draws and says, or which move a button makes.
 
 ### What's only tested
 
 - **The page.** One test works out all forty votes from nothing but the interests and limits that
-  the page shows. Others read back the count, the stars, election night's cards and the ending's
-  figures, and check that risks show only while an election is to come.
-- **The casting:** the first House and its three debtors, the bills that are dealt, and that no two
-  sitting members share a name.
+  the page shows, and another does so with its marks for pledges and grudges. Others read back the
+  count, the stars, the warning, election night's cards and the ending's figures, and check that
+  risks show only while an election is to come.
+- **The reports of pledges:** which ones a result and an election night list, and the reason that a
+  card gives for offering none. A plain clerk also follows thirty careers of random pledges.
+- **That nothing changes without pledges.** Thirty careers match a record taken before there were
+  any.
+- **The casting:** the first House and its three debtors, the bills that are dealt, that none is
+  dealt twice, and that no two sitting members share a name.
 - **The rest of the advice:** whether the great work is within reach, which favors it calls when
   it's brought up, the favors at risk, and those that a bill would earn.
-- **Saving,** older saves, two tabs at once, and a tab that has slept through a save, whose next
-  press only brings it up to date.
+- **Saving,** pledges and grudges too, older saves, two tabs at once, and a tab that has slept
+  through a save, whose next press only brings it up to date.
 - **The layout.** Every screen fits a phone, and the count and the main button stay in sight through
   a debate and a result, in sizes from 568×320 and 320×568 up. On a phone, a button at the top goes
   to the order paper, and tapping a member brings their card into sight. At every seat, a project's
-  hammer is clear of the coins and scores.
+  hammer is clear of the coins and scores, and a pledge's badge is clear of all three.
 - **Tooltips.** Whatever one says can be found with a keyboard.
-- **The balance.** A player who looks one vote ahead builds each work in at least 21 of the first 30
-  parliaments, but nothing shows that every parliament can be won.
+- **The balance.** A player who looks one vote ahead, and gives no pledges, builds each work in at
+  least 21 of the first 30 parliaments, but nothing shows that every parliament can be won.
 
 ## Where the brief was silent
 
@@ -177,15 +198,22 @@ one, are checked on every call.
 - The great work takes up one of a session's votes, and can be tried again if it falls.
 - Once the last election has been held, a card says "No more elections", and no risk is shown.
 - An election's luck comes from the parliament's number, so reloading doesn't change it.
+- If the great work passes on a session's last vote, that session's unheard pledges are broken. Any
+  other open pledge stays open when you resign, and no next session is shown.
+- A favor that's called on the vote which breaks its giver's pledge counts as called in. One that's
+  earned on that vote shows as a dotted coin, and counts as earned and then cancelled.
+- The whip lists a pledge when it would move a member beside what they've been offered already. It
+  doesn't list those who'd need a pledge and a favor or a project that isn't on offer yet.
 
 ## The code
 
-- site/src/rules has the rules, with no vars or views. Start with voting.stet, house.stet and
-  game.stet. proofs/ keeps the proofs that took a long search, so that they needn't be found again.
+- site/src/rules has the rules, with no vars or views. Start with voting.stet, house.stet,
+  pledges.stet and game.stet. proofs/ keeps the proofs that took a long search, so that they needn't
+  be found again.
 - site/src/speaker.stet holds the saved game, and makes the moves in it.
 - site/src/views has a file for each part of the page, with its styles and tests beside it.
 
-The page uses Stet's look, icons, dialog, tabs, tooltips, list_keys, sortable and data_table. It
-leaves out toasts, since a result should stay until it's been read; shortcuts, since a vote can't be
-undone and a stray key shouldn't call one; and zoomable, since the chamber needs the arrow keys for
-its seats, and the whip's list and the roster reach the same members on a small screen.
+The page uses Stet's look, icons, dialog, tabs, menus, tooltips, list_keys, sortable and data_table.
+It leaves out toasts, since a result should stay until it's been read; shortcuts, since a vote can't
+be undone and a stray key shouldn't call one; and zoomable, since the chamber needs the arrow keys
+for its seats, and the whip's list and the roster reach the same members on a small screen.

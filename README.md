@@ -16,7 +16,7 @@ Chromium.
 
 - **Should a grudge keep a member from sponsoring bills?** The ticket counts a grudge in votes,
   forecasts, margins and stars, and doesn't name sponsors. So they're still chosen by their
-  interests alone, and one who bears a grudge may not vote for their own bill.
+  interests alone, and one who bears a grudge can end up voting against their own bill.
 
 ## How to play
 
@@ -82,8 +82,8 @@ These must always hold:
 ### Limits
 
 - No parliament is promised to be winnable, and none is skipped.
-- A save that's been edited by hand is its editor's affair. If its favors add up, it's played, and a
-  treasury near 2^63 makes a passing vote panic.
+- A save that's been edited by hand is its editor's affair. If its favors and pledges add up, it's
+  played, and a treasury near 2^63 makes a passing vote panic.
 
 ## The rules that it keeps
 

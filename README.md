@@ -14,9 +14,10 @@ Chromium.
 
 ## Open question
 
-- **Should a grudge keep a member from sponsoring bills?** The ticket counts a grudge in votes,
-  forecasts, margins and stars, and doesn't name sponsors. So they're still chosen by their
-  interests alone, and one who bears a grudge can end up voting against their own bill.
+- **Should a held bill be able to displace one that's been pledged?** The ticket doesn't mention
+  pledges, and an open pledge must always name a bill that's still to be heard. So that one choice
+  is refused, and the page names the pledge's holder. Allowing it would need a rule for what becomes
+  of the pledge.
 
 ## How to play
 
@@ -64,7 +65,8 @@ vote alone, on top of any favor or project.
 A member whose pledge is broken cancels every favor that they owe, including any earned on that very
 vote. They also bear a **grudge** for as long as they sit: −2 on every later vote, the great work's
 too, which counts in every forecast, margin and ★. They can still take projects and come to owe new
-favors. A newcomer inherits neither pledge nor grudge.
+favors, and a grudge doesn't keep them from sponsoring a bill. A newcomer inherits neither pledge
+nor grudge.
 
 In the chamber, a purple ring and a scroll mark a pledge, and the ring is dashed while it's only on
 offer. A black ring and a bolt mark a grudge.
@@ -78,6 +80,28 @@ These must always hold:
 - A member bears a grudge exactly when a pledge to them has been broken, and the page shows
   everything that decides their vote.
 - With no pledges given, every parliament plays as it did before there were any.
+
+### Holding a bill over
+
+While the result of a session's last vote is showing, you can hold over one bill that's left on the
+order paper. It's free. There's no holding over in session 8, or once the great work has passed.
+
+- It takes the place of next session's bill of the same kind: the tax, the pet cause, or the second
+  of the two measures. The displaced bill is never heard, and later sessions' bills don't change.
+- Each choice names the bill that it would displace. **Next session** then shows the held bill in
+  that place, marked "Held over".
+- A bill with an open pledge can't be displaced, even if an election might yet make that pledge void.
+- Until you go on, you can take it back or choose another. The choice survives a reload, and is
+  fixed by election night.
+- Once dealt, it's a bill like any other. Its sponsors are chosen afresh, and it can be pledged or
+  held over again. A pledge that was broken when it went unheard stays broken.
+
+These must always hold:
+
+- Every session after the first opens with four different bills, just those that Next session last
+  showed.
+- No bill but the great work is voted on twice in a parliament.
+- With nothing held over, every parliament plays as it did before any bill could be.
 
 ### Limits
 

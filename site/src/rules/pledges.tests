@@ -1,7 +1,9 @@
 // A clerk who follows a whole career from the words of the rules for pledges, and calls none of
 // their code. The Speaker moves at random.
+import codec
 import json
 import random { Rng }
+import sha256
 import ./bills { Work }
 import ./casting { pick }
 import ./game { Game, Seed }
@@ -144,4 +146,22 @@ test "whole careers of random pledges agree with the clerk, and read back as the
   }
 
   expect seen.size == 4
+}
+
+// The digest is of the save after every press, and was taken from the last build that couldn't hold
+// a bill over. So it also shows that today's saves are spelled as that build's were.
+test "with nothing held over, thirty careers of random pledges play and save as they did before" {
+  set_time_limit(120s)
+  var digests = List<u8>()
+  for seed in 1..=30 {
+    var game = Game(seed, Work.lighthouse), rng = random.new(seed)
+    while game.stage is not (:retired | :stuck) {
+      for _ in 0..rng.below(2 + seed) { meddle(edit game, edit rng) }
+      if game.stage is :debate { game.call_vote() } else { game.proceed() }
+      digests.extend(sha256.sha256(json.encode(game)))
+    }
+  }
+
+  expect codec.hex(sha256.sha256(digests))
+    == "478382e7cfdc52ebc15c7f33f6a865cf130d936fba56d98963f8850f9a09c7db"
 }

@@ -120,7 +120,7 @@ view PledgeLever(game: Game, seat: Seat) {
   <PledgeMenu game={game} seat={seat} class="toggle lever pledge">
     <Icon name={icons.scroll}/>
     <span>{title}<small>{note}</small></span>
-    <b>{signed(pledge_sway)}</b>
+    if not game.house.members[seat].has_grudge { <b>{signed(pledge_sway)}</b> }
   </PledgeMenu>
 }
 

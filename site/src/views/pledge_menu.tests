@@ -80,10 +80,12 @@ test "a grudge counts from the vote after the one that broke the pledge, even af
   pledge(tab, "Rosalind Pardo", serpent)
   drift(tab, 6)
   expect count_of(tab) == "18 aye, 20 no, 2 abstaining" and fortune_of(tab)[1] == "7"
+  expect tab.texts(css(".lever.pledge b")) == ["+2"]
   drift(tab, 1)
   expect count_of(tab) == "18 aye, 20 no, 2 abstaining" and fortune_of(tab)[1] == "6"
   expect sum_of(tab) == ["0", "0", "+2 Aye"]
   expect tab.has_text(css(".lever.pledge"), "Bears a grudge")
+  expect tab.texts(css(".lever.pledge b")) == []
 
   drift(tab, 1)
   if each(false, true) { tab.reload() }

@@ -80,29 +80,38 @@ pub fn pick_footing(edit rng: Rng) -> Footing { pick(edit rng, footings) }
 pub fn pick<T: Copy>(edit rng: Rng, choices: [T]) -> T { choices[rng.below(choices.size)] }
 
 // A session's bills don't depend on the House, so they can be shown before they're dealt.
-pub fn bills_for(seed: Int, session: Int) -> List<Bill> {
+pub fn bills_for(seed: Int, session: Int, held: Bill? = none) -> List<Bill> {
   claim result.size == 4
 
   var rng = random.new(seed)
-  deal_bills(edit rng, session)
+  deal_bills(edit rng, session, held)
 }
 
-pub fn order_paper(seed: Int, session: Int, house: House) -> List<Proposal> {
+pub fn order_paper(seed: Int, session: Int, house: House, held: Bill? = none) -> List<Proposal> {
   claim result.size == 4
-  claim result.map(proposal => proposal.bill) == bills_for(seed, session)
+  claim result.map(proposal => proposal.bill) == bills_for(seed, session, held: held)
 
   var rng = random.new(seed)
-  bills = deal_bills(edit rng, session)
+  bills = deal_bills(edit rng, session, held)
   bills.map(bill => Proposal { bill, sponsors: keenest(edit rng, house, bill) })
 }
 
 // Each session takes the next bills from decks that the seed shuffles, so none comes up twice.
-fn deal_bills(edit rng: Rng, session: Int) -> List<Bill> {
+fn deal_bills(edit rng: Rng, session: Int, held: Bill?) -> List<Bill> {
   causes = deck(edit rng, :cause)
   measures = deck(edit rng, :measure)
   taxes = deck(edit rng, :tax)
   turn = session - 1
-  [measures[2 * turn], causes[turn], measures[2 * turn + 1], taxes[turn]]
+  var bills: List<Bill> = [measures[2 * turn], causes[turn], measures[2 * turn + 1], taxes[turn]]
+  if held is some(bill) { bills[place_for_held(bill.kind)] = bill }
+  bills
+}
+
+// A bill that's held over displaces the pet cause, the second of the measures or the tax.
+pub table place_for_held(kind: Kind) -> Size {
+  :cause   => 1
+  :measure => 2
+  :tax     => 3
 }
 
 fn deck(edit rng: Rng, kind: Kind) -> List<Bill> {

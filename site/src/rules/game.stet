@@ -2,7 +2,7 @@
 import json { Json }
 import random
 import ./bills { Bill, Work }
-import ./casting { Proposal, bills_for, first_house, order_paper }
+import ./casting { Proposal, bills_for, first_house, order_paper, place_for_held }
 import ./division { Business, Division }
 import ./election {
   Defeat, fills_the_seats, goes_by_the_risks, names_the_losers, voids_the_losers_pledges,
@@ -50,6 +50,8 @@ pub type Game {
   pub readonly mood: Mood? = none,
   pub readonly acts: List<Bill> = [],
   pub readonly stage: Stage = :debate,
+  // The bill that's been held over, from a session's last result until the next session opens.
+  pub readonly held: Bill? = none,
 }
   // The Speaker never promises a favor that isn't owed, or a crown that isn't there.
   claim @house.can_honor(@deal)
@@ -82,6 +84,15 @@ pub type Game {
       is_to_come(pledge.bill, @paper, @votes_left, @seed, @session)
     }
   }
+  // Only a leftover is held over, and never in place of a bill with an open pledge.
+  claim if @held is some(bill) {
+    @votes_left == 0 and @session < session_count and @paper.any(it => it.bill == bill)
+  }
+  claim every pledge in @house.pledges {
+    if pledge.standing == :open and @held is not none {
+      bills_after(@seed, @session, held: @held).has(pledge.bill)
+    }
+  }
   claim if @stage is :debate { @votes_left > 0 } else { @deal == no_deal() }
   // These hold for any move that's added later, too. Only a vote moves a crown, and getting ready
   // for one costs nothing.
@@ -112,16 +123,16 @@ pub fn Game.new(seed: Seed, work: Work) -> Game {
 }
 
 // The bills that will be dealt in the session after this one.
-fn bills_after(seed: Seed, session: Session) -> List<Bill> {
+fn bills_after(seed: Seed, session: Session, held: Bill? = none) -> List<Bill> {
   claim never panics
 
-  if session == session_count { [] } else { bills_for(seed, session + 1) }
+  if session == session_count { [] } else { bills_for(seed, session + 1, held: held) }
 }
 
 pub fn Game.next_bills(self) -> List<Bill> {
   claim result.size == (if @session == 8 { 0 } else { 4 })
 
-  bills_after(@seed, @session)
+  bills_after(@seed, @session, held: @held)
 }
 
 // Whether the bill can still be heard, at one of this many votes today or else next session.
@@ -501,6 +512,31 @@ pub fn Game.is_work_passed(self) -> Bool {
   @stage is :retired
 }
 
+// The bills that went unheard, while it's time to choose one to hold over.
+pub fn Game.leftovers(self) -> List<Bill> {
+  is_time =
+    @stage is :result(_) and @votes_left == 0 and @session < session_count and not @is_work_passed()
+  if is_time { @paper.map(it => it.bill) } else { [] }
+}
+
+// The bill of next session's that would never be heard, if this one were held over.
+pub fn Game.displaced_by(self, bill: Bill) -> Bill {
+  require @session < session_count
+
+  bills_after(@seed, @session)[place_for_held(bill.kind)]
+}
+
+// An open pledge has to name a bill that's still to be heard, so its bill can't be displaced.
+pub fn Game.can_hold_over(self, bill: Bill) -> Bool {
+  @leftovers().has(bill) and @house.holder_of(@displaced_by(bill)) is none
+}
+
+// Holds this bill over, in place of any that was chosen before. None takes the choice back.
+pub fn Game.hold_over(edit self, choice: Bill?) {
+  is_allowed = if choice is some(bill) { @can_hold_over(bill) } else { not @leftovers().is_empty() }
+  if is_allowed { @held = choice }
+}
+
 pub fn ends_in_election(session: Int) -> Bool {
   claim if session >= 1 { result == (session is 2 | 4 | 6) }
 
@@ -584,7 +620,8 @@ fn Game.open_next_session(edit self) {
   proved require @stage is not :debate and @votes_left == 0
 
   @session += 1
-  @paper = order_paper(@seed, @session, @house)
+  @paper = order_paper(@seed, @session, @house, held: @held)
+  @held = none
   @votes_left = votes_per_session
   @mood = none
   @stage = :debate

@@ -201,7 +201,13 @@ test "each election has luck of its own" {
   expect seats_lost(1, 2, house) != seats_lost(2, 2, house)
 }
 
-type Move = offer(Seat, Offer) | take_up(u8) | move_work(Bool) | call_vote | proceed
+type Move =
+  | offer(Seat, Offer)
+  | take_up(u8)
+  | move_work(Bool)
+  | call_vote
+  | proceed
+  | hold_over(u8?)
 
 test "a game reads back as it was saved, whatever has been played" (
   seed: Seed,
@@ -216,6 +222,7 @@ test "a game reads back as it was saved, whatever has been played" (
       :move_work(is_on_floor) => game.move_work(is_on_floor)
       :call_vote => game.call_vote()
       :proceed => game.proceed()
+      :hold_over(choice) => game.hold_over(choice.map(at => game.paper[at % game.paper.size].bill))
     }
   }
 

@@ -1,5 +1,5 @@
-// A clerk who follows a whole career from the words of the rules for pledges, and calls none of
-// their code. The Speaker moves at random.
+// A clerk who follows a whole career from the words of the rules for pledges and for holding a bill
+// over, and calls none of their code. The Speaker moves at random.
 import codec
 import json
 import random { Rng }
@@ -14,8 +14,10 @@ import ./voting { Offer, opinion }
 data Entry { name: Text, bill: Bill, session: Int, standing: Standing = :open }
 
 data Clerk {
-  // The session in which each bill is dealt.
-  dealt: Map<Bill, Int>,
+  // The bills that each session is dealt, in order.
+  papers: List<List<Bill>>,
+  held: Bill? = none,
+  heard: Set<Bill> = Set(),
   entries: List<Entry> = [],
   grudges: Set<Text> = Set(),
   cancelled: Int = 0,
@@ -23,14 +25,54 @@ data Clerk {
 
 // The bills are learned by watching another Speaker sit through the same parliament.
 fn clerk_for(seed: Seed) -> Clerk {
-  var idle = Game(seed, :lighthouse), dealt = Map<Bill, Int>()
+  var idle = Game(seed, :lighthouse), papers = List<List<Bill>>()
   while idle.stage is not :stuck {
-    for proposal in idle.paper { dealt[proposal.bill] = idle.session }
+    if idle.session > papers.size { papers.push(idle.paper.map(it => it.bill)) }
     idle.call_vote()
     idle.proceed()
   }
 
-  Clerk { dealt }
+  Clerk { papers }
+}
+
+// The bills of the session after this one, with this bill held over.
+fn Clerk.next_paper(self, session: Int, held: Bill?) -> List<Bill> {
+  var bills = @papers.get(session) else return []
+  if held is some(bill) {
+    place = bills.find_last_where(it => it.kind == bill.kind) else panic("each kind is dealt")
+    bills[place] = bill
+  }
+
+  bills
+}
+
+fn Clerk.hear_choice(edit self, edit game: Game, choice: Bill?) {
+  is_time = game.stage is :result(_)
+    and game.vote_number() == 3
+    and game.session != 8
+    and not game.is_work_passed()
+  is_left = if choice is some(bill) {
+    @papers[game.session - 1].has(bill) and not @heard.has(bill)
+  } else {
+    true
+  }
+
+  next = @next_paper(game.session, choice)
+  if is_time and is_left and @entries.all(it => it.standing != :open or next.has(it.bill)) {
+    @held = choice
+  }
+
+  game.hold_over(choice)
+}
+
+fn Clerk.go_on(edit self, edit game: Game) {
+  session = game.session
+  game.proceed()
+  @see_who_sits(game.house.members)
+  if game.session == session { return }
+  @papers[session] = @next_paper(session, @held)
+  @held = none
+  expect game.paper.map(it => it.bill) == @papers[session] and Set.of(@papers[session]).size == 4
 }
 
 fn Clerk.allows(self, game: Game, seat: Seat, bill: Bill) -> Bool {
@@ -38,7 +80,7 @@ fn Clerk.allows(self, game: Game, seat: Seat, bill: Bill) -> Bool {
   is_today = game.paper[1..].any(it => it.bill == bill) and game.vote_number() != 3
   not game.is_work_on_floor
     and bill.helps == member.loves
-    and (is_today or @dealt.get(bill) == game.session + 1)
+    and (is_today or @next_paper(game.session, none).has(bill))
     and not @grudges.has(member.name)
     and not @entries.any(it => it.standing == :open and (it.name == member.name or it.bill == bill))
     and not all_seats().any(other => other != seat and game.deal[other].pledge == bill)
@@ -65,6 +107,10 @@ fn Clerk.hold_vote(edit self, edit game: Game) {
   before = game
   passed = before.forecast().passes()
   game.call_vote()
+  if before.business() is :bill(proposal) {
+    expect not @heard.has(proposal.bill)
+    @heard.add(proposal.bill)
+  }
 
   var let_down = List<Text>()
   for edit entry in @entries {
@@ -91,7 +137,7 @@ fn Clerk.hold_vote(edit self, edit game: Game) {
 
     expect game.house.members[seat].favors == owed
     if offer.pledge is some(bill) {
-      session = @dealt.get(bill) else panic("a pledged bill should be dealt")
+      session = before.session + Int(not @papers[before.session - 1].has(bill))
       @entries.push(Entry { name: member.name, bill, session })
     }
   }
@@ -123,18 +169,33 @@ fn meddle(edit game: Game, edit rng: Rng) {
 
 test "whole careers of random pledges agree with the clerk, and read back as they were saved" {
   set_time_limit(120s)
-  var seen = Set<Standing>()
+  is_holding = each(false, true)
+  var seen = Set<Standing>(), held = List<Bill>(), refusals = 0
   for seed in 1..=30 {
     var game = Game(seed, Work.lighthouse), clerk = clerk_for(seed), rng = random.new(seed)
     while game.stage is not (:retired | :stuck) {
+      for _ in 0..(if is_holding { rng.below(4) } else { 0 }) {
+        choice: Bill? = match rng.below(6) {
+          0 => none
+          1 => pick(edit rng, Bill.all)
+          else => pick(edit rng, game.paper).bill
+        }
+
+        clerk.hear_choice(edit game, choice)
+        expect game.held == clerk.held
+        expect game.next_bills() == clerk.next_paper(game.session, clerk.held)
+        expect json.try_decode<Game>(json.encode(game)) == game
+        if game.held is some(bill) { held.push(bill) }
+        refusals += game.leftovers().count(bill => not game.can_hold_over(bill))
+      }
+
       if game.stage is :debate {
         for _ in 0..rng.below(2 + seed) { meddle(edit game, edit rng) }
         clerk.check_debate(game)
         expect json.try_decode<Game>(json.encode(game)) == game
         if game.can_vote() { clerk.hold_vote(edit game) } else { game.move_work(false) }
       } else {
-        game.proceed()
-        clerk.see_who_sits(game.house.members)
+        clerk.go_on(edit game)
       }
 
       expect game.house.pledges.map(it => (it.bill, it.standing))
@@ -146,6 +207,9 @@ test "whole careers of random pledges agree with the clerk, and read back as the
   }
 
   expect seen.size == 4
+  if is_holding {
+    expect Set.of(held.map(bill => bill.kind)).size == 3 and refusals > 0
+  }
 }
 
 // The digest is of the save after every press, and was taken from the last build that couldn't hold

@@ -44,4 +44,6 @@ pub fn make_offer(seat: Seat, offer: Offer) { play(game => game.make_offer(seat,
 
 pub fn call_vote() { play(game => game.call_vote()) }
 
+pub fn hold_over(choice: Bill?) { play(game => game.hold_over(choice)) }
+
 pub fn proceed() { play(game => game.proceed()) }

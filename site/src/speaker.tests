@@ -3,6 +3,7 @@ import test_tabs { css, open_tab }
 import ./playing {
   choices_for, count_of, drift, fortune_of, pledge, resume, save_of, take_the_chair,
 }
+import ./rules/holding { after }
 import ./rules/pledging { press }
 import ./rules/strategy { career }
 
@@ -73,6 +74,35 @@ test "two tabs can't pledge the same bill" {
   expect choices_for(one, "Ravi Jupp") == ["Footnote Protection Bill"]
 }
 
+test "two tabs share the choice of a bill to hold over, and a sleeping one can't choose too late" {
+  set_time_limit(120s)
+  one = resume(after(5))
+  other = open_tab("/")
+  one.click(css(".choice"))
+  expect other.texts(css(".held")) == ["Held over"]
+  other.click(css(".choice"))
+  expect one.texts(css(".held")) == []
+
+  // The Beard Tax is left over in the newer game too.
+  var newer = after(5)
+  newer.hold_over(:beards)
+  press(edit newer, 6)
+  other.close()
+  one.store(:local, "chair", save_of(newer), is_heard: false)
+  one.click(css(".choice"))
+  expect one.stored(:local, "chair") == save_of(newer)
+}
+
+test "a game that was saved before bills could be held over opens, and can hold one" {
+  older = save_of(after(5))
+  expect not older.contains("held")
+  tab = open_tab("/")
+  tab.store(:local, "chair", older)
+  tab.reload()
+  tab.click(css(".choice"))
+  expect tab.texts(css(".held")) == ["Held over"] and fortune_of(tab) == ["11", "7"]
+}
+
 test "two tabs can't spend the same favor" {
   one = take_the_chair()
   other = open_tab("/")
@@ -120,6 +150,7 @@ fn control_and_game() -> (List<Text>, Game) {
     (["Sound out the House"], debate),
     (["Back to the order paper"], sounding),
     (["Next bill"], result),
+    ([css(".choice")], after(5)),
     (["Open session 3"], career(1, :lighthouse, it => it.stage is :election(_))),
     (["Get dragged back in"], career(1, :lighthouse, _ => false)),
     (["Start over", "Climb out"], debate),

@@ -1,6 +1,9 @@
 import test_tabs { BrowserTab, css }
-import ../playing { count_of, drift, fortune_of, length_of, pledge, resume, take_the_chair }
+import ../playing {
+  count_of, drift, fortune_of, length_of, pledge, resume, save_of, take_the_chair,
+}
 import ../rules/game { Game }
+import ../rules/holding { after }
 import ../rules/pledging { four_about_to_break }
 import ../rules/whip { bring_up_work }
 
@@ -84,7 +87,7 @@ test "in a short window, the count and the main button are in sight after every 
 const windows: List<(Int, Int)> = [
   (1024, 600), (1280, 450), (1366, 650), (1920, 1080), (768, 1024), (667, 375), (568, 320),
   (390, 800), (320, 568), (559, 400), (560, 400), (671, 500), (672, 500), (1119, 700), (1120, 591),
-  (1120, 592),
+  (1120, 592), (1359, 720), (1360, 719), (1360, 720), (1366, 768), (1800, 850),
 ]
 
 test "in any window the vote stays in sight, and the foot of each column can be scrolled clear of it" {
@@ -128,6 +131,30 @@ test "the longest warning, and its result, leave the vote in sight in any window
   drift(tab, 1)
   expect tab.count(css(".settlements .broken")) == 4
   expect_vote_fits_every_window(tab)
+}
+
+test "in any window, the last vote's press brings the first choice of a bill to hold into sight" {
+  set_time_limit(120s)
+
+  // These leave one bill, and all four with four broken pledges to report.
+  game = each(after(4), four_about_to_break())
+  tab = resume(game)
+  for (width, height) in windows {
+    tab.store(:local, "chair", save_of(game))
+    tab.resize(width, height)
+    tab.scroll_by(css(".count"), 0.0, 9000.0)
+    drift(tab, 1)
+    expect_vote_in_sight(tab, width, height)
+    choice = tab.bounding_box(css(".choice:first-child"))
+    expect 0.0 <= choice.y and choice.y + choice.height <= F64(height)
+    expect not choice.overlaps(tab.bounding_box(css(".vote-bar")))
+    panel = tab.bounding_box(css(".hold-over"))
+    for box in tab.bounding_boxes(css(".omen, .counsel, .settlements p, .member, .order-paper")) {
+      expect not box.overlaps(panel)
+    }
+
+    expect not tab.overflows_horizontally(css("html"))
+  }
 }
 
 test "a warning names the holder of a bill that would fall, until it would pass" {

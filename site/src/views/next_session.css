@@ -13,3 +13,12 @@
 .standing { color: var(--vote-deep) }
 .tags { grid-column: 1 / -1 }
 .revenue { display: flex; align-items: center; gap: 0.25em; margin-left: auto }
+
+.held {
+  display: flex;
+  grid-column: 1 / -1;
+  align-items: center;
+  gap: 0.3em;
+  color: var(--old-gold);
+  font-weight: 700;
+}

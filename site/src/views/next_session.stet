@@ -26,6 +26,9 @@ pub view NextSession(game: Game) {
             <InterestChip verb="▼" interest={bill.hurts}/>
             <span class="revenue"><Icon name={icons.crown}/>{crowns(bill.revenue)}</span>
           </p>
+          if game.held == bill {
+            <p class="held"><Icon name={icons.square_check}/>"Held over"</p>
+          }
           <PledgedTo game={game} bill={bill}/>
         </li>
       }

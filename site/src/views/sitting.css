@@ -7,6 +7,7 @@
 
 .agenda, .middle, .lobby { display: flex; flex-direction: column; gap: 0.7rem; min-height: 0 }
 .agenda { order: 1 }
+.sitting > :global(.hold-over) { grid-column: 1 / -1 }
 .middle { justify-content: center }
 
 .to-order-paper { min-height: 2.75rem; padding-block: 0; font: 700 1.05rem var(--font-heading) }
@@ -21,9 +22,21 @@
 @media (width >= 70rem) {
   .sitting {
     flex: 1 1 0;
-    grid-template: minmax(0, 1fr) / 19rem minmax(0, 1fr) 20.5rem;
+    grid-template: auto minmax(0, 1fr) / 19rem minmax(0, 1fr) 20.5rem;
+    row-gap: 0;
     min-height: 33rem;
   }
 
   .agenda, .lobby { order: 0; overflow-y: auto; scrollbar-width: thin }
+  .agenda { grid-area: 1 / 1 / -1 }
+  .middle { grid-area: 1 / 2 / -1 }
+  .lobby { grid-area: 2 / 3 }
+  .sitting > :global(.hold-over) { grid-area: 1 / 3; margin-bottom: 0.7rem }
+}
+
+/* The choice of a bill to hold over goes above the floor, where the chamber can spare the room. */
+@media (width >= 85rem) and (height >= 45rem) {
+  .sitting > :global(.hold-over) { grid-column: 2 }
+  .middle { grid-row: 2 }
+  .lobby { grid-row: 1 / -1 }
 }

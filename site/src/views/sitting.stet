@@ -6,6 +6,7 @@ import ../rules/game { Game }
 import ./clerk { Clerk }
 import ./floor { Floor }
 import ./gratitude { Gratitude }
+import ./hold_over { HoldOver }
 import ./member_card { MemberCard }
 import ./next_session { NextSession }
 import ./order_paper { OrderPaper }
@@ -17,6 +18,7 @@ pub view Sitting(game: Game) {
   live shown: Division = if game.stage is :result(taken) { taken } else { game.forecast() }
 
   <main class="sitting">
+    <HoldOver game={game}/>
     <div class="agenda">
       <OrderPaper game={game}/>
       <WorkPanel game={game}/>

@@ -106,6 +106,7 @@ test "a bill is held over again, through an election, and later sessions don't c
     == ["Skittles in Libraries Bill", "Dignity of Marrows Bill", harvest, "Beard Tax"]
   tab.click("Take up the Beard Tax")
   expect count_of(tab) == "11 aye, 21 no, 8 abstaining"
+  tab.click("Show all four")
   expect next_of(tab)
     == "Patent on the Wheel Bill −1 Soot Appreciation Bill −2 Village Green Turnips Bill +4 Mud Duty −10"
 }

@@ -28,6 +28,7 @@ test "at every seat, a hammer is clear of all the coins and scores" {
 test "the chamber and the bills show a pledge from its offer until it's settled, and then a grudge" {
   set_time_limit(120s)
   tab = take_the_chair()
+  tab.click("Show all four")
   rosalind = seat_named("Rosalind Pardo")
   pledge(tab, "Rosalind Pardo", "Sea Serpent Sanctuary Bill")
   expect tab.count(css(".mark")) == 1 and tab.count(css("{rosalind} .mark-offered")) == 1

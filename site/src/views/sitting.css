@@ -6,6 +6,7 @@
 }
 
 .agenda, .middle, .lobby { display: flex; flex-direction: column; gap: 0.7rem; min-height: 0 }
+.today { display: grid; grid-template-columns: minmax(0, 1fr); gap: inherit }
 .agenda { order: 1 }
 .sitting > :global(.hold-over) { grid-column: 1 / -1 }
 .middle { justify-content: center }
@@ -32,6 +33,13 @@
   .middle { grid-area: 1 / 2 / -1 }
   .lobby { grid-area: 2 / 3 }
   .sitting > :global(.hold-over) { grid-area: 1 / 3; margin-bottom: 0.7rem }
+}
+
+/* Where the agenda is too short for all three panels, Next session keeps its place at the foot, and
+   the other two scroll. next_session.css folds it in the same windows. */
+@media (width >= 70rem) and (height < 58rem), (width >= 1800px) and (height < 66rem) {
+  .agenda { gap: 0.45rem }
+  .today { overflow-y: auto; scrollbar-width: thin }
 }
 
 /* The choice of a bill to hold over goes above the floor, where the chamber can spare the room. */

@@ -20,8 +20,7 @@ pub view Sitting(game: Game) {
   <main class="sitting">
     <HoldOver game={game}/>
     <div class="agenda">
-      <OrderPaper game={game}/>
-      <WorkPanel game={game}/>
+      <div class="today"><OrderPaper game={game}/><WorkPanel game={game}/></div>
       <NextSession game={game}/>
     </div>
     <div class="middle">

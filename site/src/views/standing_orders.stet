@@ -26,7 +26,7 @@ pub view StandingOrders(on.close) {
         "Attach up to three to a bill, for +2 with each member. You pay only if it passes. The member then owes you a favor, and their seat is a step safer. Each member can have one between elections."
       </Order>
       <Order title="Next session">
-        "You can see the four bills that will be dealt next, except in session 8. Beside each are its ayes less its noes in today’s House, with no mood or offers."
+        "You can see the four bills that will be dealt next, except in session 8. Beside each are its ayes less its noes in today’s House, with no mood or offers. In a short window, press “Show all four”."
       </Order>
       <Order title="Giving a pledge">
         "Give a member your word that a later bill will pass, for +2 on this vote alone, on top of any favor or project. The bill must help what they love. It can be one of next session’s, or one of today’s that isn’t on the floor, unless this is the session’s last vote. A member holds one pledge at a time, and a bill is pledged to one member at a time. None can be offered on the great work. A purple ring and a scroll mark the holder, and the ring is dashed while you can still take it back. Once the vote is held the pledge is open, whether that vote passes or falls."

@@ -28,6 +28,9 @@ pub view StandingOrders(on.close) {
       <Order title="Next session">
         "You can see the four bills that will be dealt next, except in session 8. Beside each are its ayes less its noes in today’s House, with no mood or offers. In a short window, press “Show all four”."
       </Order>
+      <Order title="Holding a bill over">
+        "While the result of a session’s last vote is showing, you can hold over one bill that’s left, for free, except in session 8 or once the great work has passed. It takes the place of next session’s bill of the same kind: the tax, the pet cause, or the second of the two measures. The displaced bill is never heard, so one with an open pledge can’t be displaced. Until you go on, you can take it back or choose another. Once dealt, it has fresh sponsors, and can be held over again. Holding it over doesn’t mend a pledge that was broken when it went unheard."
+      </Order>
       <Order title="Giving a pledge">
         "Give a member your word that a later bill will pass, for +2 on this vote alone, on top of any favor or project. The bill must help what they love. It can be one of next session’s, or one of today’s that isn’t on the floor, unless this is the session’s last vote. A member holds one pledge at a time, and a bill is pledged to one member at a time. None can be offered on the great work. A purple ring and a scroll mark the holder, and the ring is dashed while you can still take it back. Once the vote is held the pledge is open, whether that vote passes or falls."
       </Order>
@@ -35,7 +38,7 @@ pub view StandingOrders(on.close) {
         "It’s kept when its bill passes, which earns nothing more. It’s broken when its bill falls, or is still unheard after the last vote of the bill’s session, and you’re warned before that vote. It’s void if its holder loses office first, and the bill can then be pledged again."
       </Order>
       <Order title="Grudges">
-        "A member whose pledge is broken cancels every favor that they owe, even one earned on that very vote. For as long as they sit they bear a grudge, marked by a black ring and a bolt: −2 on every later vote, the great work’s too. Every count, margin and ★ allows for it. They take no more pledges, but can still have projects and owe you new favors. A newcomer inherits neither pledge nor grudge."
+        "A member whose pledge is broken cancels every favor that they owe, even one earned on that very vote. For as long as they sit they bear a grudge, marked by a black ring and a bolt: −2 on every later vote, the great work’s too. Every count, margin and ★ allows for it. They take no more pledges, but can still sponsor bills, have projects and owe you new favors. A newcomer inherits neither pledge nor grudge."
       </Order>
       <Order title="Sounding out the House">
         "When the great work takes the floor, your offers on the bill that it displaces are set aside. They sway nobody and tie up no favor, crown or pledge, and they come back when that bill has the floor again. They’re dropped, at no cost, if another bill comes to first place or a vote is held meanwhile. Offers on the great work are withdrawn when it leaves the floor."

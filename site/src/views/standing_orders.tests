@@ -26,10 +26,16 @@ test "every tooltip can be reached by the keyboard, or is in the rules" {
   expect tab.texts(css("[data-tip]:not(button, a, input, [tabindex='0']{exceptions})")) == []
 }
 
-test "the rules explain next session, pledges and grudges" {
+test "the rules explain next session, holding over, pledges and grudges" {
   tab = take_the_chair()
   tab.click("Rules")
-  for title in ["Next session", "Giving a pledge", "Settling a pledge", "Grudges"] {
+  for title in [
+    "Next session",
+    "Holding a bill over",
+    "Giving a pledge",
+    "Settling a pledge",
+    "Grudges",
+  ] {
     expect tab.texts(css("dialog h3")).has(title)
   }
 }

@@ -15,7 +15,7 @@ pub view HoldOver(game: Game) {
     <header class="panel-title">
       <h2>"Hold a bill over?"</h2>
       <p>
-        if game.held is none { "It’s free" } else { "Press again to undo" }
+        if game.held is none { "It’s free" } else { "Untick to undo" }
       </p>
     </header>
     <div class="choices">

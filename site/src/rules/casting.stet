@@ -87,6 +87,57 @@ pub fn bills_for(seed: Int, session: Int, held: Bill? = none) -> List<Bill> {
   deal_bills(edit rng, session, held)
 }
 
+// Left alone, each session has a measure, a pet cause, a second measure and a tax.
+pub proof fn each_kind_has_its_place(seed: Int, session: Int) {
+  require 1 <= session <= 8
+
+  spec bills = bills_for(seed, session)
+  claim bills[0].kind == :measure and bills[1].kind == :cause
+  claim bills[2].kind == :measure and bills[3].kind == :tax
+}
+
+pub proof fn no_bill_is_dealt_twice(seed: Int, one: Int, other: Int) {
+  require 1 <= one <= 8 and 1 <= other <= 8
+  claim every at, bill in bills_for(seed, one) {
+    every other_at, other_bill in bills_for(seed, other) {
+      (bill == other_bill) == (one == other and at == other_at)
+    }
+  }
+}
+
+pub spec fn is_dealt_after(seed: Int, session: Int, bill: Bill) -> Bool {
+  any later in (session + 1)..=8 { bills_for(seed, later).has(bill) }
+}
+
+// Holding over a bill from an earlier session repeats none, and the displaced one is gone for good.
+pub proof fn holding_repeats_nothing(seed: Int, session: Int, held: Bill?) {
+  require 1 <= session <= 8
+
+  spec is_earlier = if held is some(bill) {
+    not is_dealt_after(seed, session - 1, bill)
+  } else {
+    true
+  }
+
+  spec bills = bills_for(seed, session, held: held)
+  claim if is_earlier { bills.all_distinct(bill => bill) }
+  claim if is_earlier {
+    every bill in bills { not is_dealt_after(seed, session, bill) }
+  }
+
+  claim if is_earlier and held is some(bill) {
+    displaced = bills_for(seed, session)[place_for_held(bill.kind)]
+    not bills.has(displaced) and not is_dealt_after(seed, session, displaced)
+  }
+
+  proof no_bill_is_dealt_twice(seed, session, session)
+  prove every later in (session + 1)..=8 {
+    every bill in bills_for(seed, session) { not bills_for(seed, later).has(bill) }
+  } by {
+    no_bill_is_dealt_twice(seed, session, later)
+  }
+}
+
 pub fn order_paper(seed: Int, session: Int, house: House, held: Bill? = none) -> List<Proposal> {
   claim result.size == 4
   claim result.map(proposal => proposal.bill) == bills_for(seed, session, held: held)
@@ -116,9 +167,13 @@ pub table place_for_held(kind: Kind) -> Size {
 
 fn deck(edit rng: Rng, kind: Kind) -> List<Bill> {
   claim result.size == (if kind == :measure { 20 } else { 10 })
+  claim result.all_distinct(bill => bill) and every bill in result { bill.kind == kind }
 
   var bills = Bill.all.filter(bill => bill.kind == kind)
+  spec unshuffled = bills
+  prove unshuffled.all_distinct(bill => bill)
   rng.shuffle(edit bills)
+  proof permutation_distinct(bills, unshuffled, bill => bill)
   bills
 }
 

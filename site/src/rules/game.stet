@@ -2,7 +2,10 @@
 import json { Json }
 import random
 import ./bills { Bill, Work }
-import ./casting { Proposal, bills_for, first_house, order_paper, place_for_held }
+import ./casting {
+  Proposal, bills_for, first_house, holding_repeats_nothing, is_dealt_after, order_paper,
+  place_for_held,
+}
 import ./division { Business, Division }
 import ./election {
   Defeat, fills_the_seats, goes_by_the_risks, names_the_losers, voids_the_losers_pledges,
@@ -99,6 +102,16 @@ pub type Game {
   claim every method { @seed == old @seed and @work == old @work }
   claim every method { keeps_the_record(old @house.pledges, @house.pledges) }
   claim every method except [call_vote] { @treasury == old @treasury and @acts == old @acts }
+  claim every pub method except [hold_over, proceed] { @held == old @held }
+  // No move brings back a bill that's been heard, dropped or displaced, or puts one in two places.
+  claim every method {
+    every bill: Bill {
+      if @is_ahead(bill) { old @is_ahead(bill) }
+    }
+  }
+  claim every method {
+    if old @has_no_repeats() { @has_no_repeats() }
+  }
   claim every pub method except [call_vote, proceed] {
     @house == old @house
       and @mood == old @mood
@@ -115,11 +128,23 @@ pub fn Game.new(seed: Seed, work: Work) -> Game {
   claim result.stage is :debate and result.mood is none and result.deal == no_deal()
   claim result.house.redeemed == 0 and result.house.lapsed == 0
   claim result.house.cancelled == 0 and result.house.pledges.is_empty()
+  claim result.held is none and result.has_no_repeats()
 
   var rng = random.stream(seed, 0)
   house = first_house(edit rng)
   paper = order_paper(seed, 1, house)
   Game { seed, work, house, paper, deal: no_deal() }
+}
+
+// Whether the bill is on the order paper, or in a later session's deal. No other can be voted on.
+spec fn Game.is_ahead(self, bill: Bill) -> Bool {
+  @paper.any(it => it.bill == bill) or is_dealt_after(@seed, @session, bill)
+}
+
+// The bills on the order paper are all different, and none of them is in a later session's deal.
+spec fn Game.has_no_repeats(self) -> Bool {
+  @paper.all_distinct(it => it.bill)
+    and every proposal in @paper { not is_dealt_after(@seed, @session, proposal.bill) }
 }
 
 // The bills that will be dealt in the session after this one.
@@ -131,6 +156,14 @@ fn bills_after(seed: Seed, session: Session, held: Bill? = none) -> List<Bill> {
 
 pub fn Game.next_bills(self) -> List<Bill> {
   claim result.size == (if @session == 8 { 0 } else { 4 })
+
+  // A held bill takes the place of the one that it was said to displace, and no other changes.
+  claim if @session < 8 {
+    every at, dealt in bills_for(@seed, @session + 1) {
+      result[at]
+        == (if @held is some(bill) and dealt == @displaced_by(bill) { bill } else { dealt })
+    }
+  }
 
   bills_after(@seed, @session, held: @held)
 }
@@ -464,6 +497,11 @@ pub fn Game.call_vote(edit self) {
       })
   }
 
+  // It can't come back, even by being held over.
+  claim if before.can_vote() and not before.is_work_on_floor and before.has_no_repeats() {
+    before.is_ahead(before.paper[0].bill) and not @is_ahead(before.paper[0].bill)
+  }
+
   if not @can_vote() { return }
   (division, verdict) = (@forecast(), @verdict())
   @house.redeem(@deal)
@@ -512,8 +550,17 @@ pub fn Game.is_work_passed(self) -> Bool {
   @stage is :retired
 }
 
+// The result of a session's last vote is showing, and another session is to come.
+spec fn Game.is_time_to_hold_over(self) -> Bool {
+  @stage is :result(_) and @vote_number() == 3 and @session != 8 and not @is_work_passed()
+}
+
 // The bills that went unheard, while it's time to choose one to hold over.
 pub fn Game.leftovers(self) -> List<Bill> {
+  claim every bill: Bill {
+    result.has(bill) == (@is_time_to_hold_over() and @paper.any(it => it.bill == bill))
+  }
+
   is_time =
     @stage is :result(_) and @votes_left == 0 and @session < session_count and not @is_work_passed()
   if is_time { @paper.map(it => it.bill) } else { [] }
@@ -523,16 +570,35 @@ pub fn Game.leftovers(self) -> List<Bill> {
 pub fn Game.displaced_by(self, bill: Bill) -> Bill {
   require @session < session_count
 
+  // It's the one of the same kind, or the second if there are two.
+  claim bills_for(@seed, @session + 1).last_where(it => it.kind == bill.kind) == result
+
   bills_after(@seed, @session)[place_for_held(bill.kind)]
 }
 
 // An open pledge has to name a bill that's still to be heard, so its bill can't be displaced.
 pub fn Game.can_hold_over(self, bill: Bill) -> Bool {
+  claim result
+    == (@is_time_to_hold_over()
+      and @paper.any(it => it.bill == bill)
+      and not any it in @house.pledges { it.standing == :open and it.bill == @displaced_by(bill) })
+
   @leftovers().has(bill) and @house.holder_of(@displaced_by(bill)) is none
 }
 
 // Holds this bill over, in place of any that was chosen before. None takes the choice back.
 pub fn Game.hold_over(edit self, choice: Bill?) {
+  spec is_accepted = if choice is some(bill) {
+    old @can_hold_over(bill)
+  } else {
+    old @is_time_to_hold_over()
+  }
+
+  claim @held == (if is_accepted { choice } else { old @held })
+
+  // It's free, so taking it back leaves no trace.
+  claim self == Game { ..old self, held: @held }
+
   is_allowed = if choice is some(bill) { @can_hold_over(bill) } else { not @leftovers().is_empty() }
   if is_allowed { @held = choice }
 }
@@ -582,6 +648,16 @@ pub fn Game.proceed(edit self) {
 
   // The bills that were shown for next session are the ones that are dealt.
   claim if @session != before.session { @paper.map(it => it.bill) == before.next_bills() }
+  claim if @session == before.session { @next_bills() == before.next_bills() }
+
+  // They're all different, and the one that was displaced is never heard.
+  claim if @session != before.session and before.has_no_repeats() {
+    @paper.all_distinct(it => it.bill)
+      and (if before.held is some(bill) { not @is_ahead(before.displaced_by(bill)) } else { true })
+  }
+
+  // A choice lasts through an election, and changes only one session's bills.
+  claim @held == (if @session == before.session { before.held } else { none })
 
   // The House changes only at an election, and then just as election night tells it.
   claim if @stage is not :election(_) { @house == old @house }
@@ -617,8 +693,9 @@ fn Game.hold_election(edit self) {
 }
 
 fn Game.open_next_session(edit self) {
-  proved require @stage is not :debate and @votes_left == 0
+  proved require @stage is not :debate and @votes_left == 0 and @session < session_count
 
+  proof holding_repeats_nothing(@seed, @session + 1, @held)
   @session += 1
   @paper = order_paper(@seed, @session, @house, held: @held)
   @held = none

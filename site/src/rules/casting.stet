@@ -133,8 +133,6 @@ pub proof fn holding_repeats_nothing(seed: Int, session: Int, held: Bill?) {
   proof no_bill_is_dealt_twice(seed, session, session)
   prove every later in (session + 1)..=8 {
     every bill in bills_for(seed, session) { not bills_for(seed, later).has(bill) }
-  } by {
-    no_bill_is_dealt_twice(seed, session, later)
   }
 }
 

@@ -28,7 +28,8 @@ Chromium.
    they owe you. Click a member, or use the whip's list, to call in a favor, attach a local
    project or pledge a later bill. The arrow keys move along the benches.
 3. **Call the vote.** A bill that passes pays the treasury, and puts its sponsors in your debt.
-4. **Save for the great work.** Its picture fills with color as the crowns come in, and the coins
+4. **Keep a leftover.** After a session's last vote, you can hold one unheard bill over to the next.
+5. **Save for the great work.** Its picture fills with color as the crowns come in, and the coins
    marked ★ will sway its vote. Elections can take them away first.
 
 **Rules**, at the top of the page, has the rest. The game is saved in the browser after each move,
@@ -45,7 +46,8 @@ leaves the floor.
 ### Pledges
 
 **Next session** shows the four bills that will be dealt next, each with its ayes less its noes in
-today's House, with no mood or offers. Session 8 shows none.
+today's House, with no mood or offers. Session 8 shows none. In a wide window that's too short for it,
+it's folded to its title until you press **Show all four**, or a bill can be held over.
 
 A pledge is your word to one member that a named bill will pass. It adds +2 to their score on this
 vote alone, on top of any favor or project.
@@ -90,7 +92,7 @@ order paper. It's free. There's no holding over in session 8, or once the great 
   of the two measures. The displaced bill is never heard, and later sessions' bills don't change.
 - Each choice names the bill that it would displace. **Next session** then shows the held bill in
   that place, marked "Held over".
-- A bill with an open pledge can't be displaced, even if an election might yet make that pledge void.
+- A bill with an open pledge can't be displaced, even if an election might yet void that pledge.
 - Until you go on, you can take it back or choose another. The choice survives a reload, and is
   fixed by election night.
 - Once dealt, it's a bill like any other. Its sponsors are chosen afresh, and it can be pledged or
@@ -106,8 +108,8 @@ These must always hold:
 ### Limits
 
 - No parliament is promised to be winnable, and none is skipped.
-- A save that's been edited by hand is its editor's affair. If its favors and pledges add up, it's
-  played, and a treasury near 2^63 makes a passing vote panic.
+- A save that's been edited by hand is its editor's affair. If its favors, pledges and held bill
+  add up, it's played, and a treasury near 2^63 makes a passing vote panic.
 
 ## The rules that it keeps
 
@@ -143,6 +145,12 @@ These are proved about the code in site/src/rules, up to the moves of `Game` tha
   ordering the bills cost nothing, and a bill that's put first has the floor.
 - **Next session's bills are the ones that are dealt,** and their margins are those of today's
   House, with no mood or offers.
+- **A bill can be held over exactly when** it's left at the last result of sessions 1 to 7, the great
+  work hasn't passed, and the bill that it would displace has no open pledge. It takes that one's
+  place, and the other three stay. Choosing changes nothing else, so it's free and can be taken back
+  without a trace. Once you go on the choice is fixed, and it lasts for one session.
+- **No bill but the great work is voted on twice.** In a game that's played from its start, each
+  session opens with four different bills, and one that's been heard or displaced never comes back.
 - **A pledge is open, kept, broken or void, and once settled it never changes.** A vote opens just
   the pledges on offer, and keeps or breaks the earlier ones just as Pledges says. An election makes
   just its losers' open pledges void. No other move touches one.
@@ -182,29 +190,35 @@ one, are checked on every call.
   overflows, and that the names and bills don't run out, and the tests play whole careers.
 - They take the tables of bills, works, projects and risks as given.
 - They start from any game that meets the claims on `Game` and `House`. A saved game is checked
-  against those as it's loaded, and isn't played if its favors or pledges don't add up.
+  against those as it's loaded, and isn't played if its favors, pledges or held bill don't add up.
+  It isn't checked for a bill that's been written in twice by hand.
 - No claim covers what the page draws and says, or which move a button makes.
 
 ### What's only tested
 
 - **The page.** One test works out all forty votes from nothing but the interests and limits that
   the page shows, and another does so with its marks for pledges and grudges. Others read back the
-  count, the stars, the warning, election night's cards and the ending's figures, and check that
-  risks show only while an election is to come.
+  count, the stars, the warning, the choice of a bill to hold over, election night's cards and the
+  ending's figures, and check that risks show only while an election is to come.
 - **The reports of pledges:** which ones a result and an election night list, and the reason that a
-  card gives for offering none. A plain clerk also follows thirty careers of random pledges.
+  card gives for offering none. A plain clerk also follows thirty careers of random pledges,
+  with and without bills held over.
 - **That nothing changes without pledges.** Thirty careers match a record taken before there were
   any.
-- **The casting:** the first House and its three debtors, the bills that are dealt, that none is
-  dealt twice, and that no two sitting members share a name.
+- **That nothing changes with nothing held over.** Thirty careers of random pledges match, save for
+  save, a record taken before any bill could be.
+- **The casting:** the first House and its three debtors, which bills a parliament's number deals, a
+  held bill's fresh sponsors, and that no two sitting members share a name.
 - **The rest of the advice:** whether the great work is within reach, which favors it calls when
   it's brought up, the favors at risk, and those that a bill would earn.
-- **Saving,** pledges and grudges too, older saves, two tabs at once, and a tab that has slept
-  through a save, whose next press only brings it up to date.
+- **Saving,** pledges, grudges and a held bill too, older saves, two tabs at once, and a tab that
+  has slept through a save, whose next press only brings it up to date.
 - **The layout.** Every screen fits a phone, and the count and the main button stay in sight through
   a debate and a result, in sizes from 568×320 and 320×568 up. On a phone, a button at the top goes
   to the order paper, and tapping a member brings their card into sight. At every seat, a project's
-  hammer is clear of the coins and scores, and a pledge's badge is clear of all three.
+  hammer is clear of the coins and scores, and a pledge's badge is clear of all three. A session's
+  last result shows the first choice of a bill to hold over without scrolling, and at 1366×768 one
+  click shows all of Next session.
 - **Tooltips.** Whatever one says can be found with a keyboard.
 - **The balance.** A player who looks one vote ahead, and gives no pledges, builds each work in at
   least 21 of the first 30 parliaments, but nothing shows that every parliament can be won.
@@ -240,4 +254,5 @@ one, are checked on every call.
 The page uses Stet's look, icons, dialog, tabs, menus, tooltips, list_keys, sortable and data_table.
 It leaves out toasts, since a result should stay until it's been read; shortcuts, since a vote can't
 be undone and a stray key shouldn't call one; and zoomable, since the chamber needs the arrow keys
-for its seats, and the whip's list and the roster reach the same members on a small screen.
+for its seats, and the whip's list and the roster reach the same members on a small screen. Next
+session folds, and isn't one of a pair of tabs, so that it can be read beside the order paper.

@@ -46,8 +46,8 @@ leaves the floor.
 ### Pledges
 
 **Next session** shows the four bills that will be dealt next, each with its ayes less its noes in
-today's House, with no mood or offers. Session 8 shows none. In a wide window that's too short for it,
-it's folded to its title until you press **Show all four**, or a bill can be held over.
+today's House, with no mood or offers. Session 8 shows none. In a wide window that's too short for
+it, it's folded to its title until you press **Show all four**, or a bill can be held over.
 
 A pledge is your word to one member that a named bill will pass. It adds +2 to their score on this
 vote alone, on top of any favor or project.

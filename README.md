@@ -113,7 +113,8 @@ These must always hold:
 
 ## The rules that it keeps
 
-These are proved about the code in site/src/rules, up to the moves of `Game` that the page calls.
+These are proved about the game's rules, in site/src/rules. What the page draws and says, and which
+move each button makes, are only tested.
 
 - **Members vote from their interests.** A member's score is the sum that **Rules** gives: what they
   love, like and dislike, the bill's unpopularity, their party's mood, a project, a favor, a
@@ -125,8 +126,10 @@ These are proved about the code in site/src/rules, up to the moves of `Game` tha
 - **A favor vanishes if its giver loses office.** After an election, each lost seat has a newcomer,
   who owes nothing and doesn't have the name of anyone in the old House. Every other seat has the
   same member and the same debt. The list of losers has each lost seat once, with the member who sat
-  there. A seat is lost exactly when its luck, which is drawn without a look at its member, is below
-  their stated risk. That the luck runs evenly from 0 to 99 is only tested.
+  there.
+- **Only risk and luck decide an election.** Each seat draws a number, without a look at who sits
+  there, and is lost exactly when that's below the member's stated risk. That the numbers run evenly
+  from 0 to 99 is only tested.
 - **The account of favors adds up.** Every favor ever given is still owed, redeemed, lost or
   cancelled. A vote counts just the favors that it called as redeemed, and just what the holders of
   its broken pledges then owed as cancelled. An election counts just what its losers owed as lost,
@@ -135,9 +138,9 @@ These are proved about the code in site/src/rules, up to the moves of `Game` tha
   the bill or the great work that has the floor, in today's House and mood, with the offers that
   you've made. The vote that's held is the one that was forecast.
 - **Only a bill that passes pays.** The treasury changes by its revenue less the cost of its
-  projects, and is never negative. Each sponsor, and each member who got a project, owes one more
-  favor for each of those, up to three, unless that vote breaks a pledge to them. A project meets
-  its member's wish and makes their seat a step safer. The choice of sponsors is only tested.
+  projects, and is never negative. A member owes one more favor for sponsoring it, and one for a
+  project, up to three in all, unless that vote breaks a pledge to them. A project meets its
+  member's wish and makes their seat a step safer. The choice of sponsors is only tested.
 - **An offer is accepted exactly when** its favor is owed, its project is wanted, its pledge meets
   the conditions under Pledges, and the bill then has at most three projects, which the treasury
   covers. The great work's own cost isn't counted until its vote. You can take an offer back until
@@ -145,21 +148,24 @@ These are proved about the code in site/src/rules, up to the moves of `Game` tha
   ordering the bills cost nothing, and a bill that's put first has the floor.
 - **Next session's bills are the ones that are dealt,** and their margins are those of today's
   House, with no mood or offers.
-- **A bill can be held over exactly when** it's left at the last result of sessions 1 to 7, the great
-  work hasn't passed, and the bill that it would displace has no open pledge. It takes that one's
-  place, and the other three stay. Choosing changes nothing else, so it's free and can be taken back
-  without a trace. Once you go on the choice is fixed, and it lasts for one session.
+- **A bill can be held over exactly when** it's still unheard after a session's last vote, that
+  result is showing, and the bill that it would displace has no open pledge. None can be in session
+  8, or once the great work has passed. It replaces next session's bill of the same kind, and the
+  other three stay. Choosing is free, and can be taken back without a trace until you go on. Later
+  sessions' bills don't change.
 - **No bill but the great work is voted on twice.** In a game that's played from its start, each
   session opens with four different bills, and one that's been heard or displaced never comes back.
 - **A pledge is open, kept, broken or void, and once settled it never changes.** A vote opens just
   the pledges on offer, and keeps or breaks the earlier ones just as Pledges says. An election makes
   just its losers' open pledges void. No other move touches one.
-- **An open pledge is held by the sitting member who was given it,** and names a bill that's still
-  to be heard, this session or next. No member holds two, and no bill is pledged twice.
+- **An open pledge is held by the sitting member who was given it.** Its bill is one of next
+  session's, or is on today's order paper with a vote still to come. That doesn't promise it a
+  hearing, since you can pledge more bills than there are votes, or resign first. No member holds
+  two open pledges, and no bill has two.
 - **A member bears a grudge exactly when a pledge to them has been broken.** They owe nothing after
   the vote that breaks it. They keep the grudge while they sit, and a newcomer has none.
-- **No grudge comes unannounced.** The warning is worked out with exactly the pledges that the vote
-  would break, and nobody else cancels a favor or takes up a grudge.
+- **No grudge comes unannounced.** The warning lists exactly the pledges that the vote would break,
+  and nobody but their holders cancels a favor or takes up a grudge.
 - **Sounding out the House and going straight back leaves the game exactly as it was,** by the
   button or by the bill's name. Offers are set aside, brought back and dropped just as it says
   above. While they're set aside they change no forecast and block no offer, and a vote spends only
@@ -168,31 +174,33 @@ These are proved about the code in site/src/rules, up to the moves of `Game` tha
 - **The calendar is kept.** A session has three votes, and its mood ends with it. Elections follow
   sessions 2, 4 and 6, and the eighth is the last. You retire exactly when the great work has
   passed, and it can go to a vote exactly when you can pay for it and its projects.
-- **The whip tells the truth.** The whip's list is worked out with every favor and project that
-  would move a member, beside what they've been offered already. Each lead has the right price,
-  changes the vote as it says, and leaves the rest of that member's offer alone. Its Pledges are
-  exactly the members who can be pledged a bill, and whose vote that would change. The order paper's
-  margins are the real ones. The list's order, and the page's hiding of projects that cost more than
-  the treasury holds, are only tested.
+- **The whip tells the truth.** The whip finds every favor and project that would change a member's
+  vote, on top of what they've been offered already. Each has the right price, changes the vote as
+  it says, and leaves the rest of that member's offer alone. The Pledges tab has exactly the members
+  who can be pledged a bill, and whose vote that would change. The list's order, and the hiding of
+  projects that cost more than the treasury holds, are only tested.
+- **The order paper's margins are the ayes less the noes with nothing on offer.** "Now" is in
+  today's mood, and "next" is in the mood that the bill on the floor would leave by passing.
 - **A ★ goes to just those whose favor would change their vote on the great work.** While the work
-  has the floor, that's the vote as it stands, with the mood and any project on offer. At other
-  times it's mood aside, as "Promised" always is. "You hold" counts the debtors who have a ★.
+  has the floor, that counts the mood and any project on offer. At other times it counts neither.
+  "You hold" is the number of debtors who have a ★. "Promised" is the work's vote with every favor
+  called that would help, and no mood or projects.
 
-Two more are about the whole page: the move that gives up a game, which **Start over** makes, is
-only made after you've said yes, and every save goes through one function. That this function
-changes only the game that its tab was showing, and that the ending's button clears only a finished
-one, are checked on every call.
+Two things are proved about the page itself: **Start over** gives up a game only after you've said
+yes, and every save goes through one function. Two more are checked on every call: a tab changes
+only the game that it was showing, and the ending's button clears only a finished game. Starting a
+new parliament doesn't ask, and it's only tested that it can't replace one in progress.
 
 ### Where the proofs stop
 
-- They're about calls that return. Making an offer and ordering the business are proved not to
-  panic, but a vote and going on from one aren't. The compiler checks at run time that no count
-  overflows, and that the names and bills don't run out, and the tests play whole careers.
+- They say what a move does if it finishes. Making an offer and reordering the bills are proved
+  never to stop with an error. For the other moves, such as voting, holding a bill over and going
+  on, that's only tested, by playing whole careers. The game checks as it runs that no count
+  overflows, and that the names and bills don't run out.
 - They take the tables of bills, works, projects and risks as given.
-- They start from any game that meets the claims on `Game` and `House`. A saved game is checked
-  against those as it's loaded, and isn't played if its favors, pledges or held bill don't add up.
-  It isn't checked for a bill that's been written in twice by hand.
-- No claim covers what the page draws and says, or which move a button makes.
+- They hold for a saved game too, since it's checked as it's loaded. If its favors, pledges or held
+  bill don't add up, the page shows the opening instead, and doesn't say why. The check misses a
+  bill that's been written in twice by hand, and such a bill can be voted on twice.
 
 ### What's only tested
 

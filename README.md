@@ -14,10 +14,10 @@ Chromium.
 
 ## Open question
 
-- **Should a held bill be able to displace one that's been pledged?** The ticket doesn't mention
-  pledges, and an open pledge must always name a bill that's still to be heard. So that one choice
-  is refused, and the page names the pledge's holder. Allowing it would need a rule for what becomes
-  of the pledge.
+- **Should the warning of too many pledges show while the great work has the floor, but can't be
+  paid for?** The ticket's only exception is a work that's about to pass. So it does show, and says
+  what that vote would leave if it could be held. The warning of a broken pledge stays as it was, and
+  doesn't show then.
 
 ## How to play
 
@@ -70,6 +70,15 @@ too, which counts in every forecast, margin and ★. They can still take project
 favors, and a grudge doesn't keep them from sponsoring a bill. A newcomer inherits neither pledge
 nor grudge.
 
+You can pledge more bills than can be heard, but you're warned. In a debate, if holding the vote
+would leave this session or the next with more pledged bills than votes, a warning by the main button
+gives that session and both numbers.
+
+- It counts pledges that are open or on offer, but not those set aside, or one for the bill on the
+  floor. It doesn't allow for a coming election.
+- On a session's last vote, today's bills are left to the warning that names their holders.
+- It doesn't show when the great work is about to pass.
+
 In the chamber, a purple ring and a scroll mark a pledge, and the ring is dashed while it's only on
 offer. A black ring and a bolt mark a grudge.
 
@@ -81,6 +90,8 @@ These must always hold:
   heard, this session or next.
 - A member bears a grudge exactly when a pledge to them has been broken, and the page shows
   everything that decides their vote.
+- No vote leaves a session with more pledged bills than votes unless you were warned before it, or
+  it passes the great work.
 - With no pledges given, every parliament plays as it did before there were any.
 
 ### Holding a bill over
@@ -93,6 +104,7 @@ order paper. It's free. There's no holding over in session 8, or once the great 
 - Each choice names the bill that it would displace. **Next session** then shows the held bill in
   that place, marked "Held over".
 - A bill with an open pledge can't be displaced, even if an election might yet void that pledge.
+  The pledge menu doesn't warn of that.
 - Until you go on, you can take it back or choose another. The choice survives a reload, and is
   fixed by election night.
 - Once dealt, it's a bill like any other. Its sponsors are chosen afresh, and it can be pledged or

@@ -1,5 +1,5 @@
-import test_tabs { BrowserTab, css, open_blank_tab, open_tab, wait }
-import ./playing { drift, fortune_of, save_of, take_the_chair }
+import test_tabs { BrowserTab, css, open_tab, wait }
+import ./playing { drift, fortune_of, open_on_a_touch_screen, save_of, seat_named, take_the_chair }
 import ./rules/game { Game }
 
 with test_tabs
@@ -123,18 +123,14 @@ fn is_in_sight(tab: BrowserTab, selector: Str) -> Bool {
   0.0 <= box.y and box.y + box.height <= tab.bounding_box(css(".vote-bar")).y
 }
 
-fn take_the_chair_on_a_phone() -> BrowserTab {
-  tab = open_blank_tab()
-  tab.add_touch_screen()
-  tab.resize(390, 800)
-  tab.visit("/")
-  tab.type("Parliament No.", "1")
+fn take_the_chair_by_touch(width: Int, height: Int) -> BrowserTab {
+  tab = open_on_a_touch_screen(width, height)
   tab.tap("Take the chair, I suppose")
   tab
 }
 
 test "on a phone, the order paper is one tap from the first screen of each debate" {
-  tab = take_the_chair_on_a_phone()
+  tab = take_the_chair_by_touch(390, 800)
   for _ in 0..2 {
     expect is_in_sight(tab, ".to-order-paper") and is_in_sight(tab, ".chamber")
     tab.tap("Go to the order paper")
@@ -147,7 +143,7 @@ test "on a phone, the order paper is one tap from the first screen of each debat
 }
 
 test "on a phone, a tapped member's card comes into sight, and the chamber stays in it" {
-  tab = take_the_chair_on_a_phone()
+  tab = take_the_chair_by_touch(390, 800)
   if each(true, false) {
     tab.tap(css("#seat-12"))
   } else {
@@ -157,6 +153,44 @@ test "on a phone, a tapped member's card comes into sight, and the chamber stays
 
   expect tab.texts(css(".member h2")) == ["Maud Sallow"]
   expect is_in_sight(tab, ".member") and is_in_sight(tab, ".chamber")
+}
+
+test "held sideways, a phone shows a tapped member's card from its top, and a tablet all of it" {
+  set_time_limit(120s)
+  (width, height) = each((844, 390), (740, 360), (915, 412), (1024, 768))
+  tab = take_the_chair_by_touch(width, height)
+  for name in ["Ravi Jupp", "Maud Sallow"] {
+    if name == "Ravi Jupp" {
+      tab.tap(css(seat_named(name)))
+    } else {
+      tab.tap("Members")
+      tab.tap(css("dialog .link", text: name))
+    }
+
+    expect tab.texts(css(".member h2")) == [name] and is_in_sight(tab, ".member h2")
+    if height == 768 {
+      expect is_in_sight(tab, ".member")
+    } else {
+      expect tab.bounding_box(css(".member")).y.abs() < 1.0
+    }
+  }
+}
+
+test "held sideways, a phone has a button at the top that goes to the order paper" {
+  (width, height) = each((844, 390), (740, 360), (915, 412))
+  tab = take_the_chair_by_touch(width, height)
+  expect is_in_sight(tab, ".to-order-paper")
+  tab.tap("Go to the order paper")
+  expect is_in_sight(tab, ".order-paper header") and is_in_sight(tab, ".on-floor")
+}
+
+test "where the card is beside the chamber, clicking a member doesn't move the page" {
+  tab = take_the_chair()
+  tab.resize(1366, 768)
+  before = tab.bounding_boxes(css(".masthead, .chamber, .member"))
+  tab.click(css(seat_named("Ravi Jupp")))
+  expect tab.texts(css(".member h2")) == ["Ravi Jupp"]
+  expect tab.bounding_boxes(css(".masthead, .chamber, .member")) == before
 }
 
 test "no sequence of clicks breaks the page" {

@@ -2,13 +2,22 @@
 // this code, from its members' interests. Its first debtors are Rosalind Pardo, Maud Sallow and
 // Osric Nuttall.
 import json
-import test_tabs { BrowserTab, css, open_tab }
+import test_tabs { BrowserTab, css, open_blank_tab, open_tab }
 import ./rules/game { Game }
 
 pub fn take_the_chair(parliament: Int = 1) -> BrowserTab {
   tab = open_tab("/")
   tab.type("Parliament No.", "{parliament}")
   tab.click("Take the chair, I suppose")
+  tab
+}
+
+pub fn open_on_a_touch_screen(width: Int, height: Int) -> BrowserTab {
+  tab = open_blank_tab()
+  tab.add_touch_screen()
+  tab.resize(width, height)
+  tab.visit("/")
+  tab.type("Parliament No.", "1")
   tab
 }
 

@@ -1,6 +1,9 @@
 import test_tabs { BrowserTab, css, open_tab, wait }
-import ./playing { drift, fortune_of, open_on_a_touch_screen, save_of, seat_named, take_the_chair }
+import ./playing {
+  drift, fortune_of, open_on_a_touch_screen, save_of, seat_named, resume, windows, take_the_chair,
+}
 import ./rules/game { Game }
+import ./rules/holding { after }
 
 with test_tabs
 
@@ -191,6 +194,66 @@ test "where the card is beside the chamber, clicking a member doesn't move the p
   tab.click(css(seat_named("Ravi Jupp")))
   expect tab.texts(css(".member h2")) == ["Ravi Jupp"]
   expect tab.bounding_boxes(css(".masthead, .chamber, .member")) == before
+}
+
+// Where the card is, and whether it fits, are measured, so this knows none of the layout's widths.
+fn expect_card_to_follow(tab: BrowserTab, name: Str, pick: fn()) {
+  tab.scroll_by(css(".count"), 0.0, -9000.0)
+  chamber = tab.bounding_box(css(".chamber"))
+  pick()
+  (card, bar) = (tab.bounding_box(css(".member")), tab.bounding_box(css(".vote-bar")))
+  now = tab.bounding_box(css(".chamber"))
+  expect tab.texts(css(".member h2")) == [name]
+  if card.y < now.y + now.height {
+    expect now == chamber
+  } else if card.height <= bar.y {
+    expect -1.0 < card.y and card.y + card.height < bar.y + 1.0
+  } else {
+    expect card.y.abs() < 1.0
+  }
+}
+
+test "in any window, a member's card that's below the chamber comes into sight when they're picked" {
+  set_time_limit(120s)
+  is_by_name = each(false, true)
+  tab = take_the_chair()
+
+  // In the first two the card only just fits. In the third the chamber moves under the pointer.
+  for at, (width, height) in [(844, 455), (390, 510), (800, 1000)] + windows {
+    name = if at % 2 == 0 { "Ravi Jupp" } else { "Maud Sallow" }
+    tab.resize(width, height)
+    expect_card_to_follow(tab, name, () => {
+      if is_by_name {
+        tab.click("Members")
+        tab.click(css("dialog .link", text: name))
+      } else {
+        tab.click(css(seat_named(name)))
+      }
+    })
+  }
+}
+
+test "a name in Members brings up the card, however far the page behind has been scrolled" {
+  tab = take_the_chair_by_touch(844, 390)
+  expect_card_to_follow(tab, "Maud Sallow", () => {
+    tab.tap("Members")
+    tab.scroll_by(css("dialog h2"), 0.0, 9000.0)
+    tab.tap(css("dialog .link", text: "Maud Sallow"))
+  })
+}
+
+test "in any window, the order paper starts in sight, or a button goes to it" {
+  set_time_limit(120s)
+
+  // A session's last result has the most above the order paper.
+  tab = resume(after(each(0, 5)))
+  for (width, height) in windows {
+    tab.resize(width, height)
+    tab.scroll_by(css(".count"), 0.0, -9000.0)
+    if is_in_sight(tab, ".order-paper header") { continue }
+    tab.click("Go to the order paper")
+    expect is_in_sight(tab, ".order-paper header")
+  }
 }
 
 test "no sequence of clicks breaks the page" {

@@ -5,6 +5,13 @@ import json
 import test_tabs { BrowserTab, css, open_blank_tab, open_tab }
 import ./rules/game { Game }
 
+// Common windows, and those on each side of a width or a height at which the layout changes.
+pub const windows: List<(Int, Int)> = [
+  (1024, 600), (1280, 450), (1366, 650), (1920, 1080), (768, 1024), (667, 375), (568, 320),
+  (390, 800), (320, 568), (559, 400), (560, 400), (671, 500), (672, 500), (1119, 700), (1120, 591),
+  (1120, 592), (1359, 720), (1360, 719), (1360, 720), (1366, 768), (1800, 850),
+]
+
 pub fn take_the_chair(parliament: Int = 1) -> BrowserTab {
   tab = open_tab("/")
   tab.type("Parliament No.", "{parliament}")

@@ -1,6 +1,6 @@
 import test_tabs { BrowserTab, css }
 import ../playing {
-  count_of, drift, fortune_of, length_of, pledge, resume, save_of, take_the_chair,
+  count_of, drift, fortune_of, length_of, pledge, resume, save_of, take_the_chair, windows,
 }
 import ../rules/game { Game }
 import ../rules/holding { after }
@@ -82,13 +82,6 @@ test "in a short window, the count and the main button are in sight after every 
     expect_vote_in_sight(tab, width, height)
   }
 }
-
-// Common windows, and those on each side of a width or a height at which the layout changes.
-const windows: List<(Int, Int)> = [
-  (1024, 600), (1280, 450), (1366, 650), (1920, 1080), (768, 1024), (667, 375), (568, 320),
-  (390, 800), (320, 568), (559, 400), (560, 400), (671, 500), (672, 500), (1119, 700), (1120, 591),
-  (1120, 592), (1359, 720), (1360, 719), (1360, 720), (1366, 768), (1800, 850),
-]
 
 test "in any window the vote stays in sight, and the foot of each column can be scrolled clear of it" {
   set_time_limit(120s)

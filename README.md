@@ -234,11 +234,13 @@ new parliament doesn't ask, and it's only tested that it can't replace one in pr
 - **Saving,** pledges, grudges and a held bill too, older saves, two tabs at once, and a tab that
   has slept through a save, whose next press only brings it up to date.
 - **The layout.** Every screen fits a phone, and the count and the main button stay in sight through
-  a debate and a result, in sizes from 568×320 and 320×568 up. On a phone, a button at the top goes
-  to the order paper, and tapping a member brings their card into sight. At every seat, a project's
-  hammer is clear of the coins and scores, and a pledge's badge is clear of all three. A session's
-  last result shows the first choice of a bill to hold over without scrolling, and at 1366×768 one
-  click shows all of Next session.
+  a debate and a result, in sizes from 568×320 and 320×568 up. At every seat, a project's hammer is
+  clear of the coins and scores, and a pledge's badge is clear of all three. A session's last result
+  shows the first choice of a bill to hold over without scrolling, and at 1366×768 one click shows
+  all of Next session.
+- **Reaching the card and the order paper.** Wherever they come below the chamber, a button at the
+  top goes to the order paper, and a tap on a member or on their name in **Members** brings their
+  card into sight. All of it shows if it fits above the count, and otherwise it shows from its top.
 - **Tooltips.** Whatever one says can be found with a keyboard.
 - **The balance.** A player who looks one vote ahead, and gives no pledges, builds each work in at
   least 21 of the first 30 parliaments, but nothing shows that every parliament can be won.

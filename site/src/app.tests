@@ -233,7 +233,7 @@ test "in any window, a member's card that's below the chamber comes into sight w
   }
 }
 
-test "a name in Members brings up the card, however far the page behind has been scrolled" {
+test "a name in Members brings up the card, even after a scroll over the open table" {
   tab = take_the_chair_by_touch(844, 390)
   expect_card_to_follow(tab, "Maud Sallow", () => {
     tab.tap("Members")

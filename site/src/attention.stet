@@ -16,12 +16,14 @@ pub fn choose(seat: Seat?) {
   @pointed_at = none
 }
 
-// On a phone the card is below the chamber, where the vote bar would hide its buttons.
+// Under this width, views/sitting.css puts the card below the chamber. One that's too tall for the
+// window is shown from its top.
 pub fn show_card(seat: Seat) {
   choose(seat)
-  if Window.matches_media("(width < 42rem)") { Window.scroll_into_view("member-card") }
+  if Window.matches_media("(width < 70rem)") { Window.scroll_into_view("member-card") }
 }
 
+// This is for a pointer that moves. One that's at rest enters whatever `show_card` scrolls under it.
 pub fn point_at(seat: Seat?) { @pointed_at = seat }
 
 fn biggest_debtor(game: Game?) -> Seat? {

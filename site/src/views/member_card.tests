@@ -78,3 +78,11 @@ test "a card gives a risk in session 6, and none in session 7" {
   expect tab.is_visible("No more elections")
   expect not tab.has_text(css(".lobby"), "risk") and not tab.has_text(css(".lobby"), " seat")
 }
+
+test "pointing at a seat or a lead shows that member's card, until the pointer leaves" {
+  tab = take_the_chair()
+  tab.hover(css(each("#seat-12", ".lead")))
+  expect tab.texts(css(".member h2")) == ["Maud Sallow"]
+  tab.hover("Rules")
+  expect tab.texts(css(".member h2")) == ["Rosalind Pardo"]
+}

@@ -44,7 +44,7 @@ pub view SeatedMember(game: Game, division: Division, place: Place, score: Int) 
     aria-label="{member.name}: {vote.label}, owes {favors(member.favors)}{mark?.label else ""}"
     on.click={attention.show_card(seat)}
     on.keydown.enter={attention.choose(seat)}
-    on.pointerenter={attention.point_at(seat)}
+    on.pointermove={attention.point_at(seat)}
     on.pointerleave={attention.point_at(none)}
   >
     <circle

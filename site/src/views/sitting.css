@@ -12,11 +12,10 @@
 .middle { justify-content: center }
 
 .to-order-paper { min-height: 2.75rem; padding-block: 0; font: 700 1.05rem var(--font-heading) }
-@media (width >= 42rem) { .to-order-paper { display: none } }
 
 @media (42rem <= width < 70rem) {
   .sitting { grid-template-columns: repeat(2, minmax(0, 1fr)) }
-  .middle { grid-column: 1 / -1; max-height: max(27rem, 88dvh - 7rem) }
+  .middle { grid-column: 1 / -1; max-height: max(30.5rem, 88dvh - 7rem) }
 }
 
 /* On a wide screen the whole sitting fits the window, and only the side columns scroll. */
@@ -28,6 +27,7 @@
     min-height: 33rem;
   }
 
+  .to-order-paper { display: none }
   .agenda, .lobby { order: 0; overflow-y: auto; scrollbar-width: thin }
   .agenda { grid-area: 1 / 1 / -1 }
   .middle { grid-area: 1 / 2 / -1 }

@@ -41,7 +41,7 @@ pub view Sitting(game: Game) {
   </main>
 }
 
-// On a phone, the order paper comes after the chamber, the member's card and the whip's list.
+// In all but a wide window, the order paper is below the chamber.
 fn go_to_order_paper() {
   Window.focus("order-paper")
   Window.scroll_to("order-paper")

@@ -68,7 +68,7 @@ view LeadButton(game: Game, lead: Lead) {
       speaker.make_offer(lead.seat, toggled)
       attention.choose(lead.seat)
     }
-    on.pointerenter={attention.point_at(lead.seat)}
+    on.pointermove={attention.point_at(lead.seat)}
     on.pointerleave={attention.point_at(none)}
   >
     <Cameo member={member} vote={if is_taken { lead.to } else { lead.from }}/>
@@ -94,7 +94,7 @@ view WavererButton(game: Game, waverer: Waverer) {
     game={game}
     seat={seat}
     class="toggle lead"
-    on.pointerenter={attention.point_at(seat)}
+    on.pointermove={attention.point_at(seat)}
     on.pointerleave={attention.point_at(none)}
   >
     <Cameo member={member} vote={if offered is none { from } else { to }}/>

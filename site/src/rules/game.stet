@@ -36,6 +36,9 @@ pub type Refusal =
   | too_dear
   | bad_pledge
 
+// A session that has more bills pledged than it has votes to hear them.
+pub data Overbooking { key session: Int, pledged: Int, votes: Int }
+
 pub type Game {
   pub readonly seed: Seed,
   pub readonly work: Work,
@@ -408,6 +411,33 @@ pub fn Game.would_break(self) -> List<Pledge> {
   if not @can_vote() { return [] }
   verdict = @verdict()
   @house.pledges.filter(pledge => pledge.is_broken_by(verdict))
+}
+
+// Whether the bill has a pledge that's open or on offer. One that's set aside is neither.
+fn Game.is_pledged(self, bill: Bill) -> Bool {
+  @house.holder_of(bill) is not none or @deal.any(offer => offer.pledge == bill)
+}
+
+// The sessions that the vote in hand would leave overbooked, with today's first. On a session's
+// last vote, today's bills are left to `would_break`.
+pub fn Game.would_overbook(self) -> List<Overbooking> {
+  if @stage is not :debate { return [] }
+  if @is_work_on_floor and @can_vote() and @forecast().passes() { return [] }
+
+  waiting = @paper[Int(not @is_work_on_floor)..]
+  today = waiting.count(it => @is_pledged(it.bill))
+  next = @next_bills().count(bill => @is_pledged(bill))
+
+  var found = List<Overbooking>()
+  if @votes_left > 1 and today > @votes_left - 1 {
+    found.push(Overbooking { session: @session, pledged: today, votes: @votes_left - 1 })
+  }
+
+  if next > votes_per_session {
+    found.push(Overbooking { session: @session + 1, pledged: next, votes: votes_per_session })
+  }
+
+  found
 }
 
 pub fn Game.call_vote(edit self) {

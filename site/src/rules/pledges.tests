@@ -86,7 +86,24 @@ fn Clerk.allows(self, game: Game, seat: Seat, bill: Bill) -> Bool {
     and not all_seats().any(other => other != seat and game.deal[other].pledge == bill)
 }
 
+// Each session that the vote would leave with too many pledged bills, and its two numbers.
+fn Clerk.overbookings(self, game: Game) -> List<(Int, Int, Int)> {
+  is_paid_for = game.treasury >= game.work.cost + game.forecast().cost()
+  if game.is_work_on_floor and is_paid_for and game.forecast().passes() { return [] }
+  var pledged = @entries.filter(it => it.standing == :open).map(it => it.bill)
+  pledged.extend(game.deal.filter_map(offer => offer.pledge))
+  if game.business() is :bill(proposal) { pledged.retain(bill => bill != proposal.bill) }
+
+  today = pledged.count(bill => @papers[game.session - 1].has(bill))
+  [
+    (game.session, today, 3 - game.vote_number()),
+    (game.session + 1, pledged.size - today, 3),
+  ].filter(((_, bills, votes)) => bills > votes and votes != 0)
+}
+
 fn Clerk.check_debate(self, game: Game) {
+  expect game.would_overbook().map(it => (it.session, it.pledged, it.votes)) == @overbookings(game)
+
   // The rest of each score is the one that the member would have had with neither.
   forecast = game.forecast()
   scores = forecast.opinions()
@@ -171,6 +188,7 @@ test "whole careers of random pledges agree with the clerk, and read back as the
   set_time_limit(120s)
   is_holding = each(false, true)
   var seen = Set<Standing>(), held = List<Bill>(), refusals = 0
+  var overbooked = Set<(Int, Int)>()
   for seed in 1..=30 {
     var game = Game(seed, Work.lighthouse), clerk = clerk_for(seed), rng = random.new(seed)
     while game.stage is not (:retired | :stuck) {
@@ -192,6 +210,7 @@ test "whole careers of random pledges agree with the clerk, and read back as the
       if game.stage is :debate {
         for _ in 0..rng.below(2 + seed) { meddle(edit game, edit rng) }
         clerk.check_debate(game)
+        for it in game.would_overbook() { overbooked.add((it.pledged, it.votes)) }
         expect json.try_decode<Game>(json.encode(game)) == game
         if game.can_vote() { clerk.hold_vote(edit game) } else { game.move_work(false) }
       } else {
@@ -207,6 +226,7 @@ test "whole careers of random pledges agree with the clerk, and read back as the
   }
 
   expect seen.size == 4
+  expect [(2, 1), (3, 2), (4, 3)].all(it => overbooked.has(it))
   if is_holding {
     expect Set.of(held.map(bill => bill.kind)).size == 3 and refusals > 0
   }

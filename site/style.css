@@ -24,7 +24,7 @@
 
 /* Where views/floor.css pins the vote bar to the foot of the window, the page leaves it this room. */
 :root { --vote-bar-room: 0rem; --warning-room: 0rem; scroll-padding-bottom: var(--vote-bar-room) }
-:root:has(.breach) { --warning-room: 2.5rem }
+:root:has(.warnings) { --warning-room: 2.5rem }
 
 @media (width < 70rem) or (height < 37rem) {
   :root { --vote-bar-room: calc(6rem + var(--warning-room)) }

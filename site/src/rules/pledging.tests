@@ -241,3 +241,37 @@ pub fn four_about_to_break() -> Game {
   game.move_work(true)
   game
 }
+
+// As many warnings as can show at once. The bill on the floor is pledged and about to fall, and
+// this session and the next are both overbooked.
+pub fn thrice_warned() -> Game {
+  var game = Game(1, :lighthouse)
+  pledge(edit game, "Wilbur Larkspur", :beards)
+  pledge(edit game, "Felix Pocock", :ballast)
+  pledge(edit game, "Olive Yeo", :cats)
+  pledge_all_of_session_2(edit game)
+  press(edit game, 2)
+  game.move_bill(:beards, 0)
+  game
+}
+
+// The longest pair of warnings. The great work takes the last vote from three pledged bills, and
+// all of next session's are pledged too.
+pub fn three_about_to_break_and_overbooked() -> Game {
+  names = ["Septimus Bellwether", "Winifred Applejohn", "Cordelia Catchpole"]
+  opening = game_with(House(List.filled(40, farmer())), 90)
+  bills = opening.later_bills()
+  var members = List.filled(40, farmer())
+  for at, bill in bills {
+    members[at] = Member { ..farmer(), name: names[at % 3], loves: bill.helps }
+  }
+
+  var game = game_with(House(members), 90)
+  for at, bill in bills { game.make_offer(Seat(at), Offer { pledge: bill }) }
+  for _ in 0..2 {
+    press(edit game, 2)
+    game.move_work(true)
+  }
+
+  game
+}

@@ -63,7 +63,7 @@
 .settlements { display: grid; justify-items: center; gap: 0.25rem }
 .settlements:empty { position: absolute }
 
-.breach, .settlements p {
+.warnings, .settlements p {
   padding: 0.2rem 0.7rem;
   border-radius: var(--radius);
   background: #9f2620;
@@ -73,7 +73,9 @@
   text-align: center;
 }
 
-.breach { font-weight: 700 }
+.warnings { font-weight: 700 }
+.warnings p { display: inline }
+.overbooking { color: #ffe7a6 }
 .settlements .kept { background: #17653f }
 
 @media (width < 42rem) { .diagram { margin-inline: -0.9rem } }
@@ -81,8 +83,8 @@
 /* Wherever the sitting doesn't fit the window, the vote bar is pinned to the window's foot. */
 @media (width < 70rem) or (height < 37rem) {
   .count b { font-size: 1.5rem }
-  .verdict { font-size: 0.85rem; line-height: 1.25 }
-  .breach { padding: 0.1rem 0.4rem; font-size: 0.8rem; line-height: 1.15 }
+  .verdict { gap: 0.4rem; font-size: 0.85rem; line-height: 1.25 }
+  .warnings { padding: 0.1rem 0.4rem; font-size: 0.8rem; line-height: 1.15 }
 
   .vote-bar {
     position: fixed;
@@ -96,10 +98,10 @@
     background: var(--night);
   }
 
-  .vote-bar:has(.breach) { padding-block: 0.25rem }
+  .vote-bar:has(.warnings) { padding-block: 0.25rem }
 
   @media (width >= 35rem) {
-    .breach { grid-area: 1 / 1 / auto / -1 }
+    .warnings { grid-area: 1 / 1 / auto / -1 }
     .vote-bar { grid-template-columns: 1fr 2fr; padding-block: 0.3rem }
     .count { grid-template-columns: 3.8rem 1fr 3.2rem }
     .count p.vote-abstain { grid-column: 1 / -1 }

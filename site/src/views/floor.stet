@@ -29,7 +29,7 @@ pub view Floor(game: Game, division: Division) {
 view VoteBar(game: Game, division: Division) {
   <div class="vote-bar">
     <Count tally={division.tally()}/>
-    <Warning game={game}/>
+    <Warnings game={game}/>
     <div class="verdict">
       <p role="status">
         {if game.stage is :debate { outlook(game, division) } else { outcome(game, division) }}
@@ -46,14 +46,25 @@ view VoteBar(game: Game, division: Division) {
   </div>
 }
 
-view Warning(game: Game) {
+// They run on in one box, so that as many as three leave a small window room for the chamber.
+view Warnings(game: Game) {
   names = game.would_break().map(pledge => game.house.members[pledge.seat].name)
+  overbookings = game.would_overbook()
 
-  if names.is_empty() { return }
+  if names.is_empty() and overbookings.is_empty() { return }
 
-  <p class="breach" role="alert">
-    "This vote breaks your {if names.size == 1 { "pledge" } else { "pledges" }} to {listed(names)}."
-  </p>
+  <div class="warnings">
+    if not names.is_empty() {
+      <p class="breach" role="alert">
+        "This vote breaks your {if names.size == 1 { "pledge" } else { "pledges" }} to {listed(names)}. "
+      </p>
+    }
+    for it in overbookings {
+      <p class="overbooking" role="alert">
+        "Session {it.session} would have {it.pledged} pledged bills and {it.votes.with_noun("vote", "votes")}. "
+      </p>
+    }
+  </div>
 }
 
 // What the vote that was just taken did to the Speaker's pledges. It's at the top, where a small

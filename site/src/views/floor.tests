@@ -4,7 +4,7 @@ import ../playing {
 }
 import ../rules/game { Game }
 import ../rules/holding { after }
-import ../rules/pledging { four_about_to_break }
+import ../rules/pledging { four_about_to_break, three_about_to_break_and_overbooked, thrice_warned }
 import ../rules/whip { bring_up_work }
 
 with test_tabs
@@ -65,7 +65,7 @@ test "dotted coins are promised only for the bill that's being debated" {
 }
 
 fn expect_vote_in_sight(tab: BrowserTab, width: Int, height: Int) {
-  for box in tab.bounding_boxes(css(".count, .count p, .step, .breach")) {
+  for box in tab.bounding_boxes(css(".count, .count p, .step, .warnings")) {
     expect 0.0 <= box.x and box.x + box.width <= F64(width)
     expect 0.0 <= box.y and box.y + box.height <= F64(height)
   }
@@ -194,4 +194,81 @@ test "on a session's last vote, a warning names the holder of a bill that would 
   expect tab.texts(css(".settlements p")) == [
     "Pledge broken. Felix Pocock cancels 1 favor, and bears a grudge over the Ships’ Cats (Rank) Bill.",
   ]
+}
+
+fn warnings_of(tab: BrowserTab) -> List<Text> { tab.texts(css(".vote-bar [role=alert]")) }
+
+test "a fourth pledge for next session is warned of, while it's on offer and isn't set aside" {
+  set_time_limit(120s)
+  tab = take_the_chair()
+  pledge(tab, "Ravi Jupp", "Sea Serpent Sanctuary Bill")
+  pledge(tab, "Rosalind Pardo", "Footnote Protection Bill")
+  pledge(tab, "Ned Marl", "Very Low Bridges Bill")
+  expect warnings_of(tab) == []
+  pledge(tab, "Octavia Thrupp", "Bunting Excise")
+  expect warnings_of(tab) == ["Session 2 would have 4 pledged bills and 3 votes."]
+  tab.click("Sound out the House")
+  expect warnings_of(tab) == []
+  tab.click("Back to the order paper")
+  expect warnings_of(tab) == ["Session 2 would have 4 pledged bills and 3 votes."]
+  tab.click(css(".lever.pledge"))
+  tab.click("Take the pledge back")
+  expect warnings_of(tab) == []
+}
+
+fn pledge_two_of_today() -> BrowserTab {
+  tab = take_the_chair()
+  pledge(tab, "Wilbur Larkspur", "Beard Tax")
+  pledge(tab, "Octavia Thrupp", "Encyclopedias as Ballast Bill")
+  tab
+}
+
+test "a vote on an unpledged bill is warned of, if it leaves too few for those that are pledged" {
+  set_time_limit(120s)
+  tab = pledge_two_of_today()
+  expect warnings_of(tab) == []
+  drift(tab, 2)
+  expect tab.is_visible("The Ships’ Cats (Rank) Bill")
+  expect warnings_of(tab) == ["Session 1 would have 2 pledged bills and 1 vote."]
+  tab.click("Take up the Encyclopedias as Ballast Bill")
+  expect count_of(tab) == "18 aye, 19 no, 3 abstaining"
+  expect warnings_of(tab) == ["This vote breaks your pledge to Octavia Thrupp."]
+}
+
+test "both warnings can show at once, but a last vote has only the one that names the holders" {
+  set_time_limit(120s)
+  tab = pledge_two_of_today()
+  pledge(tab, "Olive Yeo", "Ships’ Cats (Rank) Bill")
+  expect warnings_of(tab) == ["Session 1 would have 3 pledged bills and 2 votes."]
+  expect tab.is_enabled("Call the vote")
+  drift(tab, 2)
+  expect warnings_of(tab) == [
+    "This vote breaks your pledge to Olive Yeo.",
+    "Session 1 would have 2 pledged bills and 1 vote.",
+  ]
+  for (width, height) in [(320, 568), (568, 320)] {
+    tab.resize(width, height)
+    expect_vote_in_sight(tab, width, height)
+  }
+
+  drift(tab, 2)
+  expect warnings_of(tab)
+    == ["This vote breaks your pledges to Octavia Thrupp and Wilbur Larkspur."]
+}
+
+test "the most warnings that can show at once leave the vote in sight in any window" {
+  set_time_limit(120s)
+  (game, warnings) = each(
+    (
+      thrice_warned(),
+      "This vote breaks your pledge to Wilbur Larkspur. Session 1 would have 2 pledged bills and 1 vote. Session 2 would have 4 pledged bills and 3 votes.",
+    ),
+    (
+      three_about_to_break_and_overbooked(),
+      "This vote breaks your pledges to Septimus Bellwether, Winifred Applejohn and Cordelia Catchpole. Session 2 would have 4 pledged bills and 3 votes.",
+    ),
+  )
+  tab = resume(game)
+  expect tab.texts(css(".warnings")) == [warnings]
+  expect_vote_fits_every_window(tab)
 }

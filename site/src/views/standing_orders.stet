@@ -34,6 +34,9 @@ pub view StandingOrders(on.close) {
       <Order title="Giving a pledge">
         "Give a member your word that a later bill will pass, for +2 on this vote alone, on top of any favor or project. The bill must help what they love. It can be one of next session’s, or one of today’s that isn’t on the floor, unless this is the session’s last vote. A member holds one pledge at a time, and a bill is pledged to one member at a time. None can be offered on the great work. A purple ring and a scroll mark the holder, and the ring is dashed while you can still take it back. Once the vote is held the pledge is open, whether that vote passes or falls."
       </Order>
+      <Order title="Pledging too much">
+        "You can pledge more bills than can be heard. If holding a vote would leave this session or the next with more pledged bills than votes, a warning by the main button gives that session and both numbers. It counts pledges that are open or on offer, but not those set aside, or one for the bill on the floor, and it doesn’t allow for a coming election. On a session’s last vote, you’re told instead whose pledges of today’s bills it would break. There’s no such count when the great work is about to pass."
+      </Order>
       <Order title="Settling a pledge">
         "It’s kept when its bill passes, which earns nothing more. It’s broken when its bill falls, or is still unheard after the last vote of the bill’s session, and you’re warned before that vote. It’s void if its holder loses office first, and the bill can then be pledged again."
       </Order>

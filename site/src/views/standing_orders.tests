@@ -33,6 +33,7 @@ test "the rules explain next session, holding over, pledges and grudges" {
     "Next session",
     "Holding a bill over",
     "Giving a pledge",
+    "Pledging too much",
     "Settling a pledge",
     "Grudges",
   ] {

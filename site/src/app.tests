@@ -1,6 +1,7 @@
 import test_tabs { BrowserTab, css, open_tab, wait }
 import ./playing {
-  drift, fortune_of, open_on_a_touch_screen, save_of, seat_named, resume, windows, take_the_chair,
+  count_of, drift, fortune_of, open_on_a_touch_screen, save_of, seat_named, resume, windows,
+  take_the_chair,
 }
 import ./rules/game { Game }
 import ./rules/holding { after }
@@ -261,4 +262,22 @@ test "no sequence of clicks breaks the page" {
   tab = take_the_chair()
   drift(tab, each(0, 10))
   tab.run_random_steps(80)
+}
+
+fn notice() -> Text { css("[role=alert]", showing: "couldn't be saved") }
+
+test "on a phone, the notice that the game can't be saved leaves the count and the button clear" {
+  set_time_limit(120s)
+  (width, height) = each((390, 664), (320, 568), (844, 390))
+  tab = open_on_a_touch_screen(width, height)
+  tab.set_storage_full(true)
+  tab.tap("Take the chair, I suppose")
+  told = tab.bounding_box(notice())
+  expect 0.0 <= told.y and told.y + told.height <= F64(height)
+  expect not tab.bounding_boxes(css(".count, .step")).any(box => box.overlaps(told))
+
+  tab.tap("Call the vote")
+  expect tab.texts(css(".stamp")) == ["Passed"] and count_of(tab) == "20 aye, 17 no, 3 abstaining"
+  tab.tap("Dismiss")
+  expect not tab.is_visible(notice())
 }

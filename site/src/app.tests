@@ -5,6 +5,7 @@ import ./playing {
 }
 import ./rules/game { Game }
 import ./rules/holding { after }
+import ./rules/pledging { four_about_to_break, thrice_warned }
 
 with test_tabs
 
@@ -280,4 +281,53 @@ test "on a phone, the notice that the game can't be saved leaves the count and t
   expect tab.texts(css(".stamp")) == ["Passed"] and count_of(tab) == "20 aye, 17 no, 3 abstaining"
   tab.tap("Dismiss")
   expect not tab.is_visible(notice())
+}
+
+// Each kind of screen, as a game and the press that leads to it and saves.
+fn screen_after_a_save() -> (Game, Text) {
+  each(
+    (thrice_warned(), css(".call")),
+    (four_about_to_break(), css(".step")),
+    (after(11), css(".step")),
+    (after(50), css(".step")),
+    (after(51), css(".step")),
+  )
+}
+
+test "on any screen and in any window, a notice covers neither the count, a warning nor the button" {
+  set_time_limit(120s)
+  (game, target) = screen_after_a_save()
+  tab = open_on_a_touch_screen(1280, 800)
+  tab.store(:local, "chair", save_of(game))
+  tab.set_storage_full(true)
+  tab.click(target)
+  is_sitting = tab.is_visible(css(".count"))
+
+  for (width, height) in windows {
+    tab.resize(width, height)
+    for distance in [-9000.0, 9000.0] {
+      tab.scroll_by(css("main"), 0.0, distance)
+      told = tab.bounding_box(notice())
+      for box in tab.bounding_boxes(css(".count, .warnings, .step")) {
+        expect not box.overlaps(told)
+        expect not is_sitting or (0.0 <= box.y and box.y + box.height <= F64(height))
+      }
+    }
+  }
+}
+
+test "a save that fails far down the page is told of in sight, and clear of the vote" {
+  tab = take_the_chair_by_touch(320, 568)
+  tab.set_storage_full(true)
+  wait(1s)
+  tab.tap("Sound out the House")
+  expect tab.bounding_box(notice()).y >= 0.0
+  expect tab.bounding_box(notice()).y < tab.bounding_box(css(".vote-bar")).y - 40.0
+
+  // A dialog, or a save that works, doesn't send a notice back over the vote.
+  for target in ["Rules", "Close"] { tab.tap(target) }
+  expect not tab.bounding_box(notice()).overlaps(tab.bounding_box(css(".vote-bar")))
+  tab.set_storage_full(false)
+  tab.tap("Back to the order paper")
+  expect not tab.is_visible("Dismiss")
 }

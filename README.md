@@ -236,8 +236,11 @@ new parliament doesn't ask, and it's only tested that it can't replace one in pr
 - **The layout.** Every screen fits a phone, and the count and the main button stay in sight through
   a debate and a result, in sizes from 568×320 and 320×568 up. At every seat, a project's hammer is
   clear of the coins and scores, and a pledge's badge is clear of all three. A session's last result
-  shows the first choice of a bill to hold over without scrolling, and at 1366×768 one click shows
-  all of Next session.
+  shows the first choice of a bill to hold over without scrolling, unless a notice pushes it down,
+  and at 1366×768 one click shows all of Next session.
+- **Notices.** If the game can't be saved, a notice says so until it's dismissed or a save works. It
+  has a row of its own at the top of the page, so it never covers the count, a warning or the main
+  button. Whatever notices and warnings show, the count and the button stay in sight in a sitting.
 - **Reaching the card and the order paper.** Wherever they come below the chamber, a button at the
   top goes to the order paper, and a tap on a member or on their name in **Members** brings their
   card into sight. All of it shows if it fits above the count, and otherwise it shows from its top.

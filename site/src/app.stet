@@ -1,3 +1,4 @@
+import notices { Notices }
 import widgets/dialog
 import widgets/tooltips
 import ./speaker
@@ -22,6 +23,9 @@ task return_to_top {
 
 view Page() {
   <div id="page" class="page" tabindex="-1">
+    // Left to itself, Stet lays a notice over the window's foot, where the main button is.
+    <Notices class="notices"/>
+    <Notices status class="notices"/>
     if speaker.current is some(game) {
       <Masthead game={game}/>
       match game.stage {

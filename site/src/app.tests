@@ -321,13 +321,20 @@ test "a save that fails far down the page is told of in sight, and clear of the 
   tab.set_storage_full(true)
   wait(1s)
   tab.tap("Sound out the House")
-  expect tab.bounding_box(notice()).y >= 0.0
-  expect tab.bounding_box(notice()).y < tab.bounding_box(css(".vote-bar")).y - 40.0
+  told = tab.bounding_box(notice())
+  expect 0.0 <= told.y and told.y + told.height <= tab.bounding_box(css(".vote-bar")).y
+
+  // The next failure doesn't move the page again.
+  tab.tap(css(seat_named("Maud Sallow")))
+  wait(1s)
+  tab.tap(css(".call"))
+  expect is_in_sight(tab, ".call[aria-pressed=true]")
 
   // A dialog, or a save that works, doesn't send a notice back over the vote.
   for target in ["Rules", "Close"] { tab.tap(target) }
   expect not tab.bounding_box(notice()).overlaps(tab.bounding_box(css(".vote-bar")))
   tab.set_storage_full(false)
+  wait(1s)
   tab.tap("Back to the order paper")
   expect not tab.is_visible("Dismiss")
 }

@@ -35,7 +35,16 @@
 .stamp.passed { color: #17653f }
 @keyframes stamp { from { scale: 3; opacity: 0 } }
 
-.vote-bar { display: grid; gap: 0.6rem; width: min(100%, 44rem); margin-inline: auto }
+/* It's sticky so that nothing above it, such as a notice, can push it out of the window. */
+.vote-bar {
+  position: sticky;
+  bottom: 0;
+  display: grid;
+  gap: 0.6rem;
+  width: min(100%, 44rem);
+  margin-inline: auto;
+}
+
 .count { display: grid; grid-template-columns: 4.6rem 1fr 4.6rem; align-items: center }
 .count p { color: var(--vote); line-height: 1 }
 .count b { font: 700 2.1rem/1 var(--font-heading) }

@@ -24,7 +24,7 @@
     flex: 1 1 0;
     grid-template: auto minmax(0, 1fr) / 19rem minmax(0, 1fr) 20.5rem;
     row-gap: 0;
-    min-height: 33rem;
+    min-height: 0;
   }
 
   .to-order-paper { display: none }
@@ -34,6 +34,9 @@
   .lobby { grid-area: 2 / 3 }
   .sitting > :global(.hold-over) { grid-area: 1 / 3; margin-bottom: 0.7rem }
 }
+
+/* In a window this short the vote bar is pinned, so the page can scroll instead. */
+@media (width >= 70rem) and (height < 37rem) { .sitting { min-height: 33rem } }
 
 /* Where the agenda is too short for all three panels, Next session keeps its place at the foot, and
    the other two scroll. next_session.css folds it in the same windows. */

@@ -1,5 +1,6 @@
 import test_tabs { css }
-import ../playing { take_the_chair }
+import ../playing { resume, take_the_chair }
+import ../rules/holding { after }
 
 with test_tabs
 
@@ -12,4 +13,22 @@ test "the roster puts the debtors first, and a name leads to that member's card"
   expect cells.contains("Maud Sallow|Books|Fairs|Ships||1|3|70%|a spoon museum")
   tab.click(css("dialog .link", text: "Osric Nuttall"))
   expect tab.texts(css(".member h2")) == ["Osric Nuttall"] and tab.count(css("dialog")) == 0
+}
+
+test "on election night and at the ending, Members can be sorted, and a name leaves it open" {
+  set_time_limit(120s)
+  tab = resume(after(each(12, 51)))
+  tab.click("Members")
+  tab.click(css("dialog th button", showing: "Member"))
+  names = tab.texts(css("dialog tbody tr > :first-child"))
+  expect names.size == 40 and names == names.sorted()
+  tab.click(css("dialog tbody :not(:has(*))", text: names[0]))
+  expect tab.count(css("dialog tbody tr")) == 40
+}
+
+test "after an election, a name leads to that member's card again" {
+  tab = resume(after(13))
+  tab.click("Members")
+  tab.click(css("dialog .link", text: "Bridget Snell"))
+  expect tab.texts(css(".member h2")) == ["Bridget Snell"] and tab.count(css("dialog")) == 0
 }

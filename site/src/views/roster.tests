@@ -1,6 +1,7 @@
 import test_tabs { css }
 import ../playing { resume, take_the_chair }
 import ../rules/holding { after }
+import ../rules/strategy { career }
 
 with test_tabs
 
@@ -31,4 +32,20 @@ test "after an election, a name leads to that member's card again" {
   tab.click("Members")
   tab.click(css("dialog .link", text: "Bridget Snell"))
   expect tab.texts(css(".member h2")) == ["Bridget Snell"] and tab.count(css("dialog")) == 0
+}
+
+test "on every screen, the names in Members can be pressed exactly if there's a card to show" {
+  set_time_limit(120s)
+
+  // These are a debate, a result, election night and both endings.
+  game = each(after(0), after(1), after(12), after(51), career(1, :lighthouse, _ => false))
+  tab = resume(game)
+  has_card = tab.is_visible(css(".member"))
+  tab.click("Members")
+  expect tab.count(css("dialog tbody :is(button, a)")) == (if has_card { 40 } else { 0 })
+
+  name = game.house.members[7].name
+  tab.click(css("dialog tbody :not(:has(*))", text: name))
+  expect tab.texts(css(".member h2")).has(name) == has_card
+  expect tab.is_visible(css("dialog")) == not has_card
 }

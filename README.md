@@ -244,6 +244,7 @@ new parliament doesn't ask, and it's only tested that it can't replace one in pr
 - **Reaching the card and the order paper.** Wherever they come below the chamber, a button at the
   top goes to the order paper, and a tap on a member or on their name in **Members** brings their
   card into sight. All of it shows if it fits above the count, and otherwise it shows from its top.
+  Election night and the ending have no card, so there the names are plain text.
 - **Tooltips.** Whatever one says can be found with a keyboard.
 - **The balance.** A player who looks one vote ahead, and gives no pledges, builds each work in at
   least 21 of the first 30 parliaments, but nothing shows that every parliament can be won.

@@ -80,7 +80,13 @@ pub view Roster(game: Game, on.close) {
     >
       view cell(entry, field) {
         match field {
-          "name" => <button class="link" on.click={show_card(entry.seat)}>{entry.name}</button>
+          // Only a sitting has a card to show. On other screens a name is plain text.
+          "name" if game.stage is (:debate | :result(_)) => <button
+            class="link"
+            on.click={show_card(entry.seat)}
+          >
+            {entry.name}
+          </button>
           "sways_work" => if entry.sways_work { "★" }
           "risk" => "{entry.risk}%"
           else => "{@table.cell_text(entry, field)}"

@@ -1,5 +1,6 @@
 import test_tabs { css }
-import ../playing { resume, take_the_chair }
+import ../playing { drift, resume, take_the_chair }
+import ../rules/holding { after }
 import ../rules/strategy { career }
 import ../rules/game { Seed, last_vote }
 import ../rules/house { House }
@@ -39,4 +40,13 @@ test "the clerk warns of the last session when the work is out of reach" {
   tab = resume(last_vote(House(List.filled(40, farmer())), 0))
   expect tab.texts(css(".omen"))
     == ["This is the last session. Pass the Grand Viaduct, or be Speaker for life."]
+}
+
+test "once the last vote has been held, the clerk says that the work won't be built" {
+  tab = resume(after(49))
+  expect tab.texts(css(".omen"))
+    == ["This is the last session. Pass the Great Lighthouse, or be Speaker for life."]
+  drift(tab, 1)
+  expect tab.texts(css(".omen"))
+    == ["The last vote has been held, and the Great Lighthouse won’t be built."]
 }

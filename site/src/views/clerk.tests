@@ -2,9 +2,12 @@ import test_tabs { css }
 import ../playing { drift, resume, take_the_chair }
 import ../rules/holding { after }
 import ../rules/strategy { career }
-import ../rules/game { Seed, last_vote }
+import ../rules/game { Game, Seed, last_vote }
 import ../rules/house { House }
+import ../rules/members { Member }
+import ../rules/pledging { press }
 import ../rules/samples { farmer }
+import ../rules/whip { bring_up_work }
 
 with test_tabs
 
@@ -49,4 +52,32 @@ test "once the last vote has been held, the clerk says that the work won't be bu
   drift(tab, 1)
   expect tab.texts(css(".omen"))
     == ["The last vote has been held, and the Great Lighthouse won’t be built."]
+}
+
+// A career's last vote, on a bill or on the great work, with or without the favors to pass the
+// work.
+fn some_last_vote() -> Game {
+  favors = each(0, 1)
+  scholar = Member { ..farmer(), loves: :books, likes: :mills, dislikes: :farms, favors }
+  var game = last_vote(House(List.filled(40, scholar)), 90)
+  if each(false, true) { bring_up_work(edit game) }
+  game
+}
+
+test "the clerk speaks of passing the work only while a vote is to come, and gives it up only after" {
+  set_time_limit(120s)
+
+  // The other two start at the last vote of session 7, and at the second of session 8.
+  var game = if each(false, true) { some_last_vote() } else { after(each(43, 47)) }
+  tab = resume(game)
+  for _ in 0..3 {
+    var next = copy game
+    next.proceed()
+    said = tab.texts(css(".omen, .counsel")).join(" ").lower_ascii()
+    expect next.stage is :debate or not said.contains("pass")
+    expect said.contains("won’t be built") == (game.stage is :result(_) and next.stage is :stuck)
+    drift(tab, 1)
+    press(edit game, 1)
+    if game.stage is (:retired | :stuck) { break }
+  }
 }

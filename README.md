@@ -230,7 +230,8 @@ new parliament doesn't ask, and it's only tested that it can't replace one in pr
 - **The casting:** the first House and its three debtors, which bills a parliament's number deals, a
   held bill's fresh sponsors, and that no two sitting members share a name.
 - **The rest of the advice:** whether the great work is within reach, which favors it calls when
-  it's brought up, the favors at risk, and those that a bill would earn.
+  it's brought up, the favors at risk, and those that a bill would earn. Once session 8's last vote
+  has been held without the work passing, the clerk says that it won't be built.
 - **Saving,** pledges, grudges and a held bill too, older saves, two tabs at once, and a tab that
   has slept through a save, whose next press only brings it up to date.
 - **The layout.** Every screen fits a phone, and the count and the main button stay in sight through

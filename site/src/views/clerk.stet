@@ -10,6 +10,8 @@ pub view Clerk(game: Game) {
       "You have the crowns and the favors to pass the {game.work.title} now."
       if game.session == session_count { " This is the last session." }
     </p>
+  } else if game.session == session_count and game.votes_left == 0 {
+    <p class="omen">"The last vote has been held, and the {game.work.title} won’t be built."</p>
   } else if game.session == session_count {
     <p class="omen">
       "This is the last session. Pass the {game.work.title}, or be Speaker for life."

@@ -176,8 +176,12 @@ move each button makes, are only tested.
   two open pledges, and no bill has two.
 - **A member bears a grudge exactly when a pledge to them has been broken.** They owe nothing after
   the vote that breaks it. They keep the grudge while they sit, and a newcomer has none.
-- **No grudge comes unannounced.** The warning lists exactly the pledges that the vote would break,
+- **No grudge comes unannounced.** Its warning lists exactly the pledges that the vote would break,
   and nobody but their holders cancels a favor or takes up a grudge.
+- **Too many pledges never come unannounced.** Their warning lists exactly the sessions that Pledges
+  says it should, with the right numbers. In a game that's played from its start, a vote that leaves
+  this session or the next with more pledged bills than votes had a warning with just those numbers,
+  unless it passed the great work.
 - **Sounding out the House and going straight back leaves the game exactly as it was,** by the
   button or by the bill's name. Offers are set aside, brought back and dropped just as it says
   above. While they're set aside they change no forecast and block no offer, and a vote spends only
@@ -218,7 +222,7 @@ new parliament doesn't ask, and it's only tested that it can't replace one in pr
 
 - **The page.** One test works out all forty votes from nothing but the interests and limits that
   the page shows, and another does so with its marks for pledges and grudges. Others read back the
-  count, the stars, the warning, the choice of a bill to hold over, election night's cards and the
+  count, the stars, the warnings, the choice of a bill to hold over, election night's cards and the
   ending's figures, and check that risks show only while an election is to come.
 - **The reports of pledges:** which ones a result and an election night list, and the reason that a
   card gives for offering none. A plain clerk also follows thirty careers of random pledges,

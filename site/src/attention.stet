@@ -23,7 +23,7 @@ pub fn show_card(seat: Seat) {
   if Window.matches_media("(width < 70rem)") { Window.scroll_into_view("member-card") }
 }
 
-// This is for a pointer that moves. One that's at rest enters whatever `show_card` scrolls under it.
+// Only a pointer that moves calls this, since `show_card` can scroll a member under one at rest.
 pub fn point_at(seat: Seat?) { @pointed_at = seat }
 
 fn biggest_debtor(game: Game?) -> Seat? {

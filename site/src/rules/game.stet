@@ -415,12 +415,33 @@ pub fn Game.would_break(self) -> List<Pledge> {
 
 // Whether the bill has a pledge that's open or on offer. One that's set aside is neither.
 fn Game.is_pledged(self, bill: Bill) -> Bool {
+  claim result
+    == ((any it in @house.pledges { it.standing == :open and it.bill == bill })
+      or any offer in @deal { offer.pledge == bill })
+
   @house.holder_of(bill) is not none or @deal.any(offer => offer.pledge == bill)
 }
 
 // The sessions that the vote in hand would leave overbooked, with today's first. On a session's
 // last vote, today's bills are left to `would_break`.
 pub fn Game.would_overbook(self) -> List<Overbooking> {
+  spec is_about_to_pass = @is_work_on_floor and @can_vote() and @forecast().passes()
+  spec unheard = if @is_work_on_floor { @paper[..] } else { @paper[1..] }
+  claim every it: Overbooking {
+    is_today = it.session == @session
+      and @vote_number() != 3
+      and it.pledged == unheard.count(proposal => @is_pledged(proposal.bill))
+      and it.votes == 3 - @vote_number()
+    is_next = it.session == @session + 1
+      and it.pledged == @next_bills().count(bill => @is_pledged(bill))
+      and it.votes == 3
+    result.has(it)
+      == (@stage is :debate
+        and not is_about_to_pass
+        and (is_today or is_next)
+        and it.pledged > it.votes)
+  }
+
   if @stage is not :debate { return [] }
   if @is_work_on_floor and @can_vote() and @forecast().passes() { return [] }
 
@@ -438,6 +459,10 @@ pub fn Game.would_overbook(self) -> List<Overbooking> {
   }
 
   found
+}
+
+spec fn Game.has_open_pledge(self, bill: Bill) -> Bool {
+  any it in @house.pledges { it.standing == :open and it.bill == bill }
 }
 
 pub fn Game.call_vote(edit self) {
@@ -472,6 +497,22 @@ pub fn Game.call_vote(edit self) {
     before.would_break().any(pledge => pledge.seat == seat)
       or (now.has_grudge == was.has_grudge
         and now.favors >= was.favors - Int(before.deal[seat].favor))
+  }
+
+  // Unless it passes the great work, no vote leaves a session with more pledged bills than votes
+  // without a warning that gave those numbers.
+  claim if before.can_vote() and before.has_no_repeats() and not @is_work_passed() {
+    today = @paper.count(it => @has_open_pledge(it.bill))
+    today <= @votes_left
+      or before.would_overbook()
+        .any(it => (it.session, it.pledged, it.votes) == (@session, today, @votes_left))
+  }
+
+  claim if before.can_vote() and not @is_work_passed() {
+    next = @next_bills().count(bill => @has_open_pledge(bill))
+    next <= 3
+      or before.would_overbook()
+        .any(it => (it.session, it.pledged, it.votes) == (@session + 1, next, 3))
   }
 
   // The pledges that were open are settled, and each that's broken records what was cancelled.
@@ -553,6 +594,26 @@ pub fn Game.call_vote(edit self) {
   @set_aside = no_deal()
   @votes_left -= 1
   @stage = :result(division)
+
+  // The bills that are pledged now are among those that the warning counted.
+  prove every bill: Bill {
+    if @has_open_pledge(bill) { before.is_pledged(bill) }
+  }
+
+  prove @next_bills() == before.next_bills()
+  prove if before.has_no_repeats() {
+    every it in @paper {
+      @has_open_pledge(it.bill) == (@votes_left > 0 and before.is_pledged(it.bill))
+    }
+  }
+
+  prove if before.has_no_repeats() {
+    @paper.count(it => @has_open_pledge(it.bill))
+      == (if @votes_left > 0 { @paper.count(it => before.is_pledged(it.bill)) } else { 0 })
+  }
+
+  prove @next_bills().count(bill => @has_open_pledge(bill))
+    <= @next_bills().count(bill => before.is_pledged(bill))
 }
 
 spec fn Game.after_vote(self) -> Game {

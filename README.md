@@ -282,8 +282,9 @@ new parliament doesn't ask, and it's only tested that it can't replace one in pr
 - site/src/speaker.stet holds the saved game, and makes the moves in it.
 - site/src/views has a file for each part of the page, with its styles and tests beside it.
 
-The page uses Stet's look, icons, dialog, tabs, menus, tooltips, list_keys, sortable and data_table.
-It leaves out toasts, since a result should stay until it's been read; shortcuts, since a vote can't
-be undone and a stray key shouldn't call one; and zoomable, since the chamber needs the arrow keys
-for its seats, and the whip's list and the roster reach the same members on a small screen. Next
-session folds, and isn't one of a pair of tabs, so that it can be read beside the order paper.
+The page uses Stet's look, icons, dialog, tabs, menus, tooltips, notices, list_keys, sortable and
+data_table. It leaves out toasts, since a result should stay until it's been read, and a notice
+mustn't lie over the vote; shortcuts, since a vote can't be undone and a stray key shouldn't call
+one; and zoomable, since the chamber needs the arrow keys for its seats, and the whip's list and the
+roster reach the same members on a small screen. Next session folds, and isn't one of a pair of
+tabs, so that it can be read beside the order paper.

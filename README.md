@@ -12,13 +12,6 @@ Chromium.
     stet prove          # proves the claims
     stet release        # writes the site to site/dist
 
-## Open question
-
-- **Should the warning of too many pledges show while the great work has the floor, but can't be
-  paid for?** The ticket's only exception is a work that's about to pass. So it does show, and says
-  what that vote would leave if it could be held. The warning of a broken pledge stays as it was, and
-  doesn't show then.
-
 ## How to play
 
 1. **Order the bills.** A session has four bills and three votes. Click a bill's name to take it up,
@@ -77,7 +70,8 @@ gives that session and both numbers.
 - It counts pledges that are open or on offer, but not those set aside, or one for the bill on the
   floor. It doesn't allow for a coming election.
 - On a session's last vote, today's bills are left to the warning that names their holders.
-- It doesn't show when the great work is about to pass.
+- It doesn't show when the great work is about to pass. It does show while an unpaid great work has
+  the floor, though the warning that names a pledge's holder doesn't.
 
 In the chamber, a purple ring and a scroll mark a pledge, and the ring is dashed while it's only on
 offer. A black ring and a bolt mark a grudge.

@@ -1,11 +1,10 @@
 import test_tabs { BrowserTab, css, open_tab, wait }
 import ./playing {
-  count_of, drift, fortune_of, open_on_a_touch_screen, save_of, seat_named, resume, windows,
-  take_the_chair,
+  count_of, drift, fortune_of, open_on_a_touch_screen, resume, save_of, seat_named, take_the_chair,
+  windows,
 }
 import ./rules/game { Game }
-import ./rules/holding { after }
-import ./rules/pledging { four_about_to_break, thrice_warned }
+import ./rules/samples { after, four_about_to_break, thrice_warned }
 
 with test_tabs
 

@@ -3,8 +3,7 @@ import test_tabs { css, open_tab }
 import ./playing {
   choices_for, count_of, drift, fortune_of, pledge, resume, save_of, take_the_chair,
 }
-import ./rules/holding { after }
-import ./rules/pledging { press }
+import ./rules/samples { after, press }
 import ./rules/strategy { career }
 
 with test_tabs

@@ -11,18 +11,6 @@ fn divided_game(treasury: Int = 10) -> Game {
   Game { seed: 1, work: :viaduct, house, paper, deal: no_deal(), treasury }
 }
 
-// A first session in this House. Its bills have no sponsors, and Harbor Drainage has the floor.
-pub fn game_with(house: House, treasury: Int) -> Game {
-  bills: List<Bill> = [:marshes, :hens, :fog, :lunch]
-  paper = bills.map(bill => Proposal { bill, sponsors: [] })
-  Game { seed: 1, work: :viaduct, house, paper, deal: no_deal(), treasury }
-}
-
-// The last vote of the last session.
-pub fn last_vote(house: House, treasury: Int) -> Game {
-  Game { ..game_with(house, treasury), session: 8, votes_left: 1 }
-}
-
 test "a bill that passes pays the treasury, builds its projects and earns favors" {
   var game = divided_game()
   expect game.forecast().tally() == Tally { ayes: 19, abstentions: 0, noes: 21 }

@@ -1,18 +1,10 @@
 import ./bills { Bill }
-import ./game { Game, game_with }
+import ./game { Game }
 import ./house { House }
 import ./members { Interest, Member }
-import ./pledging { pledge, press }
-import ./samples { farmer }
+import ./samples { after, farmer, game_with, pledge, press }
 
 fn paper_of(game: Game) -> List<Bill> { game.paper.map(it => it.bill) }
-
-// Parliament No. 1, after this many presses of the main button.
-pub fn after(presses: Int) -> Game {
-  var game = Game(1, :lighthouse)
-  press(edit game, presses)
-  game
-}
 
 test "a held bill is dealt in place of next session's tax, pet cause or second measure" {
   (left, dealt) = each(

@@ -1,31 +1,12 @@
 import ./bills { Bill }
 import ./casting { order_paper }
-import ./game { Game, game_with }
+import ./game { Game }
 import ./house { House, Seat, all_seats }
 import ./members { Interest, Member }
-import ./samples { farmer }
 import ./pledges { Standing }
+import ./samples { farmer, game_with, pledge, pledge_all_of_session_2, press, seat_of }
 import ./voting { Offer }
 import ./whip { bring_up_work, margin_now, margin_without_mood, matters_to_work, promises }
-
-// These play parliament No. 1, as the ticket's cases do.
-pub fn seat_of(game: Game, name: Str) -> Seat {
-  all_seats().first_where(seat => game.house.members[seat].name == name)
-    else panic("{name} should be sitting")
-}
-
-pub fn pledge(edit game: Game, name: Str, bill: Bill) {
-  seat = seat_of(game, name)
-  game.make_offer(seat, Offer { ..game.deal[seat], pledge: bill })
-  expect game.deal[seat].pledge == bill
-}
-
-// As the main button does.
-pub fn press(edit game: Game, presses: Int) {
-  for _ in 0..presses {
-    if game.stage is :debate { game.call_vote() } else { game.proceed() }
-  }
-}
 
 fn choices(game: Game, name: Str) -> List<Bill> { game.pledgeable(seat_of(game, name)) }
 
@@ -179,13 +160,6 @@ fn overbooked(game: Game) -> List<(Int, Int, Int)> {
   game.would_overbook().map(it => (it.session, it.pledged, it.votes))
 }
 
-fn pledge_all_of_session_2(edit game: Game) {
-  pledge(edit game, "Ravi Jupp", :serpents)
-  pledge(edit game, "Rosalind Pardo", :footnotes)
-  pledge(edit game, "Ned Marl", :bridges)
-  pledge(edit game, "Octavia Thrupp", :bunting)
-}
-
 test "four open pledges overbook a session in each debate, until one of its bills has the floor" {
   var game = Game(1, :lighthouse)
   pledge_all_of_session_2(edit game)
@@ -219,59 +193,4 @@ test "the great work overbooks a session unless it's about to pass" {
   is_about_to_pass = favors == 1 and treasury == 90
   expect game.forecast().passes() == (favors == 1)
   expect overbooked(game) == (if is_about_to_pass { [] } else { [(1, 2, 1)] })
-}
-
-// Each of session 2's bills is pledged, and the great work is about to take its last vote too.
-pub fn four_about_to_break() -> Game {
-  names = ["Septimus Bellwether", "Winifred Applejohn", "Cordelia Catchpole", "Rosalind Jellicoe"]
-  bills: List<Bill> = [:serpents, :footnotes, :bridges, :bunting]
-  var members = List.filled(40, farmer())
-  for at, bill in bills {
-    members[at] = Member { ..farmer(), name: names[at], loves: bill.helps }
-  }
-
-  var game = game_with(House(members), 90)
-  for at, bill in bills { pledge(edit game, names[at], bill) }
-  press(edit game, 6)
-  for _ in 0..2 {
-    game.move_work(true)
-    press(edit game, 2)
-  }
-
-  game.move_work(true)
-  game
-}
-
-// As many warnings as can show at once. The bill on the floor is pledged and about to fall, and
-// this session and the next are both overbooked.
-pub fn thrice_warned() -> Game {
-  var game = Game(1, :lighthouse)
-  pledge(edit game, "Wilbur Larkspur", :beards)
-  pledge(edit game, "Felix Pocock", :ballast)
-  pledge(edit game, "Olive Yeo", :cats)
-  pledge_all_of_session_2(edit game)
-  press(edit game, 2)
-  game.move_bill(:beards, 0)
-  game
-}
-
-// The longest pair of warnings. The great work takes the last vote from three pledged bills, and
-// all of next session's are pledged too.
-pub fn three_about_to_break_and_overbooked() -> Game {
-  names = ["Septimus Bellwether", "Winifred Applejohn", "Cordelia Catchpole"]
-  opening = game_with(House(List.filled(40, farmer())), 90)
-  bills = opening.later_bills()
-  var members = List.filled(40, farmer())
-  for at, bill in bills {
-    members[at] = Member { ..farmer(), name: names[at % 3], loves: bill.helps }
-  }
-
-  var game = game_with(House(members), 90)
-  for at, bill in bills { game.make_offer(Seat(at), Offer { pledge: bill }) }
-  for _ in 0..2 {
-    press(edit game, 2)
-    game.move_work(true)
-  }
-
-  game
 }

@@ -1,7 +1,7 @@
-import ./game { Seed, game_with }
+import ./game { Seed }
 import ./house { House, no_deal }
 import ./members { Favors }
-import ./samples { farmer }
+import ./samples { farmer, game_with }
 import ./voting { Tally }
 
 test "the whip suggests only offers that change a vote, best first" {

@@ -1,12 +1,10 @@
 import test_tabs { css }
 import ../playing { drift, resume, take_the_chair }
-import ../rules/holding { after }
-import ../rules/strategy { career }
-import ../rules/game { Game, Seed, last_vote }
+import ../rules/game { Game, Seed }
 import ../rules/house { House }
 import ../rules/members { Member }
-import ../rules/pledging { press }
-import ../rules/samples { farmer }
+import ../rules/samples { after, farmer, last_vote, press }
+import ../rules/strategy { career }
 import ../rules/whip { bring_up_work }
 
 with test_tabs

@@ -3,9 +3,7 @@ import ../playing { count_of, drift, pledge, resume, seat_named, take_the_chair 
 import ../rules/bills { Work }
 import ../rules/house { House }
 import ../rules/members { Interest, Member }
-import ../rules/game { game_with, last_vote }
-import ../rules/pledging
-import ../rules/samples { farmer }
+import ../rules/samples { farmer, game_with, last_vote }
 import ../rules/strategy { career }
 
 with test_tabs
@@ -108,10 +106,10 @@ test "a broken pledge outlasts its holder, and cancelled favors are counted apar
 test "a Speaker who resigns before a pledged bill is due leaves the pledge open" {
   miller = Member { ..farmer(), loves: :mills, dislikes: :farms }
   var game = game_with(House(List.filled(40, miller)), 90)
-  pledging.pledge(edit game, "Ada Furrow", :hens)
-  pledging.press(edit game, 2)
+  samples.pledge(edit game, "Ada Furrow", :hens)
+  samples.press(edit game, 2)
   game.move_work(true)
-  pledging.press(edit game, 2)
+  samples.press(edit game, 2)
   tab = resume(game)
   expect tab.is_visible("You may go home")
   expect figures(tab, ".pledges") == "Pledges in all 1 Kept 0 Broken 0 Void 0 Still open 1"

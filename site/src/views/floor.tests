@@ -3,8 +3,9 @@ import ../playing {
   count_of, drift, fortune_of, length_of, pledge, resume, save_of, take_the_chair, windows,
 }
 import ../rules/game { Game }
-import ../rules/holding { after }
-import ../rules/pledging { four_about_to_break, three_about_to_break_and_overbooked, thrice_warned }
+import ../rules/samples {
+  after, four_about_to_break, three_about_to_break_and_overbooked, thrice_warned,
+}
 import ../rules/whip { bring_up_work }
 
 with test_tabs

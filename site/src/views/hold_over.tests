@@ -1,8 +1,7 @@
 import test_tabs { BrowserTab, css }
 import ../playing { count_of, drift, fortune_of, pledge, resume, take_the_chair }
 import ../rules/game { Game }
-import ../rules/holding { after }
-import ../rules/pledging { press }
+import ../rules/samples { after, press }
 
 with test_tabs
 

@@ -1,7 +1,6 @@
 import test_tabs { BrowserTab, css }
 import ../playing { count_of, drift, resume, take_the_chair }
-import ../rules/holding { after }
-import ../rules/pledging { four_about_to_break }
+import ../rules/samples { after, four_about_to_break }
 import ../rules/strategy { career }
 
 with test_tabs

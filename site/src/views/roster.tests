@@ -1,6 +1,6 @@
 import test_tabs { css }
 import ../playing { resume, take_the_chair }
-import ../rules/holding { after }
+import ../rules/samples { after }
 import ../rules/strategy { career }
 
 with test_tabs

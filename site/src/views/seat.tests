@@ -1,10 +1,9 @@
 import test_tabs { css, open_tab }
 import ../playing { drift, pledge, save_of, seat_named, take_the_chair }
 import ../rules/bills { Bill }
-import ../rules/game { game_with }
 import ../rules/house { House, all_seats }
 import ../rules/members { Member }
-import ../rules/samples { farmer }
+import ../rules/samples { farmer, game_with }
 import ../rules/voting { Offer }
 
 with test_tabs

@@ -4,7 +4,7 @@ import test_tabs { BrowserTab, css }
 import ../playing { count_of, resume }
 import ../rules/game { Game }
 import ../rules/house { all_seats }
-import ../rules/pledging { pledge, press }
+import ../rules/samples { pledge, press }
 import ../rules/strategy { career }
 import ../rules/voting { Offer }
 

@@ -1,9 +1,8 @@
 import test_tabs { css, role }
 import ../playing { count_of, drift, resume, take_the_chair }
-import ../rules/game { game_with }
 import ../rules/house { House }
-import ../rules/samples { farmer }
 import ../rules/members { Member }
+import ../rules/samples { farmer, game_with }
 
 with test_tabs
 

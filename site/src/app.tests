@@ -1,7 +1,7 @@
 import test_tabs { BrowserTab, css, open_tab, wait }
 import ./playing {
-  count_of, drift, fortune_of, open_on_a_touch_screen, resume, save_of, seat_named, take_the_chair,
-  windows,
+  count_of, fortune_of, open_on_a_touch_screen, press_on_page, resume, save_of, seat_named,
+  take_the_chair, windows,
 }
 import ./rules/game { Game }
 import ./rules/samples { after, four_about_to_break, thrice_warned }
@@ -42,7 +42,7 @@ test "starting over asks first" {
 
 test "a Speaker who only calls the votes is Speaker for life" {
   tab = take_the_chair()
-  drift(tab, 24 * 2 + 3)
+  press_on_page(tab, 24 * 2 + 3)
   expect tab.is_visible("Speaker for life")
   [earned, called, lost, cancelled, left] = tab.texts(css(".record dd"))
       .filter_map(figure => figure.to_int())
@@ -55,16 +55,6 @@ test "a Speaker who only calls the votes is Speaker for life" {
   expect tab.is_visible("Take the chair, I suppose")
 }
 
-// Parliament No. 1 at each press of the main button, from the start to the ending.
-fn idle_career() -> List<Game> {
-  var game = Game(1, :lighthouse), steps = List<Game>()
-  loop {
-    steps.push(game)
-    if game.stage is :stuck { return steps }
-    if game.stage is :debate { game.call_vote() } else { game.proceed() }
-  }
-}
-
 fn speaks_of_risk(tab: BrowserTab, selector: Str) -> Bool {
   text = tab.texts(css(selector)).join(" ").lower_ascii()
   ["risk", "%", "safe", "shaky", "perilous"].any(word => text.contains(word))
@@ -72,7 +62,8 @@ fn speaks_of_risk(tab: BrowserTab, selector: Str) -> Bool {
 
 test "the page speaks of a seat's risk exactly while an election is still to come" {
   set_time_limit(120s)
-  steps = idle_career()
+  steps = List.filled_by(52, after)
+  expect steps[51].stage is :stuck
   tab = open_tab("/")
 
   // These are the first election and a debate before it, every step from the last vote of session 6
@@ -115,7 +106,7 @@ test "every screen fits a phone, and the vote can be called from the foot of the
 
   // These stops are a result, an election, the ending and the opening.
   for presses in [0, 11, 39, 1] {
-    drift(tab, presses)
+    press_on_page(tab, presses)
     wait(2s)
     expect not tab.overflows_horizontally(css("html"))
   }
@@ -139,7 +130,7 @@ test "on a phone, the order paper is one tap from the first screen of each debat
     expect is_in_sight(tab, ".to-order-paper") and is_in_sight(tab, ".chamber")
     tab.tap("Go to the order paper")
     expect is_in_sight(tab, ".order-paper") and tab.is_focused(css(".order-paper"))
-    drift(tab, 2)
+    press_on_page(tab, 2)
   }
 
   tab.resize(1280, 800)
@@ -260,7 +251,7 @@ test "in any window, the order paper starts in sight, or a button goes to it" {
 test "no sequence of clicks breaks the page" {
   set_time_limit(120s)
   tab = take_the_chair()
-  drift(tab, each(0, 10))
+  press_on_page(tab, each(0, 10))
   tab.run_random_steps(80)
 }
 

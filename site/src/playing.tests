@@ -1,6 +1,7 @@
 // What the page tests share. They play parliament No. 1, whose counts were worked out apart from
 // this code, from its members' interests. Its first debtors are Rosalind Pardo, Maud Sallow and
-// Osric Nuttall.
+// Osric Nuttall. A helper whose name ends in `_on_page` does by clicks what its namesake in
+// rules/samples.tests does to a game.
 import json
 import test_tabs { BrowserTab, css, open_blank_tab, open_tab }
 import ./rules/game { Game }
@@ -32,9 +33,11 @@ pub fn open_on_a_touch_screen(width: Int, height: Int) -> BrowserTab {
 pub fn save_of(game: Game) -> Text { "\{\"game\":{json.encode(game)}}" }
 
 // Opens the page with this game saved.
-pub fn resume(game: Game) -> BrowserTab {
+pub fn resume(game: Game) -> BrowserTab { resume_save(save_of(game)) }
+
+pub fn resume_save(save: Str) -> BrowserTab {
   tab = open_tab("/")
-  tab.store(:local, "chair", save_of(game))
+  tab.store(:local, "chair", save)
   tab.reload()
   tab
 }
@@ -45,7 +48,7 @@ pub fn count_of(tab: BrowserTab) -> Text { tab.texts(css(".count p")).join(", ")
 pub fn fortune_of(tab: BrowserTab) -> List<Text> { tab.texts(css(".fortune dd")) }
 
 // Presses the main button this many times, and does nothing else. A vote takes two presses.
-pub fn drift(tab: BrowserTab, presses: Int) {
+pub fn press_on_page(tab: BrowserTab, presses: Int) {
   for _ in 0..presses { tab.click(css(".step")) }
 }
 
@@ -57,7 +60,7 @@ pub fn length_of(tab: BrowserTab, selector: Str) -> Int? {
 
 pub fn seat_named(name: Str) -> Text { ".seat[aria-label^='{name}']" }
 
-pub fn pledge(tab: BrowserTab, name: Str, bill: Str) {
+pub fn pledge_on_page(tab: BrowserTab, name: Str, bill: Str) {
   tab.click(css(seat_named(name)))
   tab.click(css(".lever.pledge"))
   tab.click(css(".pledge-menu b", text: bill))

@@ -1,7 +1,8 @@
 import json
 import test_tabs { css, open_tab }
 import ./playing {
-  choices_for, count_of, drift, fortune_of, pledge, resume, save_of, take_the_chair,
+  choices_for, count_of, fortune_of, pledge_on_page, press_on_page, resume, resume_save, save_of,
+  take_the_chair,
 }
 import ./rules/samples { after, press }
 import ./rules/strategy { career }
@@ -25,9 +26,7 @@ test "a game that was saved before offers could be set aside still opens" {
   older = save_of(game).replace("\"set_aside\":{json.encode(game.set_aside)},", "")
   expect not older.contains("set_aside")
 
-  tab = open_tab("/")
-  tab.store(:local, "chair", older)
-  tab.reload()
+  tab = resume_save(older)
   expect tab.is_visible("At stake: 1 favor, 0 of 3 projects, 0 crowns")
   tab.click("Take up the Sober Regattas Bill")
   expect count_of(tab) == "20 aye, 17 no, 3 abstaining"
@@ -36,9 +35,8 @@ test "a game that was saved before offers could be set aside still opens" {
 
 test "a game that was saved before there were pledges opens as it was, and can take one" {
   set_time_limit(120s)
-  var game = Game(1, :lighthouse)
   presses = each(0, 11, 12)
-  press(edit game, presses)
+  game = after(presses)
   var older = save_of(game)
   for field in [
     `,"has_grudge":false`,
@@ -51,14 +49,12 @@ test "a game that was saved before there were pledges opens as it was, and can t
   }
 
   expect not ["grudge", "tenure", "cancelled", "pledge"].any(word => older.contains(word))
-  tab = open_tab("/")
-  tab.store(:local, "chair", older)
-  tab.reload()
+  tab = resume_save(older)
   expect fortune_of(tab) == ["{game.treasury}", "{game.house.owed()}"]
 
-  drift(tab, 13 - presses)
-  pledge(tab, "Abel Vane", "Dignity of Marrows Bill")
-  drift(tab, 1)
+  press_on_page(tab, 13 - presses)
+  pledge_on_page(tab, "Abel Vane", "Dignity of Marrows Bill")
+  press_on_page(tab, 1)
   tab.reload()
   expect tab.texts(css(".pledged")) == ["Pledged to Abel Vane"]
 }
@@ -67,8 +63,8 @@ test "two tabs can't pledge the same bill" {
   set_time_limit(120s)
   one = take_the_chair()
   other = open_tab("/")
-  pledge(one, "Ravi Jupp", "Footnote Protection Bill")
-  pledge(other, "Maud Sallow", "Sea Serpent Sanctuary Bill")
+  pledge_on_page(one, "Ravi Jupp", "Footnote Protection Bill")
+  pledge_on_page(other, "Maud Sallow", "Sea Serpent Sanctuary Bill")
   expect choices_for(other, "Maud Sallow") == ["Sea Serpent Sanctuary Bill"]
   expect choices_for(one, "Ravi Jupp") == ["Footnote Protection Bill"]
 }
@@ -95,9 +91,7 @@ test "two tabs share the choice of a bill to hold over, and a sleeping one can't
 test "a game that was saved before bills could be held over opens, and can hold one" {
   older = save_of(after(5))
   expect not older.contains("held")
-  tab = open_tab("/")
-  tab.store(:local, "chair", older)
-  tab.reload()
+  tab = resume_save(older)
   tab.click(css(".choice"))
   expect tab.texts(css(".held")) == ["Held over"] and fortune_of(tab) == ["11", "7"]
 }
@@ -132,10 +126,7 @@ test "starting over is no longer on offer once another tab has begun a new parli
 
 // Each button that makes a move, and a game in which it shows.
 fn control_and_game() -> (List<Text>, Game) {
-  var debate = Game(1, :lighthouse)
-  debate.call_vote()
-  result = debate
-  debate.proceed()
+  (result, debate) = (after(1), after(2))
   var sounding = debate
   sounding.move_work(true)
 
@@ -173,7 +164,7 @@ test "a tab that has missed a save catches up, and makes no move in a game that 
 
 test "a reload doesn't rerun an election" {
   tab = take_the_chair()
-  drift(tab, 12)
+  press_on_page(tab, 12)
   losers = tab.texts(css(".loser"))
   tab.reload()
   expect not losers.is_empty() and tab.texts(css(".loser")) == losers
@@ -191,16 +182,16 @@ test "a save that's damaged, or whose favors don't add up, isn't played" {
 test "the game goes on when it can't be saved" {
   tab = take_the_chair()
   tab.set_storage_full(true)
-  drift(tab, 3)
+  press_on_page(tab, 3)
   expect tab.texts(css(".stamp")) == ["Fallen"] and fortune_of(tab) == ["6", "5"]
 }
 
 test "moves that couldn't be saved are kept once there's room" {
   tab = take_the_chair()
   tab.set_storage_full(true)
-  drift(tab, 2)
+  press_on_page(tab, 2)
   tab.set_storage_full(false)
-  drift(tab, 1)
+  press_on_page(tab, 1)
   tab.reload()
   expect tab.texts(css(".stamp")) == ["Fallen"] and fortune_of(tab) == ["6", "5"]
 }
@@ -208,7 +199,7 @@ test "moves that couldn't be saved are kept once there's room" {
 test "a game can be ended, and another begun, when nothing can be saved" {
   tab = take_the_chair()
   tab.set_storage_full(true)
-  drift(tab, 2)
+  press_on_page(tab, 2)
   for target in ["Start over", "Climb out", "Take the chair, I suppose"] { tab.click(target) }
   expect fortune_of(tab) == ["0", "3"]
 }

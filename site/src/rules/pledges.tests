@@ -9,6 +9,7 @@ import ./casting { pick }
 import ./game { Game, Seed }
 import ./house { all_seats }
 import ./members { Member }
+import ./samples { press }
 import ./voting { Offer, opinion }
 
 data Entry { name: Text, bill: Bill, session: Int, standing: Standing = :open }
@@ -28,8 +29,7 @@ fn clerk_for(seed: Seed) -> Clerk {
   var idle = Game(seed, :lighthouse), papers = List<List<Bill>>()
   while idle.stage is not :stuck {
     if idle.session > papers.size { papers.push(idle.paper.map(it => it.bill)) }
-    idle.call_vote()
-    idle.proceed()
+    press(edit idle, 1)
   }
 
   Clerk { papers }
@@ -241,7 +241,7 @@ test "with nothing held over, thirty careers of random pledges play and save as 
     var game = Game(seed, Work.lighthouse), rng = random.new(seed)
     while game.stage is not (:retired | :stuck) {
       for _ in 0..rng.below(2 + seed) { meddle(edit game, edit rng) }
-      if game.stage is :debate { game.call_vote() } else { game.proceed() }
+      press(edit game, 1)
       digests.extend(sha256.sha256(json.encode(game)))
     }
   }

@@ -1,5 +1,5 @@
 import test_tabs { css }
-import ../playing { drift, resume, take_the_chair }
+import ../playing { press_on_page, resume, take_the_chair }
 import ../rules/game { Game, Seed }
 import ../rules/house { House }
 import ../rules/members { Member }
@@ -47,7 +47,7 @@ test "once the last vote has been held, the clerk says that the work won't be bu
   tab = resume(after(49))
   expect tab.texts(css(".omen"))
     == ["This is the last session. Pass the Great Lighthouse, or be Speaker for life."]
-  drift(tab, 1)
+  press_on_page(tab, 1)
   expect tab.texts(css(".omen"))
     == ["The last vote has been held, and the Great Lighthouse won’t be built."]
 }
@@ -74,7 +74,7 @@ test "the clerk speaks of passing the work only while a vote is to come, and giv
     said = tab.texts(css(".omen, .counsel")).join(" ").lower_ascii()
     expect next.stage is :debate or not said.contains("pass")
     expect said.contains("won’t be built") == (game.stage is :result(_) and next.stage is :stuck)
-    drift(tab, 1)
+    press_on_page(tab, 1)
     press(edit game, 1)
     if game.stage is (:retired | :stuck) { break }
   }

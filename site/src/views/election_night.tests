@@ -1,24 +1,19 @@
 import test_tabs { css }
-import ../playing { drift, fortune_of, resume, take_the_chair }
-import ../rules/game { Game }
+import ../playing { fortune_of, press_on_page, resume, take_the_chair }
 import ../rules/house { all_seats }
+import ../rules/samples { after }
 import ../rules/strategy { career }
 
 with test_tabs
 
 test "an election is announced, and the favors of those who lose leave the chamber" {
-  var before = Game(1, :lighthouse)
-  for _ in 0..6 {
-    before.proceed()
-    before.call_vote()
-  }
-
+  before = after(11)
   members = before.house.members
   at_risk = members.filter(member => member.footing != :safe).sum(member => Int(member.favors))
 
   tab = take_the_chair()
   expect tab.count(css(".omen")) == 0
-  drift(tab, 11)
+  press_on_page(tab, 11)
   expect tab.texts(css(".omen")) == [
     "An election follows this session. You have {at_risk} favors on unsafe seats, ringed in red.",
   ]

@@ -1,9 +1,9 @@
 import test_tabs { BrowserTab, css }
-import ../playing { count_of, drift, pledge, resume, seat_named, take_the_chair }
+import ../playing { count_of, pledge_on_page, press_on_page, resume, seat_named, take_the_chair }
 import ../rules/bills { Work }
 import ../rules/house { House }
 import ../rules/members { Interest, Member }
-import ../rules/samples { farmer, game_with, last_vote }
+import ../rules/samples { farmer, game_with, last_vote, pledge, press }
 import ../rules/strategy { career }
 
 with test_tabs
@@ -57,26 +57,26 @@ fn figures(tab: BrowserTab, list: Str) -> Text { tab.texts(css("{list} :is(dt, d
 test "a pledge whose holder loses office is void, and its bill then falls at no cost" {
   set_time_limit(120s)
   tab = take_the_chair()
-  drift(tab, 6)
-  pledge(tab, "Cyril Dimmock", "Skittles in Libraries Bill")
-  pledge(tab, "Abel Vane", "Dignity of Marrows Bill")
+  press_on_page(tab, 6)
+  pledge_on_page(tab, "Cyril Dimmock", "Skittles in Libraries Bill")
+  pledge_on_page(tab, "Abel Vane", "Dignity of Marrows Bill")
   expect count_of(tab) == "20 aye, 19 no, 1 abstaining"
 
-  drift(tab, 6)
+  press_on_page(tab, 6)
   expect tab.is_visible("Your pledge to Cyril Dimmock is void.")
   expect tab.texts(css(".void")) == ["Pledge void: Skittles in Libraries Bill"]
   expect tab.texts(css("li:has(.void) .loser")) == ["Cyril Dimmock"]
 
-  drift(tab, 1)
+  press_on_page(tab, 1)
   expect tab.texts(css(".pledged")) == ["Pledged to Abel Vane"]
   expect count_of(tab) == "17 aye, 18 no, 5 abstaining" and tab.count(css(".breach")) == 0
-  drift(tab, 2)
+  press_on_page(tab, 2)
   expect count_of(tab) == "19 aye, 15 no, 6 abstaining" and tab.count(css(".mark-grudge")) == 0
 
   // The next election doesn't report it again.
-  drift(tab, 10)
+  press_on_page(tab, 10)
   expect tab.is_visible("Election night") and not tab.has_text(css("main"), "void")
-  drift(tab, 26)
+  press_on_page(tab, 26)
   expect figures(tab, ".pledges") == "Pledges in all 2 Kept 1 Broken 0 Void 1 Still open 0"
   expect figures(tab, ".record").contains("Cancelled 0 ")
 }
@@ -84,17 +84,17 @@ test "a pledge whose holder loses office is void, and its bill then falls at no 
 test "a broken pledge outlasts its holder, and cancelled favors are counted apart from lost ones" {
   set_time_limit(120s)
   tab = take_the_chair()
-  pledge(tab, "Maud Sallow", "Sea Serpent Sanctuary Bill")
+  pledge_on_page(tab, "Maud Sallow", "Sea Serpent Sanctuary Bill")
   expect count_of(tab) == "20 aye, 16 no, 4 abstaining"
-  drift(tab, 11)
+  press_on_page(tab, 11)
   expect tab.count(css("{seat_named("Maud Sallow")} .mark-grudge")) == 1
-  drift(tab, 1)
+  press_on_page(tab, 1)
   expect tab.has_text(css(".defeats"), "Maud Sallow") and not tab.has_text(css("main"), "void")
-  drift(tab, 1)
+  press_on_page(tab, 1)
   expect tab.count(css("#seat-12{seat_named("Bridget Snell")}")) == 1
     and tab.count(css(".mark")) == 0
 
-  drift(tab, 38)
+  press_on_page(tab, 38)
   expect figures(tab, ".pledges") == "Pledges in all 1 Kept 0 Broken 1 Void 0 Still open 0"
   expect figures(tab, ".record")
     == "Favors in all 35 Called in 0 Lost at the polls 10 Cancelled 1 Never collected 24"
@@ -106,10 +106,10 @@ test "a broken pledge outlasts its holder, and cancelled favors are counted apar
 test "a Speaker who resigns before a pledged bill is due leaves the pledge open" {
   miller = Member { ..farmer(), loves: :mills, dislikes: :farms }
   var game = game_with(House(List.filled(40, miller)), 90)
-  samples.pledge(edit game, "Ada Furrow", :hens)
-  samples.press(edit game, 2)
+  pledge(edit game, "Ada Furrow", :hens)
+  press(edit game, 2)
   game.move_work(true)
-  samples.press(edit game, 2)
+  press(edit game, 2)
   tab = resume(game)
   expect tab.is_visible("You may go home")
   expect figures(tab, ".pledges") == "Pledges in all 1 Kept 0 Broken 0 Void 0 Still open 1"

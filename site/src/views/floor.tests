@@ -1,6 +1,7 @@
 import test_tabs { BrowserTab, css }
 import ../playing {
-  count_of, drift, fortune_of, length_of, pledge, resume, save_of, take_the_chair, windows,
+  count_of, fortune_of, length_of, pledge_on_page, press_on_page, resume, save_of, take_the_chair,
+  windows,
 }
 import ../rules/game { Game }
 import ../rules/samples {
@@ -79,7 +80,7 @@ test "in a short window, the count and the main button are in sight after every 
   tab.resize(width, height)
   expect_vote_in_sight(tab, width, height)
   for _ in 0..6 {
-    drift(tab, 1)
+    press_on_page(tab, 1)
     expect_vote_in_sight(tab, width, height)
   }
 }
@@ -122,7 +123,7 @@ test "the longest warning, and its result, leave the vote in sight in any window
     "This vote breaks your pledges to Septimus Bellwether, Winifred Applejohn, Cordelia Catchpole and Rosalind Jellicoe.",
   ]
   expect_vote_fits_every_window(tab)
-  drift(tab, 1)
+  press_on_page(tab, 1)
   expect tab.count(css(".settlements .broken")) == 4
   expect_vote_fits_every_window(tab)
 }
@@ -137,7 +138,7 @@ test "in any window, the last vote's press brings the first choice of a bill to 
     tab.store(:local, "chair", save_of(game))
     tab.resize(width, height)
     tab.scroll_by(css(".count"), 0.0, 9000.0)
-    drift(tab, 1)
+    press_on_page(tab, 1)
     expect_vote_in_sight(tab, width, height)
     choice = tab.bounding_box(css(".choice:first-child"))
     expect 0.0 <= choice.y and choice.y + choice.height <= F64(height)
@@ -154,10 +155,10 @@ test "in any window, the last vote's press brings the first choice of a bill to 
 test "a warning names the holder of a bill that would fall, until it would pass" {
   set_time_limit(120s)
   tab = take_the_chair()
-  pledge(tab, "Rosalind Pardo", "Sea Serpent Sanctuary Bill")
+  pledge_on_page(tab, "Rosalind Pardo", "Sea Serpent Sanctuary Bill")
   for _ in 0..6 {
     expect tab.count(css(".breach, .settlements p")) == 0
-    drift(tab, 1)
+    press_on_page(tab, 1)
   }
 
   expect tab.texts(css(".breach")) == ["This vote breaks your pledge to Rosalind Pardo."]
@@ -177,18 +178,18 @@ test "a warning names the holder of a bill that would fall, until it would pass"
   }
 
   expect tab.count(css(".breach")) == 0
-  drift(tab, 1)
+  press_on_page(tab, 1)
   expect tab.count(css(".breach, .settlements p")) == 0
 }
 
 test "on a session's last vote, a warning names the holder of a bill that would go unheard" {
   set_time_limit(120s)
   tab = take_the_chair()
-  pledge(tab, "Felix Pocock", "Ships’ Cats (Rank) Bill")
-  drift(tab, 2)
+  pledge_on_page(tab, "Felix Pocock", "Ships’ Cats (Rank) Bill")
+  press_on_page(tab, 2)
   tab.click("Take up the Beard Tax")
   expect tab.count(css(".breach")) == 0
-  drift(tab, 2)
+  press_on_page(tab, 2)
   tab.click("Take up the Encyclopedias as Ballast Bill")
   expect tab.texts(css(".breach")) == ["This vote breaks your pledge to Felix Pocock."]
   tab.click("Call the vote")
@@ -202,11 +203,11 @@ fn warnings_of(tab: BrowserTab) -> List<Text> { tab.texts(css(".vote-bar [role=a
 test "a fourth pledge for next session is warned of, while it's on offer and isn't set aside" {
   set_time_limit(120s)
   tab = take_the_chair()
-  pledge(tab, "Ravi Jupp", "Sea Serpent Sanctuary Bill")
-  pledge(tab, "Rosalind Pardo", "Footnote Protection Bill")
-  pledge(tab, "Ned Marl", "Very Low Bridges Bill")
+  pledge_on_page(tab, "Ravi Jupp", "Sea Serpent Sanctuary Bill")
+  pledge_on_page(tab, "Rosalind Pardo", "Footnote Protection Bill")
+  pledge_on_page(tab, "Ned Marl", "Very Low Bridges Bill")
   expect warnings_of(tab) == []
-  pledge(tab, "Octavia Thrupp", "Bunting Excise")
+  pledge_on_page(tab, "Octavia Thrupp", "Bunting Excise")
   expect warnings_of(tab) == ["Session 2 would have 4 pledged bills and 3 votes."]
   tab.click("Sound out the House")
   expect warnings_of(tab) == []
@@ -219,8 +220,8 @@ test "a fourth pledge for next session is warned of, while it's on offer and isn
 
 fn pledge_two_of_today() -> BrowserTab {
   tab = take_the_chair()
-  pledge(tab, "Wilbur Larkspur", "Beard Tax")
-  pledge(tab, "Octavia Thrupp", "Encyclopedias as Ballast Bill")
+  pledge_on_page(tab, "Wilbur Larkspur", "Beard Tax")
+  pledge_on_page(tab, "Octavia Thrupp", "Encyclopedias as Ballast Bill")
   tab
 }
 
@@ -228,7 +229,7 @@ test "a vote on an unpledged bill is warned of, if it leaves too few for those t
   set_time_limit(120s)
   tab = pledge_two_of_today()
   expect warnings_of(tab) == []
-  drift(tab, 2)
+  press_on_page(tab, 2)
   expect tab.is_visible("The Ships’ Cats (Rank) Bill")
   expect warnings_of(tab) == ["Session 1 would have 2 pledged bills and 1 vote."]
   tab.click("Take up the Encyclopedias as Ballast Bill")
@@ -239,10 +240,10 @@ test "a vote on an unpledged bill is warned of, if it leaves too few for those t
 test "both warnings can show at once, but a last vote has only the one that names the holders" {
   set_time_limit(120s)
   tab = pledge_two_of_today()
-  pledge(tab, "Olive Yeo", "Ships’ Cats (Rank) Bill")
+  pledge_on_page(tab, "Olive Yeo", "Ships’ Cats (Rank) Bill")
   expect warnings_of(tab) == ["Session 1 would have 3 pledged bills and 2 votes."]
   expect tab.is_enabled("Call the vote")
-  drift(tab, 2)
+  press_on_page(tab, 2)
   expect warnings_of(tab) == [
     "This vote breaks your pledge to Olive Yeo.",
     "Session 1 would have 2 pledged bills and 1 vote.",
@@ -252,7 +253,7 @@ test "both warnings can show at once, but a last vote has only the one that name
     expect_vote_in_sight(tab, width, height)
   }
 
-  drift(tab, 2)
+  press_on_page(tab, 2)
   expect warnings_of(tab)
     == ["This vote breaks your pledges to Octavia Thrupp and Wilbur Larkspur."]
 }

@@ -1,5 +1,6 @@
 import test_tabs { css }
-import ../playing { drift, resume, take_the_chair }
+import ../playing { press_on_page, resume, take_the_chair }
+import ../rules/samples { after }
 import ../rules/voting { Offer }
 
 with test_tabs
@@ -20,14 +21,12 @@ test "sponsors and those who got a project send their thanks" {
 
 test "nobody is grateful for a bill that falls" {
   tab = take_the_chair()
-  drift(tab, 3)
+  press_on_page(tab, 3)
   expect tab.count(css(".thanks")) == 0
 }
 
 test "a sponsor who also got a project owes two favors" {
-  var game = Game(1, :lighthouse)
-  game.call_vote()
-  game.proceed()
+  var game = after(2)
   sponsor = game.paper[0].sponsors.first_where(seat => game.house.members[seat].favors == 0)
     else panic("a sponsor should owe nothing")
   for seat in [12, 26] { game.make_offer(seat, Offer { favor: true }) }

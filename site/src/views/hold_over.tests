@@ -1,5 +1,5 @@
 import test_tabs { BrowserTab, css }
-import ../playing { count_of, drift, fortune_of, pledge, resume, take_the_chair }
+import ../playing { count_of, fortune_of, pledge_on_page, press_on_page, resume, take_the_chair }
 import ../rules/game { Game }
 import ../rules/samples { after, press }
 
@@ -31,11 +31,11 @@ test "a bill is held over at the last result, and dealt after a reload" {
   set_time_limit(120s)
   tab = take_the_chair()
   for presses in [3, 1] {
-    drift(tab, presses)
+    press_on_page(tab, presses)
     expect not tab.is_visible("Hold a bill over?")
   }
 
-  drift(tab, 1)
+  press_on_page(tab, 1)
   expect tab.is_visible("Hold a bill over?")
   expect choices_of(tab) == ["Beard Tax (−13)", "In place of the Bunting Excise (−9)"]
   toggle(tab, "Beard Tax")
@@ -46,7 +46,7 @@ test "a bill is held over at the last result, and dealt after a reload" {
     tab.reload()
   }
 
-  drift(tab, 1)
+  press_on_page(tab, 1)
   expect paper_of(tab) == [serpent, footnotes, bridges, "Beard Tax"]
   expect fortune_of(tab) == ["11", "7"] and not tab.has_text(css("main"), "Held over")
   tab.click("Take up the Beard Tax")
@@ -58,10 +58,10 @@ test "a bill that's taken back changes nothing, and none is held over in session
   tab = resume(after(5))
   for _ in 0..2 { toggle(tab, "Beard Tax") }
   expect next_of(tab) == "{serpent} −2 {footnotes} +5 {bridges} 0 Bunting Excise −9"
-  drift(tab, 45)
+  press_on_page(tab, 45)
   expect tab.is_visible("Session 8 · Vote 3 of 3") and tab.count(css(".stamp")) == 1
   expect choices_of(tab) == []
-  drift(tab, 1)
+  press_on_page(tab, 1)
   expect fortune_of(tab)[0] == "53" and tab.texts(css(".record dd")) == ["35", "0", "11", "0", "24"]
 }
 
@@ -71,7 +71,7 @@ test "a measure takes the place of the second measure, and pays like any other" 
   for target in ["Take up the Beard Tax", "Let it fall"] { tab.click(target) }
   expect choices_of(tab) == ["{ballast} (+2)", "In place of the {bridges} (0)"]
   toggle(tab, ballast)
-  drift(tab, 1)
+  press_on_page(tab, 1)
   expect paper_of(tab) == [serpent, footnotes, ballast, "Bunting Excise"]
   expect fortune_of(tab) == ["6", "5"]
   for target in ["Take up the {ballast}", "Call the vote"] { tab.click(target) }
@@ -93,14 +93,14 @@ test "a bill is held over again, through an election, and later sessions don't c
   set_time_limit(120s)
   tab = resume(after(5))
   toggle(tab, "Beard Tax")
-  drift(tab, 6)
+  press_on_page(tab, 6)
   expect choices_of(tab) == ["Beard Tax (−13)", "In place of the Cog Tax (−18)"]
   expect tab.attribute(css(".choice"), "aria-pressed") == "false"
   toggle(tab, "Beard Tax")
-  drift(tab, 1)
+  press_on_page(tab, 1)
   tab.reload()
   expect tab.is_visible("Election night") and choices_of(tab) == []
-  drift(tab, 1)
+  press_on_page(tab, 1)
   expect paper_of(tab)
     == ["Skittles in Libraries Bill", "Dignity of Marrows Bill", harvest, "Beard Tax"]
   tab.click("Take up the Beard Tax")
@@ -116,12 +116,12 @@ test "a held bill changes no election, and has its sponsors from the new House" 
   for target in ["Take up the Bunting Excise", "Let it fall"] { tab.click(target) }
   expect choices_of(tab)[1].starts_with("In place of the {harvest}")
   toggle(tab, bridges)
-  drift(tab, 1)
+  press_on_page(tab, 1)
   :election(defeats) = after(12).stage else panic("an election should follow session 2")
   expect defeats.size == 11
   expect tab.texts(css(".loser")).sorted() == defeats.map(it => it.loser.name).sorted()
 
-  drift(tab, 1)
+  press_on_page(tab, 1)
   tab.click("Take up the {bridges}")
   expect count_of(tab) == "18 aye, 20 no, 2 abstaining"
   expect tab.texts(css(".seat:has(.prospect) .score")).sorted() == ["+2", "+3"]
@@ -144,7 +144,7 @@ test "when the great work's fall leaves two bills, choosing one gives up the oth
     expect tab.count(css(".choice[aria-pressed=true]")) == 1
   }
 
-  drift(tab, 2)
+  press_on_page(tab, 2)
   expect tab.is_visible("Session 7 · Vote 1 of 3")
   expect paper_of(tab) == ["Sheep Right of Way Bill", "Louder Whistles Bill", harvest, "Cog Tax"]
 }
@@ -152,8 +152,8 @@ test "when the great work's fall leaves two bills, choosing one gives up the oth
 test "a choice that would displace a pledged bill is refused, and names the holder" {
   set_time_limit(120s)
   tab = resume(after(4))
-  pledge(tab, "Olive Yeo", "Bunting Excise")
-  drift(tab, 1)
+  pledge_on_page(tab, "Olive Yeo", "Bunting Excise")
+  press_on_page(tab, 1)
   expect tab.is_disabled(css(".choice"))
   expect choices_of(tab)
     == ["Beard Tax (−13)", "Can’t displace the Bunting Excise, which is pledged to Olive Yeo"]

@@ -1,5 +1,5 @@
 import test_tabs { css }
-import ../playing { count_of, drift, fortune_of, take_the_chair }
+import ../playing { count_of, fortune_of, press_on_page, take_the_chair }
 
 with test_tabs
 
@@ -69,11 +69,11 @@ test "the sum on a card includes the party's mood and a project" {
 
 test "a card gives a risk in session 6, and none in session 7" {
   tab = take_the_chair()
-  drift(tab, 32)
+  press_on_page(tab, 32)
   tab.click(css(".seat[aria-label^='Abel Vane']"))
   expect tab.is_visible("Perilous seat: 70% election risk")
 
-  drift(tab, 7)
+  press_on_page(tab, 7)
   tab.click(css(".seat[aria-label^='Hugo Dunnock']"))
   expect tab.is_visible("No more elections")
   expect not tab.has_text(css(".lobby"), "risk") and not tab.has_text(css(".lobby"), " seat")

@@ -1,5 +1,5 @@
 import test_tabs { BrowserTab, css }
-import ../playing { count_of, drift, resume, take_the_chair }
+import ../playing { count_of, press_on_page, resume, take_the_chair }
 import ../rules/samples { after, four_about_to_break }
 import ../rules/strategy { career }
 
@@ -20,12 +20,12 @@ test "next session's bills are shown with no mood or offers, and then dealt" {
   expect tab.texts(css(".revenue")) == ["6 crowns", "2 crowns", "7 crowns", "20 crowns"]
   expect tab.texts(css(".standing")) == ["−2", "+5", "0", "−9"]
 
-  drift(tab, 2)
+  press_on_page(tab, 2)
   tab.click(css(".lead b", text: "Maud Sallow"))
   expect tab.is_visible("Mood: Mariners +1, Revelers −1")
   expect tab.texts(css(".standing")) == ["−2", "+5", "0", "−9"]
 
-  drift(tab, 4)
+  press_on_page(tab, 4)
   expect tab.texts(css(".listing button")) == bills
 }
 
@@ -33,13 +33,13 @@ test "every session but the eighth shows the next, and looking ahead changes no 
   set_time_limit(120s)
   tab = take_the_chair()
   tab.click("Show all four")
-  drift(tab, 32)
+  press_on_page(tab, 32)
   expect tab.is_visible("The Harbor Drainage Bill")
   expect count_of(tab) == "13 aye, 22 no, 5 abstaining"
 
-  drift(tab, 12)
+  press_on_page(tab, 12)
   shown = tab.texts(css(".next-session h3"))
-  drift(tab, 1)
+  press_on_page(tab, 1)
   expect tab.is_visible("Session 8 · Vote 1 of 3") and tab.texts(css(".listing button")) == shown
   expect not tab.is_visible("Next session")
 }

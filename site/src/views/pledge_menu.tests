@@ -1,5 +1,7 @@
 import test_tabs { BrowserTab, css }
-import ../playing { choices_for, count_of, drift, fortune_of, pledge, seat_named, take_the_chair }
+import ../playing {
+  choices_for, count_of, fortune_of, pledge_on_page, press_on_page, seat_named, take_the_chair,
+}
 
 with test_tabs
 
@@ -19,7 +21,7 @@ test "a pledge is offered, set aside and withdrawn like any offer" {
   expect choices_for(tab, "Zelda Haddock") == []
     and note_of(tab).starts_with("No other bill in sight helps")
   expect choices_for(tab, "Ravi Jupp") == [serpent, footnotes]
-  pledge(tab, "Ravi Jupp", footnotes)
+  pledge_on_page(tab, "Ravi Jupp", footnotes)
   expect count_of(tab) == "21 aye, 16 no, 3 abstaining" and sum_of(tab) == ["+2", "0", "+1 Aye"]
   expect choices_for(tab, "Maud Sallow") == [serpent]
 
@@ -38,10 +40,10 @@ test "a pledge is offered, set aside and withdrawn like any offer" {
 test "a pledge on offer can be changed or taken back, and leaves a favor where it is" {
   set_time_limit(120s)
   tab = take_the_chair()
-  pledge(tab, "Ravi Jupp", footnotes)
+  pledge_on_page(tab, "Ravi Jupp", footnotes)
   tab.click(css("#seat-12"))
   tab.click(css(".call"))
-  pledge(tab, "Maud Sallow", serpent)
+  pledge_on_page(tab, "Maud Sallow", serpent)
   expect sum_of(tab) == ["+2", "0", "+3 Aye"] and note_of(tab) == serpent
   expect choices_for(tab, "Rosalind Pardo") == []
     and note_of(tab) == "Each bill for Books is taken."
@@ -51,7 +53,7 @@ test "a pledge on offer can be changed or taken back, and leaves a favor where i
   expect tab.texts(css(".pledge-menu small")) == ["Next session · −2, mood aside"]
   tab.click("Take the pledge back")
   expect sum_of(tab) == ["0", "0", "+1 Aye"]
-  pledge(tab, "Ravi Jupp", serpent)
+  pledge_on_page(tab, "Ravi Jupp", serpent)
   expect choices_for(tab, "Maud Sallow") == [footnotes]
 }
 
@@ -59,7 +61,7 @@ test "a pledge counts on one vote alone, and keeping it earns nothing" {
   set_time_limit(120s)
   tab = take_the_chair()
   tab.click("Take up the Beard Tax")
-  pledge(tab, "Dorcas Gudgeon", "Sober Regattas Bill")
+  pledge_on_page(tab, "Dorcas Gudgeon", "Sober Regattas Bill")
   expect count_of(tab) == "9 aye, 21 no, 10 abstaining"
   tab.click("Let it fall")
   tab.click("Next bill")
@@ -77,17 +79,17 @@ test "a pledge counts on one vote alone, and keeping it earns nothing" {
 test "a grudge counts from the vote after the one that broke the pledge, even after a reload" {
   set_time_limit(120s)
   tab = take_the_chair()
-  pledge(tab, "Rosalind Pardo", serpent)
-  drift(tab, 6)
+  pledge_on_page(tab, "Rosalind Pardo", serpent)
+  press_on_page(tab, 6)
   expect count_of(tab) == "18 aye, 20 no, 2 abstaining" and fortune_of(tab)[1] == "7"
   expect tab.texts(css(".lever.pledge b")) == ["+2"]
-  drift(tab, 1)
+  press_on_page(tab, 1)
   expect count_of(tab) == "18 aye, 20 no, 2 abstaining" and fortune_of(tab)[1] == "6"
   expect sum_of(tab) == ["0", "0", "+2 Aye"]
   expect tab.has_text(css(".lever.pledge"), "Bears a grudge")
   expect tab.texts(css(".lever.pledge b")) == []
 
-  drift(tab, 1)
+  press_on_page(tab, 1)
   if each(false, true) { tab.reload() }
   expect choices_for(tab, "Rosalind Pardo") == [] and sum_of(tab) == ["0", "−2", "0 Abstain"]
   expect count_of(tab) == "19 aye, 15 no, 6 abstaining" and fortune_of(tab)[1] == "6"
@@ -96,10 +98,10 @@ test "a grudge counts from the vote after the one that broke the pledge, even af
 test "a pledge that's left unheard cancels a favor that was earned on the session's last vote" {
   set_time_limit(120s)
   tab = take_the_chair()
-  pledge(tab, "Felix Pocock", "Ships’ Cats (Rank) Bill")
-  drift(tab, 2)
+  pledge_on_page(tab, "Felix Pocock", "Ships’ Cats (Rank) Bill")
+  press_on_page(tab, 2)
   tab.click("Take up the Beard Tax")
-  drift(tab, 2)
+  press_on_page(tab, 2)
   tab.click("Take up the Encyclopedias as Ballast Bill")
   expect choices_for(tab, "Olive Yeo") == ["Bunting Excise"]
   expect choices_for(tab, "Abel Vane") == [] and note_of(tab) == "Next session has none for Farms."
@@ -110,7 +112,7 @@ test "a pledge that's left unheard cancels a favor that was earned on the sessio
   expect tab.count(css("{seat_named("Felix Pocock")} .coin")) == 0
   expect tab.texts(css(".thanks b")) == ["Yusuf Applejohn"]
 
-  drift(tab, 1)
+  press_on_page(tab, 1)
   tab.click("Take up the Bunting Excise")
   expect count_of(tab) == "10 aye, 21 no, 9 abstaining"
 }

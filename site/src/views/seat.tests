@@ -1,5 +1,5 @@
 import test_tabs { css, open_tab }
-import ../playing { drift, pledge, save_of, seat_named, take_the_chair }
+import ../playing { pledge_on_page, press_on_page, save_of, seat_named, take_the_chair }
 import ../rules/bills { Bill }
 import ../rules/house { House, all_seats }
 import ../rules/members { Member }
@@ -29,19 +29,19 @@ test "the chamber and the bills show a pledge from its offer until it's settled,
   tab = take_the_chair()
   tab.click("Show all four")
   rosalind = seat_named("Rosalind Pardo")
-  pledge(tab, "Rosalind Pardo", "Sea Serpent Sanctuary Bill")
+  pledge_on_page(tab, "Rosalind Pardo", "Sea Serpent Sanctuary Bill")
   expect tab.count(css(".mark")) == 1 and tab.count(css("{rosalind} .mark-offered")) == 1
   expect tab.texts(css(".pledged")) == ["On offer to Rosalind Pardo"]
 
-  drift(tab, 1)
+  press_on_page(tab, 1)
   expect tab.count(css(".mark")) == 1 and tab.count(css("{rosalind} .mark-holder")) == 1
   expect tab.texts(css(".next-session li:first-child .pledged")) == ["Pledged to Rosalind Pardo"]
-  drift(tab, 5)
+  press_on_page(tab, 5)
   expect tab.texts(css(".on-floor .pledged")) == ["Pledged to Rosalind Pardo"]
   expect tab.attribute(css(rosalind), "aria-label")
     == "Rosalind Pardo: Aye, owes 1 favor, holds a pledge"
 
-  drift(tab, 2)
+  press_on_page(tab, 2)
   expect tab.count(css(".mark")) == 1 and tab.count(css("{rosalind} .mark-grudge")) == 1
   expect tab.count(css(".pledged")) == 0
   expect tab.attribute(css(rosalind), "aria-label")

@@ -1,5 +1,5 @@
 import test_tabs { css }
-import ../playing { drift, take_the_chair }
+import ../playing { press_on_page, take_the_chair }
 
 with test_tabs
 
@@ -16,7 +16,7 @@ test "every tooltip can be reached by the keyboard, or is in the rules" {
   tab = take_the_chair()
 
   // These are a debate, a result, an election and the ending.
-  drift(tab, each(2, 3, 12, 51))
+  press_on_page(tab, each(2, 3, 12, 51))
   tab.click("Rules")
   explained = explanations.filter(((_, words)) => tab.has_text(css("dialog"), words))
   tab.press("escape")

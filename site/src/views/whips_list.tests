@@ -1,5 +1,5 @@
 import test_tabs { css, role }
-import ../playing { count_of, drift, resume, take_the_chair }
+import ../playing { count_of, press_on_page, resume, take_the_chair }
 import ../rules/house { House }
 import ../rules/members { Member }
 import ../rules/samples { farmer, game_with }
@@ -39,7 +39,7 @@ test "projects are listed once there's money, cheapest first, and stop when it r
 
 test "a member whom a project has won over isn't listed as needing a favor" {
   tab = take_the_chair()
-  drift(tab, 2)
+  press_on_page(tab, 2)
   tab.click(css("#seat-12"))
   expect tab.has_text(css(".leads"), "Maud Sallow")
   tab.click(css(".attach"))

@@ -1,5 +1,5 @@
 import test_tabs { BrowserTab, css }
-import ../playing { count_of, drift, fortune_of, length_of, resume, take_the_chair }
+import ../playing { count_of, fortune_of, length_of, press_on_page, resume, take_the_chair }
 import ../rules/bills { Work }
 import ../rules/strategy { career }
 
@@ -92,7 +92,7 @@ test "the savings bar and the picture agree, before and after any vote" {
 
 test "a debtor whom the mood has brought within reach has a star while the work has the floor" {
   tab = take_the_chair(parliament: 2)
-  drift(tab, 2)
+  press_on_page(tab, 2)
   zelda = ".seat[aria-label^='Zelda Crake']"
   tab.click("Sound out the House")
   expect tab.texts(css("{zelda} .score")) == ["+3"]
@@ -109,7 +109,7 @@ test "a debtor whom the mood has brought within reach has a star while the work 
 
 test "a debtor whom the mood has won over has no star while the work has the floor" {
   tab = take_the_chair(parliament: 2)
-  drift(tab, 4)
+  press_on_page(tab, 4)
   abel = ".seat[aria-label^='Abel Ibbot']"
   expect tab.count(css("{abel} .star")) == 1
   expect tab.is_visible("A favor marked ★ sways this vote. You hold 4.")

@@ -1,7 +1,7 @@
 import test_tabs { BrowserTab, css, open_tab, wait }
 import ./playing {
-  count_of, fortune_of, open_on_a_touch_screen, press_on_page, resume, save_of, seat_named,
-  take_the_chair, windows,
+  count_of, fortune_of, open_on_a_touch_screen, pick_member, press_on_page, resume, save_of,
+  seat_named, take_the_chair, windows,
 }
 import ./rules/game { Game }
 import ./rules/samples { after, four_about_to_break, thrice_warned }
@@ -140,7 +140,7 @@ test "on a phone, the order paper is one tap from the first screen of each debat
 test "on a phone, a tapped member's card comes into sight, and the chamber stays in it" {
   tab = take_the_chair_by_touch(390, 800)
   if each(true, false) {
-    tab.tap(css("#seat-12"))
+    tab.tap(css(seat_named("Maud Sallow")))
   } else {
     tab.tap("Members")
     tab.tap(css("dialog .link", text: "Maud Sallow"))
@@ -183,7 +183,7 @@ test "where the card is beside the chamber, clicking a member doesn't move the p
   tab = take_the_chair()
   tab.resize(1366, 768)
   before = tab.bounding_boxes(css(".masthead, .chamber, .member"))
-  tab.click(css(seat_named("Ravi Jupp")))
+  pick_member(tab, "Ravi Jupp")
   expect tab.texts(css(".member h2")) == ["Ravi Jupp"]
   expect tab.bounding_boxes(css(".masthead, .chamber, .member")) == before
 }
@@ -219,7 +219,7 @@ test "in any window, a member's card that's below the chamber comes into sight w
         tab.click("Members")
         tab.click(css("dialog .link", text: name))
       } else {
-        tab.click(css(seat_named(name)))
+        pick_member(tab, name)
       }
     })
   }

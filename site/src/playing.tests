@@ -60,15 +60,18 @@ pub fn length_of(tab: BrowserTab, selector: Str) -> Int? {
 
 pub fn seat_named(name: Str) -> Text { ".seat[aria-label^='{name}']" }
 
+// Clicks the member in the chamber, which brings up their card.
+pub fn pick_member(tab: BrowserTab, name: Str) { tab.click(css(seat_named(name))) }
+
 pub fn pledge_on_page(tab: BrowserTab, name: Str, bill: Str) {
-  tab.click(css(seat_named(name)))
+  pick_member(tab, name)
   tab.click(css(".lever.pledge"))
   tab.click(css(".pledge-menu b", text: bill))
 }
 
 // The bills that this member's card offers to pledge them.
 pub fn choices_for(tab: BrowserTab, name: Str) -> List<Text> {
-  tab.click(css(seat_named(name)))
+  pick_member(tab, name)
   if tab.is_disabled(css(".lever.pledge")) { return [] }
   tab.click(css(".lever.pledge"))
   bills = tab.texts(css(".pledge-menu b"))

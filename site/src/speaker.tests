@@ -1,10 +1,10 @@
 import json
 import test_tabs { css, open_tab }
 import ./playing {
-  choices_for, count_of, fortune_of, pledge_on_page, press_on_page, resume, resume_save, save_of,
-  take_the_chair,
+  choices_for, count_of, fortune_of, pick_member, pledge_on_page, press_on_page, resume,
+  resume_save, save_of, seat_named, take_the_chair,
 }
-import ./rules/samples { after, press }
+import ./rules/samples { after, press, seat_of }
 import ./rules/strategy { career }
 
 with test_tabs
@@ -22,7 +22,7 @@ test "a half-made deal survives a reload, and a spent favor stays spent" {
 test "a game that was saved before offers could be set aside still opens" {
   var game = Game(1, :lighthouse)
   game.move_work(each(false, true))
-  game.make_offer(2, Offer { favor: true })
+  game.make_offer(seat_of(game, "Rosalind Pardo"), Offer { favor: true })
   older = save_of(game).replace("\"set_aside\":{json.encode(game.set_aside)},", "")
   expect not older.contains("set_aside")
 
@@ -99,7 +99,7 @@ test "a game that was saved before bills could be held over opens, and can hold 
 test "two tabs can't spend the same favor" {
   one = take_the_chair()
   other = open_tab("/")
-  other.click(css("#seat-12"))
+  pick_member(other, "Maud Sallow")
   one.click(css(".lead"))
   other.click("Call the vote")
   one.click("Next bill")
@@ -136,7 +136,10 @@ fn control_and_game() -> (List<Text>, Game) {
     ([css(".call")], debate),
     ([css(".attach")], debate),
     ([css(".lead:first-child")], debate),
-    ([css("#seat-1"), css(".lever.pledge"), css(".pledge-menu button:first-child")], debate),
+    (
+      [css(seat_named("Ravi Jupp")), css(".lever.pledge"), css(".pledge-menu button:first-child")],
+      debate,
+    ),
     (["Sound out the House"], debate),
     (["Back to the order paper"], sounding),
     (["Next bill"], result),

@@ -4,7 +4,7 @@ import ./game { Game }
 import ./house { House, Seat, all_seats }
 import ./members { Interest, Member }
 import ./pledges { Standing }
-import ./samples { farmer, game_with, pledge, pledge_all_of_session_2, press, seat_of }
+import ./samples { after, farmer, game_with, pledge, pledge_all_of_session_2, press, seat_of }
 import ./voting { Offer }
 import ./whip { bring_up_work, margin_now, margin_without_mood, matters_to_work, promises }
 
@@ -32,7 +32,12 @@ test "a pledge adds 2, on top of a favor and a project" {
   expect score(game, "Maud Sallow") == -1
   pledge(edit game, "Maud Sallow", :serpents)
   expect score(game, "Maud Sallow") == 1
-  game.make_offer(12, Offer { favor: true, project: true, pledge: :serpents })
+  game.make_offer(seat_of(game, "Maud Sallow"), Offer {
+    favor: true,
+    project: true,
+    pledge: :serpents,
+  })
+
   expect score(game, "Maud Sallow") == 6
 }
 
@@ -116,7 +121,8 @@ test "a pledge that's left unheard is broken before the election, even if its ho
   press(edit game, 4)
   expect standings(game) == [:open]
   press(edit game, 2)
-  expect game.house.members[12].name == "Bridget Snell" and not game.house.members[12].has_grudge
+  successor = game.house.members[seat_of(after(0), "Maud Sallow")]
+  expect successor.name == "Bridget Snell" and not successor.has_grudge
   expect standings(game) == [:broken] and game.house.cancelled > 0
 }
 
@@ -143,7 +149,7 @@ test "a grudge counts in the margins, the promises and the stars, but not in who
   // Her +2 on the Footnotes is now an abstention, and her −1 on the great work is −3.
   expect margin_now(game, :footnotes) == margin_now(plain, :footnotes) - 1
   expect margin_without_mood(game, :footnotes) == margin_without_mood(plain, :footnotes) - 1
-  expect promises(game).opinions()[2] == -3
+  expect promises(game).opinions()[seat_of(game, "Rosalind Pardo")] == -3
 
   // On the viaduct this member scores −1, so a limit of 1 is enough only without a grudge.
   scholar = Member { ..farmer(), loves: :books, likes: :mills, dislikes: :fairs, limit: 1 }

@@ -3,7 +3,7 @@ import ../playing { count_of, pledge_on_page, press_on_page, resume, seat_named,
 import ../rules/bills { Work }
 import ../rules/house { House }
 import ../rules/members { Interest, Member }
-import ../rules/samples { farmer, game_with, last_vote, pledge, press }
+import ../rules/samples { after, farmer, game_with, last_vote, pledge, press, seat_of }
 import ../rules/strategy { career }
 
 with test_tabs
@@ -91,8 +91,9 @@ test "a broken pledge outlasts its holder, and cancelled favors are counted apar
   press_on_page(tab, 1)
   expect tab.has_text(css(".defeats"), "Maud Sallow") and not tab.has_text(css("main"), "void")
   press_on_page(tab, 1)
-  expect tab.count(css("#seat-12{seat_named("Bridget Snell")}")) == 1
-    and tab.count(css(".mark")) == 0
+  vacated = seat_of(after(0), "Maud Sallow")
+  expect tab.count(css("#seat-{vacated}{seat_named("Bridget Snell")}")) == 1
+  expect tab.count(css(".mark")) == 0
 
   press_on_page(tab, 38)
   expect figures(tab, ".pledges") == "Pledges in all 1 Kept 0 Broken 1 Void 0 Still open 0"

@@ -1,7 +1,7 @@
 import test_tabs { BrowserTab, css }
 import ../playing {
-  count_of, fortune_of, length_of, pledge_on_page, press_on_page, resume, save_of, take_the_chair,
-  windows,
+  count_of, fortune_of, length_of, pledge_on_page, press_on_page, resume, save_of, seat_named,
+  take_the_chair, windows,
 }
 import ../rules/game { Game }
 import ../rules/samples {
@@ -18,7 +18,8 @@ test "the count and the faces agree on how the vote would go" {
   expect (tab.count(css(".seat.vote-aye")), tab.count(css(".seat.vote-no"))) == (20, 17)
   expect tab.is_visible("As things stand it passes, by 3.")
   expect length_of(tab, ".bar .vote-aye") == 20 and length_of(tab, ".bar .vote-no") == 17
-  expect tab.texts(css("#seat-5 .score, #seat-12 .score")) == ["+3", "−2"]
+  expect tab.texts(css("{seat_named("Octavia Thrupp")} .score")) == ["+3"]
+  expect tab.texts(css("{seat_named("Maud Sallow")} .score")) == ["−2"]
   expect tab.texts(css(".wedge text")).join(", ")
     == "Farmers 7, Mariners 8, Millers 9, Scholars 9, Revelers 7"
 }

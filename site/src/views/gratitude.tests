@@ -1,6 +1,6 @@
 import test_tabs { css }
-import ../playing { press_on_page, resume, take_the_chair }
-import ../rules/samples { after }
+import ../playing { pick_member, press_on_page, resume, take_the_chair }
+import ../rules/samples { after, seat_of }
 import ../rules/voting { Offer }
 
 with test_tabs
@@ -12,7 +12,12 @@ test "sponsors and those who got a project send their thanks" {
   tab.click("Next bill")
 
   // Osric Nuttall pays one favor and owes a new one, which leaves his debt as it was.
-  for target in ["#seat-12", ".call", "#seat-26", ".call", ".attach"] { tab.click(css(target)) }
+  for name in ["Maud Sallow", "Osric Nuttall"] {
+    pick_member(tab, name)
+    tab.click(css(".call"))
+  }
+
+  tab.click(css(".attach"))
   expect tab.count(css(".prospect")) == 5
   tab.click("Call the vote")
   expect tab.texts(css(".thanks span")) == List.filled(5, "+1 favor")
@@ -29,7 +34,10 @@ test "a sponsor who also got a project owes two favors" {
   var game = after(2)
   sponsor = game.paper[0].sponsors.first_where(seat => game.house.members[seat].favors == 0)
     else panic("a sponsor should owe nothing")
-  for seat in [12, 26] { game.make_offer(seat, Offer { favor: true }) }
+  for name in ["Maud Sallow", "Osric Nuttall"] {
+    game.make_offer(seat_of(game, name), Offer { favor: true })
+  }
+
   game.make_offer(sponsor, Offer { project: true })
 
   tab = resume(game)

@@ -1,5 +1,7 @@
 import test_tabs { BrowserTab, css }
-import ../playing { count_of, fortune_of, pledge_on_page, press_on_page, resume, take_the_chair }
+import ../playing {
+  count_of, fortune_of, pledge_on_page, press_on_page, resume, seat_named, take_the_chair,
+}
 import ../rules/game { Game }
 import ../rules/samples { after, press }
 
@@ -125,7 +127,7 @@ test "a held bill changes no election, and has its sponsors from the new House" 
   tab.click("Take up the {bridges}")
   expect count_of(tab) == "18 aye, 20 no, 2 abstaining"
   expect tab.texts(css(".seat:has(.prospect) .score")).sorted() == ["+2", "+3"]
-  expect tab.texts(css(".seat[aria-label^='Kofi Blott']:has(.prospect) .score")) == ["+3"]
+  expect tab.texts(css("{seat_named("Kofi Blott")}:has(.prospect) .score")) == ["+3"]
 }
 
 test "when the great work's fall leaves two bills, choosing one gives up the other" {

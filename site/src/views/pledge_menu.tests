@@ -1,6 +1,7 @@
 import test_tabs { BrowserTab, css }
 import ../playing {
-  choices_for, count_of, fortune_of, pledge_on_page, press_on_page, seat_named, take_the_chair,
+  choices_for, count_of, fortune_of, pick_member, pledge_on_page, press_on_page, seat_named,
+  take_the_chair,
 }
 
 with test_tabs
@@ -41,14 +42,14 @@ test "a pledge on offer can be changed or taken back, and leaves a favor where i
   set_time_limit(120s)
   tab = take_the_chair()
   pledge_on_page(tab, "Ravi Jupp", footnotes)
-  tab.click(css("#seat-12"))
+  pick_member(tab, "Maud Sallow")
   tab.click(css(".call"))
   pledge_on_page(tab, "Maud Sallow", serpent)
   expect sum_of(tab) == ["+2", "0", "+3 Aye"] and note_of(tab) == serpent
   expect choices_for(tab, "Rosalind Pardo") == []
     and note_of(tab) == "Each bill for Books is taken."
 
-  tab.click(css("#seat-12"))
+  pick_member(tab, "Maud Sallow")
   tab.click(css(".lever.pledge"))
   expect tab.texts(css(".pledge-menu small")) == ["Next session · −2, mood aside"]
   tab.click("Take the pledge back")

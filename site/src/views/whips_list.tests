@@ -1,5 +1,5 @@
 import test_tabs { css, role }
-import ../playing { count_of, press_on_page, resume, take_the_chair }
+import ../playing { count_of, pick_member, press_on_page, resume, take_the_chair }
 import ../rules/house { House }
 import ../rules/members { Member }
 import ../rules/samples { farmer, game_with }
@@ -40,7 +40,7 @@ test "projects are listed once there's money, cheapest first, and stop when it r
 test "a member whom a project has won over isn't listed as needing a favor" {
   tab = take_the_chair()
   press_on_page(tab, 2)
-  tab.click(css("#seat-12"))
+  pick_member(tab, "Maud Sallow")
   expect tab.has_text(css(".leads"), "Maud Sallow")
   tab.click(css(".attach"))
   expect tab.is_visible("+1 Aye")
@@ -83,7 +83,7 @@ test "the list finds those whom a pledge would move, and lets the Speaker choose
 
   // A favor wins Maud Sallow over, so a pledge would be wasted on her.
   expect tab.has_text(css(".leads"), "Maud Sallow")
-  tab.click(css("#seat-12"))
+  pick_member(tab, "Maud Sallow")
   tab.click(css(".call"))
   expect not tab.has_text(css(".leads"), "Maud Sallow")
 

@@ -1,5 +1,7 @@
 import test_tabs { BrowserTab, css }
-import ../playing { count_of, fortune_of, length_of, press_on_page, resume, take_the_chair }
+import ../playing {
+  count_of, fortune_of, length_of, pick_member, press_on_page, resume, seat_named, take_the_chair,
+}
 import ../rules/bills { Work }
 import ../rules/strategy { career }
 
@@ -8,9 +10,10 @@ with test_tabs
 test "savings and promises are counted, starred and painted" {
   tab = take_the_chair()
   expect tab.texts(css(".goal b")) == ["0 of 60 crowns", "5 aye to 27 no"]
-  expect tab.count(css(".seat .star")) == 2 and tab.count(css("#seat-12 .star")) == 0
+  expect tab.count(css(".seat .star")) == 2
+    and tab.count(css("{seat_named("Maud Sallow")} .star")) == 0
 
-  tab.click(css("#seat-2"))
+  pick_member(tab, "Rosalind Pardo")
   tab.click(css(".call"))
   tab.click("Call the vote")
   expect tab.texts(css(".goal b")) == ["6 of 60 crowns", "4 aye to 28 no"]
@@ -93,7 +96,7 @@ test "the savings bar and the picture agree, before and after any vote" {
 test "a debtor whom the mood has brought within reach has a star while the work has the floor" {
   tab = take_the_chair(parliament: 2)
   press_on_page(tab, 2)
-  zelda = ".seat[aria-label^='Zelda Crake']"
+  zelda = seat_named("Zelda Crake")
   tab.click("Sound out the House")
   expect tab.texts(css("{zelda} .score")) == ["+3"]
   expect tab.has_text(css(".leads"), "Zelda Crake ★")
@@ -110,7 +113,7 @@ test "a debtor whom the mood has brought within reach has a star while the work 
 test "a debtor whom the mood has won over has no star while the work has the floor" {
   tab = take_the_chair(parliament: 2)
   press_on_page(tab, 4)
-  abel = ".seat[aria-label^='Abel Ibbot']"
+  abel = seat_named("Abel Ibbot")
   expect tab.count(css("{abel} .star")) == 1
   expect tab.is_visible("A favor marked ★ sways this vote. You hold 4.")
 

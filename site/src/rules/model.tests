@@ -1,20 +1,21 @@
-// A clerk who follows a whole career from the words of the rules for pledges and for holding a bill
-// over, and calls none of their code. The Speaker moves at random.
+// A slow model that follows a whole career from the words of the rules for pledges and for holding
+// a bill over, and calls none of their code. The Speaker moves at random.
 import codec
 import json
 import random { Rng }
 import sha256
-import ./bills { Work }
+import ./bills { Bill, Work }
 import ./casting { pick }
 import ./game { Game, Seed }
-import ./house { all_seats }
+import ./house { Seat, all_seats }
 import ./members { Member }
+import ./pledges { Standing }
 import ./samples { press }
 import ./voting { Offer, opinion }
 
 data Entry { name: Text, bill: Bill, session: Int, standing: Standing = :open }
 
-data Clerk {
+data Model {
   // The bills that each session is dealt, in order.
   papers: List<List<Bill>>,
   held: Bill? = none,
@@ -25,18 +26,18 @@ data Clerk {
 }
 
 // The bills are learned by watching another Speaker sit through the same parliament.
-fn clerk_for(seed: Seed) -> Clerk {
+fn model_for(seed: Seed) -> Model {
   var idle = Game(seed, :lighthouse), papers = List<List<Bill>>()
   while idle.stage is not :stuck {
     if idle.session > papers.size { papers.push(idle.paper.map(it => it.bill)) }
     press(edit idle, 1)
   }
 
-  Clerk { papers }
+  Model { papers }
 }
 
 // The bills of the session after this one, with this bill held over.
-fn Clerk.next_paper(self, session: Int, held: Bill?) -> List<Bill> {
+fn Model.next_paper(self, session: Int, held: Bill?) -> List<Bill> {
   var bills = @papers.get(session) else return []
   if held is some(bill) {
     place = bills.find_last_where(it => it.kind == bill.kind) else panic("each kind is dealt")
@@ -46,7 +47,7 @@ fn Clerk.next_paper(self, session: Int, held: Bill?) -> List<Bill> {
   bills
 }
 
-fn Clerk.hear_choice(edit self, edit game: Game, choice: Bill?) {
+fn Model.hear_choice(edit self, edit game: Game, choice: Bill?) {
   is_time = game.stage is :result(_)
     and game.vote_number() == 3
     and game.session != 8
@@ -65,7 +66,7 @@ fn Clerk.hear_choice(edit self, edit game: Game, choice: Bill?) {
   game.hold_over(choice)
 }
 
-fn Clerk.go_on(edit self, edit game: Game) {
+fn Model.go_on(edit self, edit game: Game) {
   session = game.session
   game.proceed()
   @see_who_sits(game.house.members)
@@ -75,7 +76,7 @@ fn Clerk.go_on(edit self, edit game: Game) {
   expect game.paper.map(it => it.bill) == @papers[session] and Set.of(@papers[session]).size == 4
 }
 
-fn Clerk.allows(self, game: Game, seat: Seat, bill: Bill) -> Bool {
+fn Model.allows(self, game: Game, seat: Seat, bill: Bill) -> Bool {
   member = game.house.members[seat]
   is_today = game.paper[1..].any(it => it.bill == bill) and game.vote_number() != 3
   not game.is_work_on_floor
@@ -87,7 +88,7 @@ fn Clerk.allows(self, game: Game, seat: Seat, bill: Bill) -> Bool {
 }
 
 // Each session that the vote would leave with too many pledged bills, and its two numbers.
-fn Clerk.overbookings(self, game: Game) -> List<(Int, Int, Int)> {
+fn Model.overbookings(self, game: Game) -> List<(Int, Int, Int)> {
   is_paid_for = game.treasury >= game.work.cost + game.forecast().cost()
   if game.is_work_on_floor and is_paid_for and game.forecast().passes() { return [] }
   var pledged = @entries.filter(it => it.standing == :open).map(it => it.bill)
@@ -101,7 +102,7 @@ fn Clerk.overbookings(self, game: Game) -> List<(Int, Int, Int)> {
   ].filter(((_, bills, votes)) => bills > votes and votes != 0)
 }
 
-fn Clerk.check_debate(self, game: Game) {
+fn Model.check_debate(self, game: Game) {
   expect game.would_overbook().map(it => (it.session, it.pledged, it.votes)) == @overbookings(game)
 
   // The rest of each score is the one that the member would have had with neither.
@@ -120,7 +121,7 @@ fn Clerk.check_debate(self, game: Game) {
   }
 }
 
-fn Clerk.hold_vote(edit self, edit game: Game) {
+fn Model.hold_vote(edit self, edit game: Game) {
   before = game
   passed = before.forecast().passes()
   game.call_vote()
@@ -160,7 +161,7 @@ fn Clerk.hold_vote(edit self, edit game: Game) {
   }
 }
 
-fn Clerk.see_who_sits(edit self, members: [Member]) {
+fn Model.see_who_sits(edit self, members: [Member]) {
   names = members.map(member => member.name)
   @grudges.retain(name => names.has(name))
   for edit entry in @entries {
@@ -184,13 +185,13 @@ fn meddle(edit game: Game, edit rng: Rng) {
   }
 }
 
-test "whole careers of random pledges agree with the clerk, and read back as they were saved" {
+test "whole careers of random pledges agree with the model, and read back as they were saved" {
   set_time_limit(120s)
   is_holding = each(false, true)
   var seen = Set<Standing>(), held = List<Bill>(), refusals = 0
   var overbooked = Set<(Int, Int)>()
   for seed in 1..=30 {
-    var game = Game(seed, Work.lighthouse), clerk = clerk_for(seed), rng = random.new(seed)
+    var game = Game(seed, Work.lighthouse), model = model_for(seed), rng = random.new(seed)
     while game.stage is not (:retired | :stuck) {
       for _ in 0..(if is_holding { rng.below(4) } else { 0 }) {
         choice: Bill? = match rng.below(6) {
@@ -199,9 +200,9 @@ test "whole careers of random pledges agree with the clerk, and read back as the
           else => pick(edit rng, game.paper).bill
         }
 
-        clerk.hear_choice(edit game, choice)
-        expect game.held == clerk.held
-        expect game.next_bills() == clerk.next_paper(game.session, clerk.held)
+        model.hear_choice(edit game, choice)
+        expect game.held == model.held
+        expect game.next_bills() == model.next_paper(game.session, model.held)
         expect json.try_decode<Game>(json.encode(game)) == game
         if game.held is some(bill) { held.push(bill) }
         refusals += game.leftovers().count(bill => not game.can_hold_over(bill))
@@ -209,19 +210,19 @@ test "whole careers of random pledges agree with the clerk, and read back as the
 
       if game.stage is :debate {
         for _ in 0..rng.below(2 + seed) { meddle(edit game, edit rng) }
-        clerk.check_debate(game)
+        model.check_debate(game)
         for it in game.would_overbook() { overbooked.add((it.pledged, it.votes)) }
         expect json.try_decode<Game>(json.encode(game)) == game
-        if game.can_vote() { clerk.hold_vote(edit game) } else { game.move_work(false) }
+        if game.can_vote() { model.hold_vote(edit game) } else { game.move_work(false) }
       } else {
-        clerk.go_on(edit game)
+        model.go_on(edit game)
       }
 
       expect game.house.pledges.map(it => (it.bill, it.standing))
-        == clerk.entries.map(it => (it.bill, it.standing))
-      expect game.house.cancelled == clerk.cancelled
+        == model.entries.map(it => (it.bill, it.standing))
+      expect game.house.cancelled == model.cancelled
       expect json.try_decode<Game>(json.encode(game)) == game
-      for entry in clerk.entries { seen.add(entry.standing) }
+      for entry in model.entries { seen.add(entry.standing) }
     }
   }
 

@@ -3,7 +3,7 @@
 // Osric Nuttall. A helper whose name ends in `_on_page` does by clicks what its namesake in
 // rules/samples.tests does to a game.
 import json
-import test_tabs { BrowserTab, css, open_blank_tab, open_tab }
+import test_tabs { BoundingBox, BrowserTab, css, open_blank_tab, open_tab }
 import ./rules/game { Game }
 
 // Common windows, and those on each side of a width or a height at which the layout changes.
@@ -26,6 +26,12 @@ pub fn open_on_a_touch_screen(width: Int, height: Int) -> BrowserTab {
   tab.resize(width, height)
   tab.visit("/")
   tab.type("Parliament No.", "1")
+  tab
+}
+
+pub fn take_the_chair_by_touch(width: Int, height: Int) -> BrowserTab {
+  tab = open_on_a_touch_screen(width, height)
+  tab.tap("Take the chair, I suppose")
   tab
 }
 
@@ -77,4 +83,23 @@ pub fn choices_for(tab: BrowserTab, name: Str) -> List<Text> {
   bills = tab.texts(css(".pledge-menu b"))
   tab.press("escape")
   bills
+}
+
+pub fn is_in_window(box: BoundingBox, width: Int, height: Int) -> Bool {
+  0.0 <= box.x
+    and box.x + box.width <= F64(width)
+    and 0.0 <= box.y
+    and box.y + box.height <= F64(height)
+}
+
+// Whether all of this shows between the top of the window and the vote bar.
+pub fn is_in_sight(tab: BrowserTab, target: Str) -> Bool {
+  box = tab.bounding_box(target)
+  0.0 <= box.y and box.y + box.height <= tab.bounding_box(css(".vote-bar")).y
+}
+
+pub fn expect_vote_in_sight(tab: BrowserTab, width: Int, height: Int) {
+  for box in tab.bounding_boxes(css(".count, .count p, .step, .warnings")) {
+    expect is_in_window(box, width, height)
+  }
 }

@@ -1,13 +1,8 @@
 import test_tabs { BrowserTab, css }
 import ../playing {
-  count_of, fortune_of, length_of, pledge_on_page, press_on_page, resume, save_of, seat_named,
-  take_the_chair, windows,
+  count_of, expect_vote_in_sight, fortune_of, length_of, pledge_on_page, press_on_page, seat_named,
+  take_the_chair,
 }
-import ../rules/game { Game }
-import ../rules/samples {
-  after, four_about_to_break, three_about_to_break_and_overbooked, thrice_warned,
-}
-import ../rules/whip { bring_up_work }
 
 with test_tabs
 
@@ -65,92 +60,6 @@ test "dotted coins are promised only for the bill that's being debated" {
   expect tab.count(css(".prospect")) == 2
   tab.click("Call the vote")
   expect tab.count(css(".prospect")) == 0
-}
-
-fn expect_vote_in_sight(tab: BrowserTab, width: Int, height: Int) {
-  for box in tab.bounding_boxes(css(".count, .count p, .step, .warnings")) {
-    expect 0.0 <= box.x and box.x + box.width <= F64(width)
-    expect 0.0 <= box.y and box.y + box.height <= F64(height)
-  }
-}
-
-test "in a short window, the count and the main button are in sight after every press" {
-  set_time_limit(120s)
-  (width, height) = each((800, 500), (844, 390))
-  tab = take_the_chair()
-  tab.resize(width, height)
-  expect_vote_in_sight(tab, width, height)
-  for _ in 0..6 {
-    press_on_page(tab, 1)
-    expect_vote_in_sight(tab, width, height)
-  }
-}
-
-test "in any window the vote stays in sight, and the foot of each column can be scrolled clear of it" {
-  set_time_limit(120s)
-
-  // These have the longest lines beside the button: a result, a bill that's behind, and the great
-  // work unpaid for.
-  var game = Game(1, :lighthouse)
-  game.call_vote()
-  if each(false, true) {
-    game.proceed()
-    if each(false, true) { bring_up_work(edit game) }
-  }
-
-  expect_vote_fits_every_window(resume(game))
-}
-
-fn expect_vote_fits_every_window(tab: BrowserTab) {
-  for (width, height) in windows {
-    tab.resize(width, height)
-    tab.scroll_by(css(".count"), 0.0, -9000.0)
-    expect_vote_in_sight(tab, width, height)
-
-    tab.scroll_by(css(".count"), 0.0, 9000.0)
-    expect_vote_in_sight(tab, width, height)
-    bar = tab.bounding_box(css(".vote-bar"))
-    expect bar.height < F64(height) / 3.0
-    for box in tab.bounding_boxes(css(".agenda, .diagram, .lobby")) {
-      expect box.y + box.height <= F64(height) and not box.overlaps(bar)
-    }
-  }
-}
-
-test "the longest warning, and its result, leave the vote in sight in any window" {
-  set_time_limit(120s)
-  tab = resume(four_about_to_break())
-  expect tab.texts(css(".breach")) == [
-    "This vote breaks your pledges to Septimus Bellwether, Winifred Applejohn, Cordelia Catchpole and Rosalind Jellicoe.",
-  ]
-  expect_vote_fits_every_window(tab)
-  press_on_page(tab, 1)
-  expect tab.count(css(".settlements .broken")) == 4
-  expect_vote_fits_every_window(tab)
-}
-
-test "in any window, the last vote's press brings the first choice of a bill to hold into sight" {
-  set_time_limit(120s)
-
-  // These leave one bill, and all four with four broken pledges to report.
-  game = each(after(4), four_about_to_break())
-  tab = resume(game)
-  for (width, height) in windows {
-    tab.store(:local, "chair", save_of(game))
-    tab.resize(width, height)
-    tab.scroll_by(css(".count"), 0.0, 9000.0)
-    press_on_page(tab, 1)
-    expect_vote_in_sight(tab, width, height)
-    choice = tab.bounding_box(css(".choice:first-child"))
-    expect 0.0 <= choice.y and choice.y + choice.height <= F64(height)
-    expect not choice.overlaps(tab.bounding_box(css(".vote-bar")))
-    panel = tab.bounding_box(css(".hold-over"))
-    for box in tab.bounding_boxes(css(".omen, .counsel, .settlements p, .member, .order-paper")) {
-      expect not box.overlaps(panel)
-    }
-
-    expect not tab.overflows_horizontally(css("html"))
-  }
 }
 
 test "a warning names the holder of a bill that would fall, until it would pass" {
@@ -257,21 +166,4 @@ test "both warnings can show at once, but a last vote has only the one that name
   press_on_page(tab, 2)
   expect warnings_of(tab)
     == ["This vote breaks your pledges to Octavia Thrupp and Wilbur Larkspur."]
-}
-
-test "the most warnings that can show at once leave the vote in sight in any window" {
-  set_time_limit(120s)
-  (game, warnings) = each(
-    (
-      thrice_warned(),
-      "This vote breaks your pledge to Wilbur Larkspur. Session 1 would have 2 pledged bills and 1 vote. Session 2 would have 4 pledged bills and 3 votes.",
-    ),
-    (
-      three_about_to_break_and_overbooked(),
-      "This vote breaks your pledges to Septimus Bellwether, Winifred Applejohn and Cordelia Catchpole. Session 2 would have 4 pledged bills and 3 votes.",
-    ),
-  )
-  tab = resume(game)
-  expect tab.texts(css(".warnings")) == [warnings]
-  expect_vote_fits_every_window(tab)
 }

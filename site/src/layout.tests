@@ -247,3 +247,19 @@ test "a name in Members brings up the card, even after a scroll over the open ta
     tab.tap(css("dialog .link", text: "Maud Sallow"))
   })
 }
+
+test "the order paper has a button only in a narrow window, and next session only in a wide, short one" {
+  tab = take_the_chair()
+  for (width, height, buttons) in [
+    (1119, 927, (true, false)),
+    (1120, 927, (false, true)),
+    (1800, 1000, (false, true)),
+    (1800, 1055, (false, true)),
+    (1120, 928, (false, false)),
+    (1799, 1000, (false, false)),
+    (1800, 1056, (false, false)),
+  ] {
+    tab.resize(width, height)
+    expect (tab.is_visible("Go to the order paper"), tab.is_visible("Show all four")) == buttons
+  }
+}

@@ -1,5 +1,5 @@
 import test_tabs { css }
-import ../playing { fortune_of, press_on_page, resume, take_the_chair }
+import ../playing { fortune_of, pledge_on_page, press_on_page, resume, take_the_chair }
 import ../rules/house { all_seats }
 import ../rules/samples { after }
 import ../rules/strategy { career }
@@ -59,4 +59,14 @@ test "each handover shows who sat for that seat, who sits there now, and what wa
   // The losers owed several different amounts, so the order matters.
   expect Set.of(expected.map(it => it.0)).size >= 3
   expect cards == expected.sorted_by(it => it.0).map(it => it.1.join("|"))
+}
+
+test "election night names all the holders of void pledges in one sentence" {
+  set_time_limit(120s)
+  tab = resume(after(6))
+  pledge_on_page(tab, "Cyril Dimmock", "Skittles in Libraries Bill")
+  pledge_on_page(tab, "Osric Nuttall", "Dignity of Marrows Bill")
+  press_on_page(tab, 6)
+  expect tab.texts(css(".interlude > h2")) == ["The people have mumbled"]
+  expect tab.is_visible("Your pledges to Osric Nuttall and Cyril Dimmock are void.")
 }

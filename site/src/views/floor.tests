@@ -167,3 +167,19 @@ test "both warnings can show at once, but a last vote has only the one that name
   expect warnings_of(tab)
     == ["This vote breaks your pledges to Octavia Thrupp and Wilbur Larkspur."]
 }
+
+test "while an unpaid great work has the floor, only too many pledges are warned of" {
+  set_time_limit(120s)
+  tab = pledge_two_of_today()
+  press_on_page(tab, 2)
+  tab.click("Sound out the House")
+  expect tab.is_disabled(css(".step"))
+  expect tab.is_visible("You need 54 crowns more before this can go to a vote.")
+  expect warnings_of(tab) == ["Session 1 would have 2 pledged bills and 1 vote."]
+
+  tab.click("Back to the order paper")
+  press_on_page(tab, 2)
+  expect warnings_of(tab) == ["This vote breaks your pledge to Wilbur Larkspur."]
+  tab.click("Sound out the House")
+  expect warnings_of(tab) == []
+}

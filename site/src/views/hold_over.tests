@@ -160,3 +160,11 @@ test "a choice that would displace a pledged bill is refused, and names the hold
   expect choices_of(tab)
     == ["Beard Tax (−13)", "Can’t displace the Bunting Excise, which is pledged to Olive Yeo"]
 }
+
+test "the choice says that it's free, and once it's made, how to undo it" {
+  tab = resume(after(5))
+  for hint in ["It’s free", "Untick to undo", "It’s free"] {
+    expect tab.texts(css(".hold-over header p")) == [hint]
+    toggle(tab, "Beard Tax")
+  }
+}

@@ -1,5 +1,8 @@
 import test_tabs { css }
-import ../playing { count_of, fortune_of, pick_member, press_on_page, seat_named, take_the_chair }
+import ../playing {
+  count_of, fortune_of, pick_member, press_on_page, resume, seat_named, take_the_chair,
+}
+import ../rules/samples { after }
 
 with test_tabs
 
@@ -86,4 +89,21 @@ test "pointing at a seat or a lead shows that member's card, until the pointer l
   expect tab.texts(css(".member h2")) == ["Maud Sallow"]
   tab.hover("Rules")
   expect tab.texts(css(".member h2")) == ["Rosalind Pardo"]
+}
+
+test "a card refuses a fourth project on a bill, and a member's second in a term" {
+  set_time_limit(120s)
+  tab = resume(after(2))
+  for name in ["Nell Kettle", "Greta Mudge", "Gideon Mallow"] {
+    pick_member(tab, name)
+    tab.click(css(".attach"))
+  }
+
+  pick_member(tab, "Maud Sallow")
+  expect tab.is_disabled(css(".attach")) and tab.is_visible("A bill carries 3 projects at most.")
+  press_on_page(tab, 1)
+  expect tab.is_visible("The ayes have it. The treasury loses 5 crowns, and you earn 7 favors.")
+  press_on_page(tab, 1)
+  pick_member(tab, "Nell Kettle")
+  expect tab.is_disabled(css(".attach")) and tab.is_visible("Has had one already this term.")
 }

@@ -1,8 +1,9 @@
 import test_tabs { BrowserTab, css }
 import ../playing {
-  choices_for, count_of, fortune_of, pick_member, pledge_on_page, press_on_page, seat_named,
+  choices_for, count_of, fortune_of, pick_member, pledge_on_page, press_on_page, resume, seat_named,
   take_the_chair,
 }
+import ../rules/samples { after }
 
 with test_tabs
 
@@ -116,4 +117,11 @@ test "a pledge that's left unheard cancels a favor that was earned on the sessio
   press_on_page(tab, 1)
   tab.click("Take up the Bunting Excise")
   expect count_of(tab) == "10 aye, 21 no, 9 abstaining"
+}
+
+test "a card says why it offers no pledge on the very last vote, or after it" {
+  tab = resume(after(49))
+  expect note_of(tab) == "No bill is left to pledge."
+  press_on_page(tab, 1)
+  expect note_of(tab) == "Only before a vote."
 }

@@ -1,8 +1,8 @@
 import test_tabs { css, role }
-import ../playing { count_of, pick_member, press_on_page, resume, take_the_chair }
+import ../playing { count_of, pick_member, pledge_on_page, press_on_page, resume, take_the_chair }
 import ../rules/house { House }
 import ../rules/members { Member }
-import ../rules/samples { farmer, game_with }
+import ../rules/samples { after, farmer, game_with }
 
 with test_tabs
 
@@ -89,4 +89,52 @@ test "the list finds those whom a pledge would move, and lets the Speaker choose
 
   tab.click("Sound out the House")
   expect tab.is_visible("No pledge that you can give on this would change a vote.")
+}
+
+test "a member who needs both a favor and a project is offered both by a click, and neither by another" {
+  tab = resume(after(2))
+  tab.click("Take up the Encyclopedias as Ballast Bill")
+  expect count_of(tab) == "18 aye, 19 no, 3 abstaining"
+  tab.click(role(:tab, "Both 1"))
+  expect tab.texts(css(".lead :not(.change) > b, .lead small, .change"))
+    == ["Maud Sallow", "4 crowns · Perilous seat", "No → Aye"]
+
+  tab.click(css(".lead"))
+  expect count_of(tab) == "19 aye, 18 no, 3 abstaining"
+  expect tab.is_visible("At stake: 1 favor, 1 of 3 projects, 4 crowns")
+  tab.click(css(".lead"))
+  expect count_of(tab) == "18 aye, 19 no, 3 abstaining"
+  expect tab.is_visible("At stake: 0 favors, 0 of 3 projects, 0 crowns")
+}
+
+test "a favor from the list comes and goes on top of a pledge, which stays on offer" {
+  set_time_limit(120s)
+  tab = take_the_chair()
+  pledge_on_page(tab, "Maud Sallow", "Sea Serpent Sanctuary Bill")
+  expect count_of(tab) == "20 aye, 16 no, 4 abstaining"
+  row = css(".lead", showing: "Maud Sallow")
+  expect tab.has_text(row, "Abstain → Aye")
+
+  tab.click(row)
+  expect count_of(tab) == "21 aye, 16 no, 3 abstaining"
+  expect tab.texts(css(".conclusion strong")) == ["+3 Aye"]
+  tab.click(row)
+  expect tab.texts(css(".conclusion strong")) == ["0 Abstain"]
+  expect tab.has_text(css(".lever.pledge"), "Pledge on offer")
+}
+
+test "a pledge is offered and taken back from the same row" {
+  set_time_limit(120s)
+  tab = take_the_chair()
+  tab.click(role(:tab, "Pledges 10"))
+  row = css(".lead", showing: "Ravi Jupp")
+  expect tab.has_text(row, "Choose a bill…")
+
+  tab.click(row)
+  tab.click(css(".pledge-menu b", text: "Footnote Protection Bill"))
+  expect count_of(tab) == "21 aye, 16 no, 3 abstaining" and not tab.has_text(row, "Choose a bill…")
+  tab.click(row)
+  tab.click("Take the pledge back")
+  expect count_of(tab) == "20 aye, 17 no, 3 abstaining" and tab.has_text(row, "Choose a bill…")
+  expect tab.count(css(".lead")) == 10 and tab.texts(css("[aria-selected=true]")) == ["Pledges 10"]
 }

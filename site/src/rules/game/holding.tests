@@ -1,8 +1,8 @@
-import ./bills { Bill }
-import ./game { Game }
-import ./house { House }
-import ./members { Interest, Member }
-import ./samples { after, farmer, game_with, pledge, press }
+import ../bills { Bill }
+import ../game { Game }
+import ../house { House }
+import ../members { Interest, Member }
+import ../samples { after, farmer, game_with, pledge, press }
 
 fn paper_of(game: Game) -> List<Bill> { game.paper.map(it => it.bill) }
 

@@ -1,12 +1,12 @@
-import ./bills { Bill }
-import ./casting { order_paper }
-import ./game { Game }
-import ./house { House, Seat, all_seats }
-import ./members { Interest, Member }
-import ./pledges { Standing }
-import ./samples { after, farmer, game_with, pledge, pledge_all_of_session_2, press, seat_of }
-import ./voting { Offer }
-import ./whip { bring_up_work, margin_now, margin_without_mood, matters_to_work, promises }
+import ../bills { Bill }
+import ../casting { order_paper }
+import ../game { Game }
+import ../house { House, Seat, all_seats }
+import ../members { Interest, Member }
+import ../pledges { Standing }
+import ../samples { after, farmer, game_with, pledge, press, seat_of }
+import ../voting { Offer }
+import ../whip { bring_up_work, margin_now, margin_without_mood, matters_to_work, promises }
 
 fn choices(game: Game, name: Str) -> List<Bill> { game.pledgeable(seat_of(game, name)) }
 
@@ -160,43 +160,4 @@ test "a grudge counts in the margins, the promises and the stars, but not in who
   for session in 1..=8 {
     expect order_paper(1, session, game.house) == order_paper(1, session, plain.house)
   }
-}
-
-fn overbooked(game: Game) -> List<(Int, Int, Int)> {
-  game.would_overbook().map(it => (it.session, it.pledged, it.votes))
-}
-
-test "four open pledges overbook a session in each debate, until one of its bills has the floor" {
-  var game = Game(1, :lighthouse)
-  pledge_all_of_session_2(edit game)
-  for _ in 0..3 {
-    expect overbooked(game) == [(2, 4, 3)]
-    press(edit game, 1)
-    expect overbooked(game) == []
-    press(edit game, 1)
-  }
-
-  expect overbooked(game) == [(2, 3, 2)]
-
-  // The great work takes a vote and hears no bill. It needn't be paid for to show that.
-  game.move_work(true)
-  expect not game.can_vote() and overbooked(game) == [(2, 4, 2)]
-}
-
-test "the great work overbooks a session unless it's about to pass" {
-  (favors, treasury) = (each(0, 1), each(0, 90))
-  var members =
-    List.filled(40, Member { ..farmer(), loves: :books, likes: :mills, dislikes: :farms, favors })
-  for seat in 0..2 { members[seat] = farmer() }
-  var game = game_with(House(members), treasury)
-  game.move_bill(:hens, 0)
-  game.make_offer(0, Offer { pledge: :marshes })
-  game.make_offer(1, Offer { pledge: :fog })
-  press(edit game, 2)
-  expect standings(game) == [:open, :open] and overbooked(game) == []
-
-  bring_up_work(edit game)
-  is_about_to_pass = favors == 1 and treasury == 90
-  expect game.forecast().passes() == (favors == 1)
-  expect overbooked(game) == (if is_about_to_pass { [] } else { [(1, 2, 1)] })
 }

@@ -142,6 +142,12 @@ spec fn Game.has_no_repeats(self) -> Bool {
 }
 
 // Whether the bill can still be heard, at one of this many votes today or else next session.
-fn is_to_come(bill: Bill, paper: [Proposal], votes: Int, seed: Seed, session: Session) -> Bool {
+spec fn is_to_come(
+  bill: Bill,
+  paper: [Proposal],
+  votes: Int,
+  seed: Seed,
+  session: Session,
+) -> Bool {
   (votes > 0 and paper.any(it => it.bill == bill)) or bills_after(seed, session).has(bill)
 }

@@ -110,6 +110,10 @@ pub fn House.can_honor(self, deal: Deal) -> Bool {
   every seat in 0..seat_count { can_accept(@members[seat], deal[seat]) }
 }
 
+fn House.open_pledge(self, is_wanted: fn(Pledge) -> Bool) -> Pledge? {
+  @pledges.first_where(it => it.standing == :open and is_wanted(it))
+}
+
 // The bill that's been pledged to this member, while the pledge is open.
 pub fn House.pledge_to(self, seat: Seat) -> Bill? {
   claim every bill: Bill {
@@ -117,14 +121,14 @@ pub fn House.pledge_to(self, seat: Seat) -> Bill? {
       == any it in @pledges { it.standing == :open and it.seat == seat and it.bill == bill }
   }
 
-  @pledges.first_where(it => it.standing == :open and it.seat == seat)?.bill
+  @open_pledge(it => it.seat == seat)?.bill
 }
 
 // The member to whom this bill has been pledged, while the pledge is open.
 pub fn House.holder_of(self, bill: Bill) -> Seat? {
   claim every seat: Seat { (result == seat) == (@pledge_to(seat) == bill) }
 
-  @pledges.first_where(it => it.standing == :open and it.bill == bill)?.seat
+  @open_pledge(it => it.bill == bill)?.seat
 }
 
 // The pledges that were open in an earlier House, and have been settled since.
@@ -141,7 +145,8 @@ pub fn House.settled_since(self, before: House) -> List<Pledge> {
 pub fn House.can_pledge(self, deal: Deal, seat: Seat, bill: Bill) -> Bool {
   bill.helps == @members[seat].loves
     and not @members[seat].has_grudge
-    and not @pledges.any(it => it.standing == :open and (it.seat == seat or it.bill == bill))
+    and @pledge_to(seat) is none
+    and @holder_of(bill) is none
     and every other in 0..seat_count { other == seat or deal[other].pledge != bill }
 }
 

@@ -28,11 +28,16 @@ pub fn Game.next_bills(self) -> List<Bill> {
   bills_after(@seed, @session, held: @held)
 }
 
-// The bills that could be heard after this vote, with today's first.
-pub fn Game.later_bills(self) -> List<Bill> {
-  today = if @votes_left > 1 { @paper[1..].map(it => it.bill) } else { [] }
-  today + @next_bills()
+// Today's bills that could still be heard after the vote in hand. A vote on the great work hears no
+// bill, and a session's last vote leaves time for none.
+fn Game.later_today(self) -> List<Bill> {
+  if @votes_left <= 1 { return [] }
+  waiting = if @is_work_on_floor { @paper[..] } else { @paper[1..] }
+  waiting.map(it => it.bill)
 }
+
+// All the bills in sight that could be heard after the vote in hand, with today's first.
+pub fn Game.later_bills(self) -> List<Bill> { @later_today() + @next_bills() }
 
 spec fn Game.offers_on_first_bill(self) -> Deal {
   if @is_work_on_floor { @set_aside } else { @deal }

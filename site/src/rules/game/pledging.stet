@@ -17,17 +17,21 @@ pub fn Game.can_pledge(self, seat: Seat, bill: Bill) -> Bool {
       and (is_today or is_next)
       and not any other, offer in @deal { other != seat and offer.pledge == bill })
 
-  @stage is :debate
-    and not @is_work_on_floor
-    and @house.can_pledge(@deal, seat, bill)
-    and bill != @paper[0].bill
-    and is_to_come(bill, @paper, @votes_left - 1, @seed, @session)
+  @would_take_pledge(seat, bill) and @later_bills().has(bill)
 }
 
 pub fn Game.pledgeable(self, seat: Seat) -> List<Bill> {
   claim every bill: Bill { result.has(bill) == @can_pledge(seat, bill) }
 
-  @later_bills().filter(bill => @can_pledge(seat, bill))
+  @later_bills().filter(bill => @would_take_pledge(seat, bill))
+}
+
+// Every condition on a pledge, except that its bill is a later one.
+fn Game.would_take_pledge(self, seat: Seat, bill: Bill) -> Bool {
+  @stage is :debate
+    and not @is_work_on_floor
+    and @house.can_pledge(@deal, seat, bill)
+    and bill != @paper[0].bill
 }
 
 // What would become of today's bills if the vote were called now.

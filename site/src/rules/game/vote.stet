@@ -172,23 +172,27 @@ pub fn Game.call_vote(edit self) {
 
   // The bills that are pledged now are among those that the warning counted.
   prove every bill: Bill {
-    if @has_open_pledge(bill) { before.is_pledged(bill) }
+    if @has_open_pledge(bill) { before.is_pledged_or_on_offer(bill) }
   }
 
   prove @next_bills() == before.next_bills()
   prove if before.has_no_repeats() {
     every it in @paper {
-      @has_open_pledge(it.bill) == (@votes_left > 0 and before.is_pledged(it.bill))
+      @has_open_pledge(it.bill) == (@votes_left > 0 and before.is_pledged_or_on_offer(it.bill))
     }
   }
 
   prove if before.has_no_repeats() {
     @paper.count(it => @has_open_pledge(it.bill))
-      == (if @votes_left > 0 { @paper.count(it => before.is_pledged(it.bill)) } else { 0 })
+      == (if @votes_left > 0 {
+        @paper.count(it => before.is_pledged_or_on_offer(it.bill))
+      } else {
+        0
+      })
   }
 
   prove @next_bills().count(bill => @has_open_pledge(bill))
-    <= @next_bills().count(bill => before.is_pledged(bill))
+    <= @next_bills().count(bill => before.is_pledged_or_on_offer(bill))
 }
 
 spec fn Game.lets_down(self, seat: Int) -> Bool {

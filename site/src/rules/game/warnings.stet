@@ -19,8 +19,8 @@ pub fn Game.would_break(self) -> List<Pledge> {
 // A session that has more bills pledged than it has votes to hear them.
 pub data Overbooking { key session: Int, pledged: Int, votes: Int }
 
-// Whether the bill has a pledge that's open or on offer. One that's set aside is neither.
-fn Game.is_pledged(self, bill: Bill) -> Bool {
+// A pledge that's set aside doesn't count.
+fn Game.is_pledged_or_on_offer(self, bill: Bill) -> Bool {
   claim result
     == ((any it in @house.pledges { it.standing == :open and it.bill == bill })
       or any offer in @deal { offer.pledge == bill })
@@ -36,10 +36,10 @@ pub fn Game.would_overbook(self) -> List<Overbooking> {
   claim every it: Overbooking {
     is_today = it.session == @session
       and @vote_number() != 3
-      and it.pledged == unheard.count(proposal => @is_pledged(proposal.bill))
+      and it.pledged == unheard.count(proposal => @is_pledged_or_on_offer(proposal.bill))
       and it.votes == 3 - @vote_number()
     is_next = it.session == @session + 1
-      and it.pledged == @next_bills().count(bill => @is_pledged(bill))
+      and it.pledged == @next_bills().count(bill => @is_pledged_or_on_offer(bill))
       and it.votes == 3
     result.has(it)
       == (@stage is :debate
@@ -51,12 +51,11 @@ pub fn Game.would_overbook(self) -> List<Overbooking> {
   if @stage is not :debate { return [] }
   if @is_work_on_floor and @can_vote() and @forecast().passes() { return [] }
 
-  waiting = @paper[Int(not @is_work_on_floor)..]
-  today = waiting.count(it => @is_pledged(it.bill))
-  next = @next_bills().count(bill => @is_pledged(bill))
+  today = @later_today().count(bill => @is_pledged_or_on_offer(bill))
+  next = @next_bills().count(bill => @is_pledged_or_on_offer(bill))
 
   var found = List<Overbooking>()
-  if @votes_left > 1 and today > @votes_left - 1 {
+  if today > @votes_left - 1 {
     found.push(Overbooking { session: @session, pledged: today, votes: @votes_left - 1 })
   }
 

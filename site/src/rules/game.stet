@@ -16,7 +16,14 @@ import ./members { is_same_person, safer }
 import ./pledges { Pledge, Standing, Verdict, keeps_the_record }
 import ./voting { Mood, Motion, Offer }
 
-part game/agenda, game/offers, game/pledging, game/warnings, game/vote, game/holding, game/calendar
+part game/agenda
+part game/offers
+part game/pledging
+part game/warnings
+part game/vote
+part game/vote_claims
+part game/holding
+part game/calendar
 
 pub const session_count = 8
 pub const votes_per_session = 3

@@ -145,8 +145,7 @@ pub fn House.settled_since(self, before: House) -> List<Pledge> {
 pub fn House.can_pledge(self, deal: Deal, seat: Seat, bill: Bill) -> Bool {
   bill.helps == @members[seat].loves
     and not @members[seat].has_grudge
-    and @pledge_to(seat) is none
-    and @holder_of(bill) is none
+    and @open_pledge(it => it.seat == seat or it.bill == bill) is none
     and every other in 0..seat_count { other == seat or deal[other].pledge != bill }
 }
 

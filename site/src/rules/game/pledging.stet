@@ -17,7 +17,7 @@ pub fn Game.can_pledge(self, seat: Seat, bill: Bill) -> Bool {
       and (is_today or is_next)
       and not any other, offer in @deal { other != seat and offer.pledge == bill })
 
-  @would_take_pledge(seat, bill) and @later_bills().has(bill)
+  @would_take_pledge(seat, bill) and (@later_today().has(bill) or @next_bills().has(bill))
 }
 
 pub fn Game.pledgeable(self, seat: Seat) -> List<Bill> {

@@ -40,113 +40,32 @@ pub fn Game.can_vote(self) -> Bool {
   @stage is :debate and @shortfall() == 0
 }
 
+// The terms of these claims are spelled out in vote_claims.stet.
 pub fn Game.call_vote(edit self) {
   spec before = old self
-  spec passed = before.forecast().passes()
-  spec gain = before.business().revenue() - before.house.cost_of(before.deal)
+  spec is_held = before.can_vote()
 
-  claim if not before.can_vote() { self == before }
-  claim if before.can_vote() { @stage == :result(before.forecast()) and @deal == no_deal() }
-  claim if before.can_vote() {
-    @treasury == before.treasury + (if passed { gain } else { 0 })
-  }
+  claim if not is_held { self == before }
+  claim if is_held { @stage == :result(before.forecast()) and @deal == no_deal() }
+  claim if is_held { pays_only_if_it_passes(before, self) }
+  claim if is_held { sets_the_mood(before, self) }
+  claim if is_held { takes_one_vote(before, self) }
+  claim if is_held and before.is_work_on_floor { hears_no_bill(before, self) }
+  claim if is_held and not before.is_work_on_floor { hears_the_first_bill(before, self) }
+  claim if is_held and not before.is_work_on_floor { never_brings_it_back(before, self) }
 
-  // Each favor that was called is used up, and only a bill that passes earns new ones. A member
-  // whose pledge is broken then cancels them all, and bears a grudge.
-  claim if before.can_vote() {
-    every seat in 0..seat_count {
-      @house.members[seat].favors
-        == (if before.lets_down(seat) { 0 } else { before.stated_debt(seat) })
-    }
-  }
-
-  claim if before.can_vote() {
-    every seat, was in before.house.members {
-      @house.members[seat].has_grudge == (was.has_grudge or before.lets_down(seat))
-    }
-  }
-
-  // Nobody takes up a grudge or cancels a favor without a warning that names them.
-  claim every seat, was in before.house.members {
-    now = @house.members[seat]
-    before.would_break().any(pledge => pledge.seat == seat)
-      or (now.has_grudge == was.has_grudge
-        and now.favors >= was.favors - Int(before.deal[seat].favor))
-  }
-
-  // Unless it passes the great work, no vote leaves a session with more pledged bills than votes
-  // without a warning that gave those numbers.
-  claim if before.can_vote() and before.has_no_repeats() and not @is_work_passed() {
-    today = @paper.count(it => @has_open_pledge(it.bill))
-    today <= @votes_left
-      or before.would_overbook()
-        .any(it => (it.session, it.pledged, it.votes) == (@session, today, @votes_left))
-  }
-
-  claim if before.can_vote() and not @is_work_passed() {
-    next = @next_bills().count(bill => @has_open_pledge(bill))
-    next <= 3
-      or before.would_overbook()
-        .any(it => (it.session, it.pledged, it.votes) == (@session + 1, next, 3))
-  }
-
-  // The pledges that were open are settled, and each that's broken records what was cancelled.
-  claim if before.can_vote() {
-    every at, was in before.house.pledges {
-      now = @house.pledges[at]
-      is_breach = was.standing == :open and now.standing == :broken
-      now.standing == before.stated_fate(was)
-        and now.cancelled == (if is_breach { before.stated_debt(was.seat) } else { was.cancelled })
-    }
-  }
-
-  // Those that were on offer become open, whether the vote passes or falls, and no others do.
-  claim if before.can_vote() { opens_the_offers(before.house, @house, before.deal) }
-
-  // Each favor that was called is counted as redeemed, and none as lost.
-  claim if before.can_vote() {
-    @house.redeemed == before.house.redeemed + before.deal.count(offer => offer.favor)
-  }
-
+  claim if is_held { settles_the_debts(before, self) }
+  claim if is_held { counts_the_favors_called(before, self) }
   claim @house.lapsed == before.house.lapsed
+  claim changes_members_only_by_projects(before, self)
 
-  // Nobody's interests or limit change. A project that's built meets a wish and steadies a seat.
-  claim every seat, was in before.house.members {
-    now = @house.members[seat]
-    is_built = before.can_vote() and passed and before.deal[seat].project
-    is_same_person(was, now)
-      and now.wish == (if is_built { none } else { was.wish })
-      and now.footing == (if is_built { safer(was.footing) } else { was.footing })
-  }
+  claim if is_held { settles_the_open_pledges(before, self) }
+  claim if is_held { opens_the_offers(before.house, @house, before.deal) }
+  claim if is_held { leaves_the_grudges(before, self) }
 
-  // Only what passes sets the mood.
-  claim if before.can_vote() {
-    motion = before.forecast().motion
-    if passed { @mood == Mood { cheered: motion.helps, sore: motion.hurts } } else { @mood is none }
-  }
-
-  // The vote is one of the session's three. A bill is heard once, and is law only if it passed.
-  claim if before.can_vote() {
-    @votes_left == before.votes_left - 1 and @session == before.session and not @is_work_on_floor
-  }
-
-  claim if before.can_vote() and before.is_work_on_floor {
-    @paper == before.paper and @acts == before.acts
-  }
-
-  claim if before.can_vote() and not before.is_work_on_floor {
-    @paper == before.paper[1..]
-      and (if passed {
-        @acts == before.acts + [before.paper[0].bill]
-      } else {
-        @acts == before.acts
-      })
-  }
-
-  // It can't come back, even by being held over.
-  claim if before.can_vote() and not before.is_work_on_floor and before.has_no_repeats() {
-    before.is_ahead(before.paper[0].bill) and not @is_ahead(before.paper[0].bill)
-  }
+  claim warned_of_every_loss(before, self)
+  claim if is_held and not @is_work_passed() { warned_of_too_many_today(before, self) }
+  claim if is_held and not @is_work_passed() { warned_of_too_many_next_session(before, self) }
 
   if not @can_vote() { return }
   (division, verdict) = (@forecast(), @verdict())
@@ -170,46 +89,7 @@ pub fn Game.call_vote(edit self) {
   @votes_left -= 1
   @stage = :result(division)
 
-  // The bills that are pledged now are among those that the warning counted.
-  prove every bill: Bill {
-    if @has_open_pledge(bill) { before.is_pledged_or_on_offer(bill) }
-  }
-
-  prove @next_bills() == before.next_bills()
-  prove if before.has_no_repeats() {
-    every it in @paper {
-      @has_open_pledge(it.bill) == (@votes_left > 0 and before.is_pledged_or_on_offer(it.bill))
-    }
-  }
-
-  prove if before.has_no_repeats() {
-    @paper.count(it => @has_open_pledge(it.bill))
-      == (if @votes_left > 0 {
-        @paper.count(it => before.is_pledged_or_on_offer(it.bill))
-      } else {
-        0
-      })
-  }
-
-  prove @next_bills().count(bill => @has_open_pledge(bill))
-    <= @next_bills().count(bill => before.is_pledged_or_on_offer(bill))
-}
-
-spec fn Game.lets_down(self, seat: Int) -> Bool {
-  any pledge in @house.pledges {
-    pledge.seat == seat and pledge.standing == :open and @stated_fate(pledge) == :broken
-  }
-}
-
-// What a member owes after the vote in hand, unless it breaks a pledge to them.
-spec fn Game.stated_debt(self, seat: Int) -> Int {
-  left = @house.members[seat].favors - Int(@deal[seat].favor)
-  thanks = Int(@deal[seat].project) + Int(@business().sponsors().has(seat))
-  if @forecast().passes() { min(left + thanks, 3) } else { left }
-}
-
-spec fn Game.has_open_pledge(self, bill: Bill) -> Bool {
-  any it in @house.pledges { it.standing == :open and it.bill == bill }
+  proof the_warning_counted_every_pledge(before, self)
 }
 
 pub fn Game.is_work_passed(self) -> Bool {

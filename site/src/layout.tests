@@ -7,7 +7,6 @@ import ./playing {
 import ./rules/samples {
   after, four_about_to_break, three_about_to_break_and_overbooked, thrice_warned,
 }
-import ./rules/whip { bring_up_work }
 
 with test_tabs
 
@@ -65,7 +64,7 @@ test "in any window the vote stays in sight, and the foot of each column can be 
   var game = after(1)
   if each(false, true) {
     game.proceed()
-    if each(false, true) { bring_up_work(edit game) }
+    if each(false, true) { game.bring_up_work() }
   }
 
   expect_vote_fits_every_window(resume(game))

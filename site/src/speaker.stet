@@ -6,7 +6,6 @@ import ./rules/bills { Bill, Work }
 import ./rules/game { Game, Seed }
 import ./rules/house { Seat }
 import ./rules/voting { Offer }
-import ./rules/whip
 
 data Chair { game: Game? = none }
 
@@ -36,7 +35,7 @@ fn play(move: pure fn(edit Game)) {
 
 pub fn move_bill(bill: Bill, place: Size) { play(game => game.move_bill(bill, place)) }
 
-pub fn bring_up_work() { play(game => whip.bring_up_work(edit game)) }
+pub fn bring_up_work() { play(game => game.bring_up_work()) }
 
 pub fn shelve_work() { play(game => game.move_work(false)) }
 

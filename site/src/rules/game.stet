@@ -1,4 +1,5 @@
-// A Speaker's whole career, and what's always true of it. Its methods are in the parts, by subject.
+// A Speaker's whole career, and what's always true of it. Every move that the page makes is a
+// method, and the methods are in the parts, by subject.
 import json { Json }
 import random
 import ./bills { Bill, Work }
@@ -11,10 +12,10 @@ import ./election {
   Defeat, fills_the_seats, goes_by_the_risks, names_the_losers, voids_the_losers_pledges,
   writes_off_the_losers,
 }
-import ./house { Deal, House, Seat, no_deal, opens_the_offers, seat_count }
+import ./house { Deal, House, Seat, all_seats, no_deal, opens_the_offers, seat_count }
 import ./members { is_same_person, safer }
 import ./pledges { Pledge, Standing, Verdict, keeps_the_record }
-import ./voting { Mood, Motion, Offer }
+import ./voting { Mood, Motion, Offer, swing }
 
 part game/agenda
 part game/offers

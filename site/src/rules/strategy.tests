@@ -2,11 +2,11 @@
 import codec
 import json
 import sha256
-import ./bills { Bill, Work }
+import ./bills { Work }
 import ./game { Game, Seed }
 import ./house { Seat }
-import ./voting { Offer }
-import ./whip { Lead, leads, matters_to_work, swing }
+import ./voting { Offer, swing }
+import ./whip { Lead, leads, matters_to_work }
 
 // What the next favor from a member is worth to the Speaker, in tenths of a crown.
 fn favor_value(game: Game, seat: Seat, already_owed: Int) -> Int {

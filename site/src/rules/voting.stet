@@ -94,6 +94,15 @@ pub fn vote_for(score: Int) -> Vote {
   if score > 0 { :aye } else if score < 0 { :no } else { :abstain }
 }
 
+// How much an offer widens the margin. Turning a no into an aye is worth two.
+pub fn swing(member: Member, motion: Motion, offer: Offer) -> Int {
+  spec from = vote_for(opinion(member, motion, Offer {}))
+  spec to = vote_for(opinion(member, motion, offer))
+  claim result == (Int(to == :aye) - Int(to == :no)) - (Int(from == :aye) - Int(from == :no))
+
+  opinion(member, motion, offer).clamp(-1, 1) - opinion(member, motion, Offer {}).clamp(-1, 1)
+}
+
 pub fn count(opinions: [Int]) -> Tally {
   claim result.ayes == opinions.count(score => score > 0)
   claim result.noes == opinions.count(score => score < 0)

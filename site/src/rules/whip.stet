@@ -5,7 +5,7 @@ import ./division { Business, Division }
 import ./game { Game }
 import ./house { Deal, Seat, all_seats, can_accept, no_deal, price, seat_count }
 import ./members { Member, max_favors }
-import ./voting { Mood, Motion, Offer, Vote, count, opinion, stated_score, vote_for }
+import ./voting { Mood, Motion, Offer, Vote, count, opinion, stated_score, swing, vote_for }
 
 // A way to change one member's vote by a favor, a project or both, on top of whatever else they've
 // been offered. The cost is in crowns.
@@ -27,15 +27,6 @@ pub fn Lead.toggled(self, deal: Deal) -> Offer {
   claim result.pledge == deal[@seat].pledge
 
   if @is_taken(deal) { deal[@seat].minus(@offer) } else { deal[@seat].plus(@offer) }
-}
-
-// How much an offer widens the margin. Turning a no into an aye is worth two.
-pub fn swing(member: Member, motion: Motion, offer: Offer) -> Int {
-  spec from = vote_for(opinion(member, motion, Offer {}))
-  spec to = vote_for(opinion(member, motion, offer))
-  claim result == (Int(to == :aye) - Int(to == :no)) - (Int(from == :aye) - Int(from == :no))
-
-  opinion(member, motion, offer).clamp(-1, 1) - opinion(member, motion, Offer {}).clamp(-1, 1)
 }
 
 // How much of the swing is down to this offer, beside the one that's been made.
@@ -226,41 +217,11 @@ pub fn promises(game: Game) -> Division {
   Division { business, motion: business.motion(none), house: game.house, deal }
 }
 
-// Gives the great work the floor, with every favor on offer that would change a vote.
-pub fn bring_up_work(edit game: Game) {
-  claim game.house == old game.house and game.treasury == old game.treasury
-  claim game.stage == old game.stage and game.votes_left == old game.votes_left
-  claim if game.stage is :debate { game.is_work_on_floor } else { game == old game }
-  claim game.paper == old game.paper
-  claim if not old game.is_work_on_floor { game.set_aside == old game.deal }
-
-  game.move_work(true)
-  motion = game.forecast().motion
-  for seat in all_seats() {
-    offer = Offer { favor: true }
-    if swing(game.house.members[seat], motion, offer) > 0 { game.make_offer(seat, offer) }
-  }
-}
-
-// Sounding out the House and going straight back, by the button or by the bill's name, leaves the
-// game exactly as it was.
-pub proof fn sounding_out_changes_nothing(game: Game, is_by_name: Bool) {
-  require not game.is_work_on_floor
-  claim after_sounding_out(game, is_by_name) == game
-}
-
-spec fn after_sounding_out(game: Game, is_by_name: Bool) -> Game {
-  var tried = copy game
-  bring_up_work(edit tried)
-  if is_by_name { tried.move_bill(game.paper[0].bill, 0) } else { tried.move_work(false) }
-  tried
-}
-
 // Whether the great work would pass on this vote, by favors alone.
 pub fn is_work_within_reach(game: Game) -> Bool {
   var trial = copy game
   trial.move_work(false)
-  bring_up_work(edit trial)
+  trial.bring_up_work()
   trial.can_vote() and trial.forecast().passes()
 }
 

@@ -43,7 +43,7 @@ test "the work is within reach only with the crowns, and favors enough for a maj
 
 test "bringing up the work calls every favor that changes a vote, and no other" {
   var game = viaduct_game(5, 0)
-  bring_up_work(edit game)
+  game.bring_up_work()
   expect all_seats().filter(seat => game.deal[seat] != Offer {}) == [19, 20, 21, 22, 23]
 }
 
@@ -55,7 +55,7 @@ test "the whip allows for the mood, in its leads and in the favors that it calls
   game.call_vote()
   game.proceed()
   expect promises(game).favors_called() == 0
-  bring_up_work(edit game)
+  game.bring_up_work()
   expect game.forecast().tally() == Tally { ayes: 0, abstentions: 40, noes: 0 }
   expect leads(game.forecast()).count(lead => lead.offer == Offer { favor: true }) == 40
 }

@@ -5,7 +5,6 @@ import ../rules/house { House }
 import ../rules/members { Member }
 import ../rules/samples { after, farmer, last_vote, press }
 import ../rules/strategy { career }
-import ../rules/whip { bring_up_work }
 
 with test_tabs
 
@@ -58,7 +57,7 @@ fn some_last_vote() -> Game {
   favors = each(0, 1)
   scholar = Member { ..farmer(), loves: :books, likes: :mills, dislikes: :farms, favors }
   var game = last_vote(House(List.filled(40, scholar)), 90)
-  if each(false, true) { bring_up_work(edit game) }
+  if each(false, true) { game.bring_up_work() }
   game
 }
 

@@ -99,3 +99,33 @@ pub fn Game.move_work(edit self, is_on_floor: Bool) {
     @deal = replace(edit @set_aside, no_deal())
   }
 }
+
+// Gives the great work the floor, with every favor on offer that would change a vote.
+pub fn Game.bring_up_work(edit self) {
+  claim @house == old @house and @treasury == old @treasury
+  claim @stage == old @stage and @votes_left == old @votes_left
+  claim if @stage is :debate { @is_work_on_floor } else { self == old self }
+  claim @paper == old @paper
+  claim if not old @is_work_on_floor { @set_aside == old @deal }
+
+  @move_work(true)
+  motion = @forecast().motion
+  for seat in all_seats() {
+    offer = Offer { favor: true }
+    if swing(@house.members[seat], motion, offer) > 0 { @make_offer(seat, offer) }
+  }
+}
+
+// Sounding out the House and going straight back, by the button or by the bill's name, leaves the
+// game exactly as it was.
+pub proof fn sounding_out_changes_nothing(game: Game, is_by_name: Bool) {
+  require not game.is_work_on_floor
+  claim after_sounding_out(game, is_by_name) == game
+}
+
+spec fn after_sounding_out(game: Game, is_by_name: Bool) -> Game {
+  var tried = copy game
+  tried.bring_up_work()
+  if is_by_name { tried.move_bill(game.paper[0].bill, 0) } else { tried.move_work(false) }
+  tried
+}

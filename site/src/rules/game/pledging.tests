@@ -6,7 +6,7 @@ import ../members { Interest, Member }
 import ../pledges { Standing }
 import ../samples { after, farmer, game_with, pledge, press, seat_of }
 import ../voting { Offer }
-import ../whip { bring_up_work, margin_now, margin_without_mood, matters_to_work, promises }
+import ../whip { margin_now, margin_without_mood, matters_to_work, promises }
 
 fn choices(game: Game, name: Str) -> List<Bill> { game.pledgeable(seat_of(game, name)) }
 
@@ -107,7 +107,7 @@ test "a last vote on the great work breaks today's pledges and not next session'
   }
 
   press(edit game, 4)
-  bring_up_work(edit game)
+  game.bring_up_work()
   press(edit game, 1)
   expect game.is_work_passed() == (likes == :mills)
   expect standings(game) == [:broken, :broken, :open]

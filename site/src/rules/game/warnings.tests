@@ -3,7 +3,6 @@ import ../house { House }
 import ../members { Member }
 import ../samples { farmer, game_with, pledge_all_of_session_2, press }
 import ../voting { Offer }
-import ../whip { bring_up_work }
 
 fn overbooked(game: Game) -> List<(Int, Int, Int)> {
   game.would_overbook().map(it => (it.session, it.pledged, it.votes))
@@ -38,7 +37,7 @@ test "the great work overbooks a session unless it's about to pass" {
   press(edit game, 2)
   expect game.house.pledges.map(it => it.standing) == [:open, :open] and overbooked(game) == []
 
-  bring_up_work(edit game)
+  game.bring_up_work()
   is_about_to_pass = favors == 1 and treasury == 90
   expect game.forecast().passes() == (favors == 1)
   expect overbooked(game) == (if is_about_to_pass { [] } else { [(1, 2, 1)] })

@@ -84,6 +84,15 @@ pub fn House.owed(self) -> Int {
   @members.sum(member => Int(member.favors))
 }
 
+pub fn House.favors_at_risk(self) -> Int {
+  @members.sum(member => if member.footing == :safe { 0 } else { Int(member.favors) })
+}
+
+// A sponsor who already owes all that anyone can adds nothing.
+pub fn House.favors_from(self, sponsors: [Seat]) -> Int {
+  sponsors.count(seat => @members[seat].favors < max_favors)
+}
+
 pub fn House.opinions(self, motion: Motion, deal: Deal) -> List<Int> {
   claim result.size == seat_count
   claim every seat in 0..seat_count { result[seat] == opinion(@members[seat], motion, deal[seat]) }

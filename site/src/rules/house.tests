@@ -1,3 +1,4 @@
+import ./members { Favors }
 import ./samples { farmer }
 
 fn house_of_farmers() -> House { House(List.filled(seat_count, farmer())) }
@@ -37,4 +38,9 @@ test "a successor inherits no debts" {
   house.unseat(5, Member { ..farmer(), name: "Bea Newby", favors: 1 })
   expect house.members[5].name == "Bea Newby"
   expect (house.members[5].favors, house.lapsed, house.owed()) == (0, 2, 1)
+}
+
+test "a sponsor who owes three favors already isn't counted as a prize" {
+  members = List.filled_by(seat_count, seat => Member { ..farmer(), favors: Favors(seat % 4) })
+  expect House(members).favors_from([0, 2, 3, 7]) == 2
 }

@@ -4,9 +4,10 @@ import json
 import sha256
 import ./bills { Work }
 import ./game { Game, Seed }
+import ./great_work { matters_to_work }
 import ./house { Seat }
 import ./voting { Offer, swing }
-import ./whip { Lead, leads, matters_to_work }
+import ./whip { Lead, leads }
 
 // What the next favor from a member is worth to the Speaker, in tenths of a crown.
 fn favor_value(game: Game, seat: Seat, already_owed: Int) -> Int {

@@ -1,6 +1,6 @@
 // A line above the floor, which teaches the game in the first session and gives warnings after.
 import ../rules/game { Game, ends_in_election, session_count }
-import ../rules/whip { favors_at_risk, is_work_within_reach }
+import ../rules/great_work { is_work_within_reach }
 import ../words { favors }
 
 pub view Clerk(game: Game) {
@@ -18,7 +18,7 @@ pub view Clerk(game: Game) {
     </p>
   } else if ends_in_election(game.session) {
     <p class="omen">
-      "An election follows this session. You have {favors(favors_at_risk(game))} on unsafe seats, ringed in red."
+      "An election follows this session. You have {favors(game.house.favors_at_risk())} on unsafe seats, ringed in red."
     </p>
   } else if game.session == 1 {
     <p class="counsel">{lesson(game.vote_number())}</p>

@@ -1,7 +1,7 @@
 // The last screen: retirement or the chair for life, and the record of how it came about.
 import ../rules/game { Game }
+import ../rules/great_work { promises }
 import ../rules/pledges { Standing }
-import ../rules/whip { promises }
 import ../speaker
 import ../words { crowns }
 import ./monument { Postcard }

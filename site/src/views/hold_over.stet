@@ -2,7 +2,7 @@
 import icons { Icon }
 import ../rules/bills { Bill }
 import ../rules/game { Game }
-import ../rules/whip { margin_without_mood }
+import ../rules/margins { margin_without_mood }
 import ../speaker
 import ../words { signed }
 

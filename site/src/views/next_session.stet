@@ -1,7 +1,7 @@
 // The bills that will be dealt next session, and how today's House stands on each.
 import icons { Icon }
 import ../rules/game { Game }
-import ../rules/whip { margin_without_mood }
+import ../rules/margins { margin_without_mood }
 import ../words { crowns, signed }
 import ./parts { InterestChip, PledgedTo }
 

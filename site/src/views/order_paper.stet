@@ -3,7 +3,7 @@ import icons { Icon }
 import extra/sortable { Sortable }
 import ../rules/casting { Proposal }
 import ../rules/game { Game }
-import ../rules/whip { favors_from, margin_after_this, margin_now }
+import ../rules/margins { margin_after_this, margin_now }
 import ../speaker
 import ../words { crowns, favors, signed }
 import ./parts { InterestChip, PledgedTo }
@@ -48,7 +48,7 @@ view Listing(game: Game, proposal: Proposal) {
     </p>
     <p class="prize">
       <span><Icon name={icons.crown}/>{crowns(bill.revenue)}</span>
-      <span><span class="token"></span>{favors(favors_from(game, proposal))}</span>
+      <span><span class="token"></span>{favors(game.house.favors_from(proposal.sponsors))}</span>
     </p>
     <div class="margins">
       if has_floor {

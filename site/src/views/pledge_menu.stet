@@ -4,8 +4,8 @@ import ../attention
 import ../rules/bills { Bill }
 import ../rules/game { Game }
 import ../rules/house { Seat }
+import ../rules/margins { margin_without_mood }
 import ../rules/voting { Offer }
-import ../rules/whip { margin_without_mood }
 import ../speaker
 import ../words { signed }
 

@@ -3,8 +3,8 @@ import fields
 import extra/data_table { column }
 import ../attention
 import ../rules/game { Game }
+import ../rules/great_work { has_star }
 import ../rules/house { Seat, all_seats }
-import ../rules/whip { has_star }
 import ./sheet { Sheet }
 
 data Entry {

@@ -3,10 +3,10 @@ import icons { Icon }
 import ../attention
 import ../rules/division { Division }
 import ../rules/game { Game, ends_in_election }
+import ../rules/great_work { has_star }
 import ../rules/house { Seat }
 import ../rules/members { max_favors }
 import ../rules/voting { vote_for }
-import ../rules/whip { has_star }
 import ../seating { Place }
 import ../words { favors, signed }
 import ./portrait { Portrait }

@@ -3,8 +3,9 @@ import widgets/tabs
 import ../attention
 import ../rules/division { Division }
 import ../rules/game { Game, max_projects }
+import ../rules/great_work { has_star }
 import ../rules/voting { Offer }
-import ../rules/whip { Lead, Waverer, has_star, leads, waverers }
+import ../rules/whip { Lead, Waverer, leads, waverers }
 import ../speaker
 import ../words { crowns, favors }
 import ./pledge_menu { PledgeMenu }

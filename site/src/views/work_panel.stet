@@ -1,6 +1,6 @@
 // How near the great work is, in crowns and in promised votes.
 import ../rules/game { Game }
-import ../rules/whip { promises, stars_held }
+import ../rules/great_work { promises, stars_held }
 import ../speaker
 import ./parts { InterestChip }
 

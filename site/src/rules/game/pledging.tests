@@ -1,12 +1,13 @@
 import ../bills { Bill }
 import ../casting { order_paper }
 import ../game { Game }
+import ../great_work { matters_to_work, promises }
 import ../house { House, Seat, all_seats }
+import ../margins { margin_now, margin_without_mood }
 import ../members { Interest, Member }
 import ../pledges { Standing }
 import ../samples { after, farmer, game_with, pledge, press, seat_of }
 import ../voting { Offer }
-import ../whip { margin_now, margin_without_mood, matters_to_work, promises }
 
 fn choices(game: Game, name: Str) -> List<Bill> { game.pledgeable(seat_of(game, name)) }
 

@@ -27,7 +27,7 @@ pub fn has_star(game: Game, seat: Seat) -> Bool {
 
   member = game.house.members[seat]
   if not game.is_work_on_floor { return matters_to_work(game, member) }
-  added_swing(member, game.business().motion(game.mood), game.deal[seat], Offer { favor: true }) > 0
+  added_swing(member, game.business().motion(game.mood), game.deal[seat], :favor) > 0
 }
 
 // A favor that's been called is still held until the vote.

@@ -21,10 +21,10 @@ fn favor_value(game: Game, seat: Seat, already_owed: Int) -> Int {
 
 fn price_of(game: Game, lead: Lead) -> Int {
   member = game.house.members[lead.seat]
-  left = member.favors - Int(lead.offer.favor)
+  left = member.favors - Int(lead.means.has_favor)
   var price = 1
-  if lead.offer.favor { price += favor_value(game, lead.seat, left) }
-  if lead.offer.project and member.wish is some(project) {
+  if lead.means.has_favor { price += favor_value(game, lead.seat, left) }
+  if lead.means.has_project and member.wish is some(project) {
     price += crown_value(game) * project.cost - favor_value(game, lead.seat, left)
   }
 
@@ -40,22 +40,20 @@ fn whip_up(edit game: Game) -> Int? {
   division = game.forecast()
   by_price = leads(division).sorted_by(
     lead => 2 * price_of(game, lead)
-      / swing(division.house.members[lead.seat], division.motion, lead.offer)
+      / swing(division.house.members[lead.seat], division.motion, lead.means.alone())
   )
   var margin = division.tally().margin(), spent = 0
   for lead in by_price {
     if margin > 0 and price_of(game, lead) > 0 { break }
-    if game.deal[lead.seat] != Offer {} or game.refusal(lead.seat, lead.offer) is not none {
-      continue
-    }
-
-    game.make_offer(lead.seat, lead.offer)
+    offer = lead.means.alone()
+    if game.deal[lead.seat] != Offer {} or game.refusal(lead.seat, offer) is not none { continue }
+    game.make_offer(lead.seat, offer)
     if not game.can_vote() {
       game.make_offer(lead.seat, Offer {})
       continue
     }
 
-    margin += swing(division.house.members[lead.seat], division.motion, lead.offer)
+    margin += swing(division.house.members[lead.seat], division.motion, offer)
     spent += price_of(game, lead)
   }
 

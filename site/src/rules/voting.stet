@@ -31,15 +31,6 @@ pub data Tally { ayes: Size, abstentions: Size, noes: Size }
 pub Mood is Json
 pub Offer is Json
 
-// This and `minus` add or remove the other's favor and project, and leave the pledge as it is.
-pub fn Offer.plus(self, other: Offer) -> Offer {
-  Offer { ..self, favor: @favor or other.favor, project: @project or other.project }
-}
-
-pub fn Offer.minus(self, other: Offer) -> Offer {
-  Offer { ..self, favor: @favor and not other.favor, project: @project and not other.project }
-}
-
 pub fn Motion.aftermath(self) -> Mood { Mood { cheered: @helps, sore: @hurts } }
 
 pub fn mood_of(member: Member, mood: Mood?) -> Int {

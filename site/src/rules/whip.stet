@@ -7,47 +7,69 @@ import ./house { Deal, Seat, can_accept, price, seat_count }
 import ./members { Member }
 import ./voting { Motion, Offer, Vote, opinion, stated_score, swing, vote_for }
 
-// A way to change one member's vote by a favor, a project or both, on top of whatever else they've
-// been offered. The cost is in crowns.
-pub data Lead { seat: Seat, offer: Offer, from: Vote, to: Vote, cost: Int = 0 }
+// What a lead asks the Speaker to spend. A pledge isn't among these, since it has to name a bill.
+pub table Means | has_favor: Bool | has_project: Bool {
+  favor         | true            | false
+  project       | false           | true
+  both          | true            | true
+}
+
+pub fn Means.alone(self) -> Offer { Offer { favor: @has_favor, project: @has_project } }
+
+fn Means.added_to(self, made: Offer) -> Offer {
+  Offer { ..made, favor: made.favor or @has_favor, project: made.project or @has_project }
+}
+
+fn Means.taken_from(self, made: Offer) -> Offer {
+  Offer { ..made, favor: made.favor and not @has_favor, project: made.project and not @has_project }
+}
+
+// A way to change one member's vote, on top of whatever else they've been offered. The cost is in
+// crowns.
+pub data Lead { seat: Seat, means: Means, from: Vote, to: Vote, cost: Int = 0 }
 
 pub fn Lead.is_taken(self, deal: Deal) -> Bool {
   claim result
-    == not ((@offer.favor and not deal[@seat].favor)
-      or (@offer.project and not deal[@seat].project))
+    == not ((@means.has_favor and not deal[@seat].favor)
+      or (@means.has_project and not deal[@seat].project))
 
-  deal[@seat].plus(@offer) == deal[@seat]
+  @means.added_to(deal[@seat]) == deal[@seat]
 }
 
 // What's on offer to the member once the Speaker has taken this lead, or taken it back.
 pub fn Lead.toggled(self, deal: Deal) -> Offer {
   // It makes or withdraws what the lead names, and leaves the rest of the offer alone.
-  claim result.favor == (if @offer.favor { not @is_taken(deal) } else { deal[@seat].favor })
-  claim result.project == (if @offer.project { not @is_taken(deal) } else { deal[@seat].project })
+  claim result.favor == (if @means.has_favor { not @is_taken(deal) } else { deal[@seat].favor })
+  claim result.project
+    == (if @means.has_project { not @is_taken(deal) } else { deal[@seat].project })
   claim result.pledge == deal[@seat].pledge
 
-  if @is_taken(deal) { deal[@seat].minus(@offer) } else { deal[@seat].plus(@offer) }
+  if @is_taken(deal) { @means.taken_from(deal[@seat]) } else { @means.added_to(deal[@seat]) }
 }
 
-// How much of the swing is down to this offer, beside the one that's been made.
-pub fn added_swing(member: Member, motion: Motion, made: Offer, offer: Offer) -> Int {
-  swing(member, motion, made.plus(offer)) - swing(member, motion, made.minus(offer))
+// How much of the swing is down to these means, beside the rest of the offer that's been made.
+pub fn added_swing(member: Member, motion: Motion, made: Offer, means: Means) -> Int {
+  swing(member, motion, means.added_to(made)) - swing(member, motion, means.taken_from(made))
 }
 
-// The offers that change this member's vote, beside the one that's been made, with no part wasted.
-fn useful_offers(member: Member, motion: Motion, made: Offer) -> List<Offer> {
-  (favor, project) = (Offer { favor: true }, Offer { project: true })
-  both = Offer { favor: true, project: true }
-  pledged = made.minus(both)
-  by_either =
-    max(swing(member, motion, pledged.plus(favor)), swing(member, motion, pledged.plus(project)))
-  by_both = swing(member, motion, pledged.plus(both))
+// Whether a favor and a project together move this member further than either does alone.
+fn needs_both(member: Member, motion: Motion, pledge: Bill?) -> Bool {
+  by_favor = swing(member, motion, Offer { favor: true, pledge })
+  by_project = swing(member, motion, Offer { project: true, pledge })
+  swing(member, motion, Offer { favor: true, project: true, pledge }) > max(by_favor, by_project)
+}
 
-  var offers = [favor, project].filter(offer => added_swing(member, motion, made, offer) > 0)
+// The means that change this member's vote, beside the offer that's been made, with no part wasted.
+fn useful_means(member: Member, motion: Motion, made: Offer) -> List<Means> {
+  var found = [Means.favor, Means.project].filter(it => added_swing(member, motion, made, it) > 0)
 
   // Once half of the pair is on offer, the other half is listed by itself.
-  if made.favor == made.project and by_both > by_either { offers.push(both) }
-  offers.filter(offer => can_accept(member, offer))
+  if made.favor == made.project and needs_both(member, motion, made.pledge) { found.push(:both) }
+  found.filter(it => can_accept(member, it.alone()))
+}
+
+spec fn spent_on(lead: Lead) -> Offer {
+  Offer { favor: lead.means.has_favor, project: lead.means.has_project }
 }
 
 // A lead never tempts the Speaker to spend on a vote that won't change as it says, whatever is on
@@ -56,24 +78,30 @@ spec fn tells_the_truth(division: Division, lead: Lead) -> Bool {
   member = division.house.members[lead.seat]
   now = vote_for(opinion(member, division.motion, division.deal[lead.seat]))
   then = vote_for(opinion(member, division.motion, lead.toggled(division.deal)))
-  can_accept(member, lead.offer)
+  can_accept(member, spent_on(lead))
     and (lead.from, lead.to)
       == (if lead.is_taken(division.deal) { (then, now) } else { (now, then) })
     and lead.to != lead.from
-    and lead.cost == price(member, lead.offer)
+    and lead.cost == price(member, spent_on(lead))
 }
 
 // A favor or a project that would change the member's vote has a lead of its own. If the pair
 // would, some lead does as well as the pair.
 spec fn is_listed(division: Division, seat: Int, found: [Lead]) -> Bool {
   (member, made) = (division.house.members[seat], division.deal[seat])
-  every offer: Offer {
-    then = vote_for(opinion(member, division.motion, made.plus(offer)))
-    is_pair = offer.favor and offer.project
-    if offer.pledge is none
-        and can_accept(member, offer)
+  every extra: Offer {
+    raised = Offer {
+      ..made,
+      favor: made.favor or extra.favor,
+      project: made.project or extra.project,
+    }
+
+    then = vote_for(opinion(member, division.motion, raised))
+    is_pair = extra.favor and extra.project
+    if extra.pledge is none
+        and can_accept(member, extra)
         and then != vote_for(opinion(member, division.motion, made)) {
-      found.any(lead => lead.seat == seat and lead.to == then and (is_pair or lead.offer == offer))
+      found.any(it => it.seat == seat and it.to == then and (is_pair or spent_on(it) == extra))
     }
   }
 }
@@ -83,12 +111,12 @@ fn leads_to(division: Division, seat: Seat) -> List<Lead> {
   claim is_listed(division, seat, result)
 
   (member, motion, made) = (division.house.members[seat], division.motion, division.deal[seat])
-  useful_offers(member, motion, made).map(offer => Lead {
+  useful_means(member, motion, made).map(means => Lead {
     seat,
-    offer,
-    from: vote_for(opinion(member, motion, made.minus(offer))),
-    to: vote_for(opinion(member, motion, made.plus(offer))),
-    cost: price(member, offer),
+    means,
+    from: vote_for(opinion(member, motion, means.taken_from(made))),
+    to: vote_for(opinion(member, motion, means.added_to(made))),
+    cost: price(member, means.alone()),
   })
 }
 
@@ -105,7 +133,7 @@ pub fn leads(division: Division) -> List<Lead> {
   for seat in 0..seat_count { found.extend(leads_to(division, seat)) }
 
   found.sorted_by(
-    lead => (-added_swing(members[lead.seat], motion, deal[lead.seat], lead.offer), lead.cost)
+    lead => (-added_swing(members[lead.seat], motion, deal[lead.seat], lead.means), lead.cost)
   )
 }
 

@@ -14,9 +14,9 @@ test "the whip suggests only offers that change a vote, best first" {
   division = Division { business: :work(:viaduct), motion, house: House(members), deal: no_deal() }
 
   expect leads(division) == [
-    Lead { seat: 3, offer: Offer { favor: true }, from: :no, to: :aye },
-    Lead { seat: 2, offer: Offer { favor: true, project: true }, from: :no, to: :aye, cost: 3 },
-    Lead { seat: 2, offer: Offer { favor: true }, from: :no, to: :abstain },
+    Lead { seat: 3, means: :favor, from: :no, to: :aye },
+    Lead { seat: 2, means: :both, from: :no, to: :aye, cost: 3 },
+    Lead { seat: 2, means: :favor, from: :no, to: :abstain },
   ]
 }
 
@@ -30,7 +30,7 @@ test "the whip allows for the mood, in its leads and in the favors that it calls
   expect promises(game).favors_called() == 0
   game.bring_up_work()
   expect game.forecast().tally() == Tally { ayes: 0, abstentions: 40, noes: 0 }
-  expect leads(game.forecast()).count(lead => lead.offer == Offer { favor: true }) == 40
+  expect leads(game.forecast()).count(lead => lead.means == :favor) == 40
 }
 
 test "taking a lead leaves its part of the list as it was" (seed: Seed, pick: u8) {
@@ -40,8 +40,8 @@ test "taking a lead leaves its part of the list as it was" (seed: Seed, pick: u8
   lead = before[pick % before.size]
   game.make_offer(lead.seat, lead.toggled(game.deal))
   expect lead.is_taken(game.deal)
-  expect leads(game.forecast()).filter(it => it.offer == lead.offer)
-    == before.filter(it => it.offer == lead.offer)
+  expect leads(game.forecast()).filter(it => it.means == lead.means)
+    == before.filter(it => it.means == lead.means)
 }
 
 test "the leads allow for a pledge that's on offer, and leave it there" {
@@ -52,8 +52,8 @@ test "the leads allow for a pledge that's on offer, and leave it there" {
   game.make_offer(0, Offer { pledge: :marshes })
   found = leads(game.forecast()).filter(lead => lead.seat == 0)
   expect found == [
-    Lead { seat: 0, offer: Offer { favor: true }, from: :no, to: :aye },
-    Lead { seat: 0, offer: Offer { project: true }, from: :no, to: :aye, cost: 3 },
+    Lead { seat: 0, means: :favor, from: :no, to: :aye },
+    Lead { seat: 0, means: :project, from: :no, to: :aye, cost: 3 },
   ]
   expect found[0].toggled(game.deal) == Offer { favor: true, pledge: :marshes }
 }

@@ -4,34 +4,46 @@ import ../attention
 import ../rules/division { Division }
 import ../rules/game { Game, max_projects }
 import ../rules/great_work { has_star }
-import ../rules/voting { Offer }
-import ../rules/whip { Lead, Waverer, leads, waverers }
+import ../rules/house { Seat }
+import ../rules/whip { Lead, Means, Waverer, leads, waverers }
 import ../speaker
 import ../words { crowns, favors }
 import ./pledge_menu { PledgeMenu }
 import ./portrait { Cameo }
 
-table Means | label: Str | favor: Bool | project: Bool | if_none: Str {
-  favors    | "Favors"   | true        | false         | "None of your debtors can be moved on this. Pass a few bills, and their sponsors will owe you."
-  projects  | "Projects" | false       | true          | "No project that you can afford would change a vote."
-  both      | "Both"     | true        | true          | "There’s nobody within your means who needs both."
-  pledges   | "Pledges"  | false       | false         | "No pledge that you can give on this would change a vote."
+table Tab  | label: Str | if_none: Str {
+  favors   | "Favors"   | "None of your debtors can be moved on this. Pass a few bills, and their sponsors will owe you."
+  projects | "Projects" | "No project that you can afford would change a vote."
+  both     | "Both"     | "There’s nobody within your means who needs both."
+  pledges  | "Pledges"  | "No pledge that you can give on this would change a vote."
 }
 
-fn Means.offer(self) -> Offer { Offer { favor: @favor, project: @project } }
+type Row = lead(Lead) | waverer(Waverer)
+
+fn Row.seat(self) -> Seat {
+  match self {
+    :lead(lead) => lead.seat
+    :waverer(waverer) => waverer.seat
+  }
+}
 
 pub view WhipsList(game: Game, division: Division) {
-  var means = Means.favors
+  var selected = Tab.favors
   live affordable = leads(division).filter(lead => lead.cost <= game.treasury)
-  live listed = @affordable.filter(lead => lead.offer == @means.offer())
   live wavering = waverers(game)
+  live rows = rows_in(@selected)
 
-  fn size_of(tab: Means) -> Int {
-    if tab == :pledges {
-      @wavering.size
-    } else {
-      @affordable.count(lead => lead.offer == tab.offer())
+  fn rows_in(tab: Tab) -> List<Row> {
+    match tab {
+      :favors => rows_for(:favor)
+      :projects => rows_for(:project)
+      :both => rows_for(:both)
+      :pledges => @wavering.map(waverer => Row.waverer(waverer))
     }
+  }
+
+  fn rows_for(means: Means) -> List<Row> {
+    @affordable.filter(lead => lead.means == means).map(lead => Row.lead(lead))
   }
 
   <section class="paper whip" aria-label="Whip’s list">
@@ -39,17 +51,19 @@ pub view WhipsList(game: Game, division: Division) {
     <tabs.Tabs
       id="means"
       aria-label="Means"
-      items={Means.all}
-      selected={@means}
-      on.select={@means = value}
+      items={Tab.all}
+      selected={@selected}
+      on.select={@selected = value}
     >
-      view label(tab) { "{tab.label} {size_of(tab)}" }
+      view label(tab) { "{tab.label} {rows_in(tab).size}" }
     </tabs.Tabs>
-    <tabs.Panel id="means" class="leads" key={@means}>
-      if size_of(@means) == 0 { <p class="nobody">{@means.if_none}</p> }
-      for lead in @listed key lead.seat { <LeadButton game={game} lead={lead}/> }
-      if @means == :pledges {
-        for waverer in @wavering { <WavererButton game={game} waverer={waverer}/> }
+    <tabs.Panel id="means" class="leads" key={@selected}>
+      if @rows.is_empty() { <p class="nobody">{@selected.if_none}</p> }
+      for row in @rows key row.seat() {
+        match row {
+          :lead(lead) => <LeadButton game={game} lead={lead}/>
+          :waverer(waverer) => <WavererButton game={game} waverer={waverer}/>
+        }
       }
     </tabs.Panel>
     <p class="stake">{stake(division)}</p>
@@ -106,7 +120,7 @@ view WavererButton(game: Game, waverer: Waverer) {
 
 fn terms(game: Game, lead: Lead) -> Text {
   member = game.house.members[lead.seat]
-  price = if lead.offer.project { crowns(lead.cost) } else { "Owes {member.favors}" }
+  price = if lead.means.has_project { crowns(lead.cost) } else { "Owes {member.favors}" }
   if game.is_election_ahead() { "{price} · {member.footing.label} seat" } else { price }
 }
 

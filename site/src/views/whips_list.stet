@@ -5,6 +5,8 @@ import ../rules/division { Division }
 import ../rules/game { Game, max_projects }
 import ../rules/great_work { has_star }
 import ../rules/house { Seat }
+import ../rules/members { Member }
+import ../rules/voting { Vote }
 import ../rules/whip { Lead, Means, Waverer, leads, waverers }
 import ../speaker
 import ../words { crowns, favors }
@@ -71,7 +73,6 @@ pub view WhipsList(game: Game, division: Division) {
 }
 
 view LeadButton(game: Game, lead: Lead) {
-  member = game.house.members[lead.seat]
   is_taken = lead.is_taken(game.deal)
   toggled = lead.toggled(game.deal)
 
@@ -86,23 +87,19 @@ view LeadButton(game: Game, lead: Lead) {
     on.pointermove={attention.point_at(lead.seat)}
     on.pointerleave={attention.point_at(none)}
   >
-    <Cameo member={member} vote={if is_taken { lead.to } else { lead.from }}/>
-    <span>
-      <b>{member.name}</b>
-      if has_star(game, lead.seat) {
-        <span class="starred" data-tip="Their favor would sway the vote on your great work">
-          " ★"
-        </span>
-      }
-      <small>{terms(game, lead)}</small>
-    </span>
-    <span class="change vote-{lead.to.name}">"{lead.from.label} → "<b>{lead.to.label}</b></span>
+    <RowContent
+      member={game.house.members[lead.seat]}
+      from={lead.from}
+      to={lead.to}
+      is_taken={is_taken}
+      is_starred={has_star(game, lead.seat)}
+      note={terms(game, lead)}
+    />
   </button>
 }
 
 view WavererButton(game: Game, waverer: Waverer) {
-  (seat, from, to) = (waverer.seat, waverer.from, waverer.to)
-  member = game.house.members[seat]
+  seat = waverer.seat
   offered = game.deal[seat].pledge
 
   <PledgeMenu
@@ -112,10 +109,35 @@ view WavererButton(game: Game, waverer: Waverer) {
     on.pointermove={attention.point_at(seat)}
     on.pointerleave={attention.point_at(none)}
   >
-    <Cameo member={member} vote={if offered is none { from } else { to }}/>
-    <span><b>{member.name}</b><small>{offered?.title else "Choose a bill…"}</small></span>
-    <span class="change vote-{to.name}">"{from.label} → "<b>{to.label}</b></span>
+    <RowContent
+      member={game.house.members[seat]}
+      from={waverer.from}
+      to={waverer.to}
+      is_taken={offered is not none}
+      note={offered?.title else "Choose a bill…"}
+    />
   </PledgeMenu>
+}
+
+view RowContent(
+  member: Member,
+  from: Vote,
+  to: Vote,
+  is_taken: Bool,
+  note: Str,
+  is_starred: Bool = false,
+) {
+  <Cameo member={member} vote={if is_taken { to } else { from }}/>
+  <span>
+    <b>{member.name}</b>
+    if is_starred {
+      <span class="starred" data-tip="Their favor would sway the vote on your great work">
+        " ★"
+      </span>
+    }
+    <small>{note}</small>
+  </span>
+  <span class="change vote-{to.name}">"{from.label} → "<b>{to.label}</b></span>
 }
 
 fn terms(game: Game, lead: Lead) -> Text {

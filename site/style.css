@@ -1,4 +1,5 @@
 @import "stet/look";
+@import "./layout.css";
 
 @palette { color: #8a5a14; gray: warm }
 
@@ -21,19 +22,6 @@
   --gold: #f2c14e;
   --old-gold: #7d5200;
 }
-
-/* Where views/floor.css pins the vote bar to the foot of the window, the page leaves it this room. */
-:root { --vote-bar-room: 0rem; --warning-room: 0rem; scroll-padding-bottom: var(--vote-bar-room) }
-:root:has(.warnings) { --warning-room: 2.5rem }
-
-@media (width < 70rem) or (height < 37rem) {
-  :root { --vote-bar-room: calc(6rem + var(--warning-room)) }
-}
-
-@media (width < 35rem) { :root { --vote-bar-room: calc(9.5rem + var(--warning-room)) } }
-
-@media (width >= 1800px) and (height >= 850px) { :root { font-size: 120% } }
-@media (width >= 2400px) and (height >= 1150px) { :root { font-size: 150% } }
 
 body {
   min-height: 100dvh;

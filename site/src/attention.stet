@@ -3,6 +3,9 @@ import ./rules/game { Game }
 import ./rules/house { Seat, all_seats }
 import ./speaker
 
+// These are the windows in which site/layout.css has fewer than three columns.
+const card_is_below_chamber = "(width < 70rem)"
+
 var picked: Seat? = none
 var pointed_at: Seat? = none
 
@@ -16,11 +19,10 @@ pub fn choose(seat: Seat?) {
   @pointed_at = none
 }
 
-// Under this width, views/sitting.css puts the card below the chamber. One that's too tall for the
-// window is shown from its top.
+// A card that's too tall for the window is shown from its top.
 pub fn show_card(seat: Seat) {
   choose(seat)
-  if Window.matches_media("(width < 70rem)") { Window.scroll_into_view("member-card") }
+  if Window.matches_media(card_is_below_chamber) { Window.scroll_into_view("member-card") }
 }
 
 // Only a pointer that moves calls this, since `show_card` can scroll a member under one at rest.

@@ -86,33 +86,3 @@
 .warnings p { display: inline }
 .overbooking { color: #ffe7a6 }
 .settlements .kept { background: #17653f }
-
-@media (width < 42rem) { .diagram { margin-inline: -0.9rem } }
-
-/* Wherever the sitting doesn't fit the window, the vote bar is pinned to the window's foot. */
-@media (width < 70rem) or (height < 37rem) {
-  .count b { font-size: 1.5rem }
-  .verdict { gap: 0.4rem; font-size: 0.85rem; line-height: 1.25 }
-  .warnings { padding: 0.1rem 0.4rem; font-size: 0.8rem; line-height: 1.15 }
-
-  .vote-bar {
-    position: fixed;
-    inset: auto 0 0;
-    z-index: 2;
-    align-items: center;
-    gap: 0.2rem 1.5rem;
-    width: auto;
-    padding: 0.5rem max(1rem, 50% - 30rem);
-    border-top: 1px solid #f2c14e40;
-    background: var(--night);
-  }
-
-  .vote-bar:has(.warnings) { padding-block: 0.25rem }
-
-  @media (width >= 35rem) {
-    .warnings { grid-area: 1 / 1 / auto / -1 }
-    .vote-bar { grid-template-columns: 1fr 2fr; padding-block: 0.3rem }
-    .count { grid-template-columns: 3.8rem 1fr 3.2rem }
-    .count p.vote-abstain { grid-column: 1 / -1 }
-  }
-}

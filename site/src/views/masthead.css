@@ -36,14 +36,3 @@ h1 { font-size: 1.45rem; font-style: italic; letter-spacing: 0 }
 .tools { display: flex }
 .tools button { padding-inline: 0.6rem; border: 0; background: none; color: var(--chalk) }
 .tools button:hover { background: #fff2 }
-
-@media (width < 76rem) {
-  .fortune dt { position: absolute; clip-path: inset(50%); width: 1px; overflow: hidden }
-}
-
-@media (width < 42rem) {
-  .masthead { gap: 0.3rem 0.5rem }
-  h1 { font-size: 1.3rem }
-  .fortune { gap: 0.9rem }
-  .calendar, .tools { order: 1; justify-content: space-between; width: 100% }
-}

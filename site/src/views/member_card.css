@@ -48,7 +48,6 @@
 }
 
 .lever small { display: block; color: var(--faded); font-size: 0.8rem; font-weight: 400 }
-@media (width < 22.5rem) { .tags, .lever small { font-size: 0.74rem } }
 .lever .token { font-size: 1.2rem }
 
 /* A lever that can't be pulled still states the member's limit or wish, so it has to stay legible. */

@@ -23,27 +23,17 @@
   font-weight: 700;
 }
 
-.fold { display: none }
-
-/* These are the windows in which sitting.css keeps this panel at the foot of the agenda. */
-@media (width >= 70rem) and (height < 58rem), (width >= 1800px) and (height < 66rem) {
-  .next-session { padding-top: 0.3rem }
-  .panel-title { position: relative; align-items: center; gap: 0.3rem; margin-bottom: 0.2rem }
-  .panel-title p { margin-left: auto; font-size: 0.8rem }
-  .folded .panel-title { margin: 0 }
-  .folded :is(ul, .panel-title p) { display: none }
-
-  .fold {
-    display: flex;
-    align-items: center;
-    gap: 0.2em;
-    width: auto;
-    min-height: 0;
-    padding: 0;
-    color: var(--old-gold);
-    font-weight: 700;
-  }
-
-  /* The whole title takes the click. */
-  .fold::after { content: ""; position: absolute; inset: -0.3rem -0.9rem }
+/* site/layout.css shows this in the windows where the panel folds. */
+.fold {
+  display: none;
+  align-items: center;
+  gap: 0.2em;
+  width: auto;
+  min-height: 0;
+  padding: 0;
+  color: var(--old-gold);
+  font-weight: 700;
 }
+
+/* The whole title takes the click. */
+.fold::after { content: ""; position: absolute; inset: -0.3rem -0.9rem }

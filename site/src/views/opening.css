@@ -56,9 +56,3 @@
 }
 
 .aside { margin-top: -0.4rem; color: var(--dim); font-size: 0.85rem }
-
-@media (width < 42rem) {
-  .works { grid-template-columns: 1fr; gap: 0.4rem }
-  .work-choice { flex-direction: row; padding: 0.5rem; text-align: start }
-  .work-choice :global(svg) { flex: none; width: 5.5rem }
-}

@@ -11,9 +11,6 @@
   color: inherit;
 }
 
-/* A short window needs the room for Next session's title. */
-@media (width >= 70rem) and (height < 44rem) { .order-paper :global(li) { padding-block: 0.15rem } }
-
 .order-paper :global(li:hover) { background: #fdf8ea }
 .order-paper :global(li:has(.on-floor)) { background: #fffdf6; box-shadow: inset 4px 0 #d79a1e }
 

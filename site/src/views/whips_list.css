@@ -1,6 +1,5 @@
 .whip { display: flex; flex-direction: column; min-height: 13rem; font-size: 0.87rem }
 .whip :global([role="tablist"]) { flex: none; justify-content: space-between; gap: 0 }
-@media (width < 22.5rem) { .whip :global([role="tab"]) { font-size: 0.78rem } }
 
 .leads {
   display: grid;

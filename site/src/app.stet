@@ -28,10 +28,12 @@ view Page() {
     <Notices status class="notices"/>
     if speaker.current is some(game) {
       <Masthead game={game}/>
-      match game.stage {
-        :debate | :result(_) => <Sitting game={game}/>
-        :election(defeats) => <ElectionNight game={game} defeats={defeats}/>
-        :retired | :stuck => <Ending game={game}/>
+      if game.stage.is_sitting() {
+        <Sitting game={game}/>
+      } else if game.stage is :election(defeats) {
+        <ElectionNight game={game} defeats={defeats}/>
+      } else {
+        <Ending game={game}/>
       }
     } else {
       <Opening/>

@@ -38,6 +38,14 @@ pub type VotesLeft = Int where 0 <= it <= votes_per_session
 // The Speaker retires once the great work passes, and is stuck for life if it never does.
 pub type Stage = debate | result(Division) | election(List<Defeat>) | retired | stuck
 
+// The House sits through a debate and its result. Only then does the page show a member's card.
+pub fn Stage.is_sitting(self) -> Bool {
+  match self {
+    :debate | :result(_) => true
+    :election(_) | :retired | :stuck => false
+  }
+}
+
 pub type Game {
   pub readonly seed: Seed,
   pub readonly work: Work,

@@ -115,23 +115,19 @@ fn project_note(member: Member, refusal: Refusal?) -> Text {
 
 // It's as tall for one member as for the next, so that the whip's list below it holds still.
 view PledgeLever(game: Game, seat: Seat) {
-  (title, note) = pledge_words(game, seat)
+  status = game.pledge_status(seat)
+  (title, note): (Text, Text) = match status {
+    some(:offered(bill)) => ("Pledge on offer", bill.title)
+    some(:holder(bill)) => ("Holds a pledge already", bill.title)
+    some(:grudge) => ("Bears a grudge", "Won’t take your word again.")
+    none => ("Pledge a later bill", pledge_note(game, seat))
+  }
 
   <PledgeMenu game={game} seat={seat} class="toggle lever pledge">
     <Icon name={icons.scroll}/>
     <span>{title}<small>{note}</small></span>
-    if not game.house.members[seat].has_grudge { <b>{signed(pledge_sway)}</b> }
+    if status != :grudge { <b>{signed(pledge_sway)}</b> }
   </PledgeMenu>
-}
-
-fn pledge_words(game: Game, seat: Seat) -> (Text, Text) {
-  if game.house.members[seat].has_grudge {
-    return ("Bears a grudge", "Won’t take your word again.")
-  }
-
-  if game.house.pledge_to(seat) is some(bill) { return ("Holds a pledge already", bill.title) }
-  if game.deal[seat].pledge is some(bill) { return ("Pledge on offer", bill.title) }
-  ("Pledge a later bill", pledge_note(game, seat))
 }
 
 fn pledge_note(game: Game, seat: Seat) -> Text {

@@ -81,7 +81,7 @@ pub view Roster(game: Game, on.close) {
       view cell(entry, field) {
         match field {
           // Only a sitting has a card to show. On other screens a name is plain text.
-          "name" if game.stage is (:debate | :result(_)) => <button
+          "name" if game.stage.is_sitting() => <button
             class="link"
             on.click={show_card(entry.seat)}
           >

@@ -2,26 +2,19 @@
 import icons { Icon }
 import ../attention
 import ../rules/division { Division }
-import ../rules/game { Game, ends_in_election }
+import ../rules/game { Game, PledgeStatus, ends_in_election }
 import ../rules/great_work { has_star }
-import ../rules/house { Seat }
 import ../rules/members { max_favors }
 import ../rules/voting { vote_for }
 import ../seating { Place }
 import ../words { favors, signed }
 import ./portrait { Portrait }
 
-// A member has one of these at most, so they share a place.
-table Mark | label: Str {
-  offered  | ", is offered a pledge"
-  holder   | ", holds a pledge"
-  grudge   | ", bears a grudge"
-}
-
-fn mark_for(game: Game, seat: Seat) -> Mark? {
-  if game.house.members[seat].has_grudge { return :grudge }
-  if game.house.pledge_to(seat) is not none { return :holder }
-  if game.deal[seat].pledge is not none { :offered } else { none }
+table spoken(status: PledgeStatus?) -> Str {
+  some(:offered(_)) => ", is offered a pledge"
+  some(:holder(_))  => ", holds a pledge"
+  some(:grudge)     => ", bears a grudge"
+  none              => ""
 }
 
 // The vote comes from `division`. The coins come from the game, so new ones appear with a result.
@@ -30,7 +23,7 @@ pub view SeatedMember(game: Game, division: Division, place: Place, score: Int) 
   seat = place.seat
   member = game.house.members[seat]
   vote = vote_for(score)
-  mark = mark_for(game, seat)
+  status = game.pledge_status(seat)
 
   <g
     id="seat-{seat}"
@@ -41,7 +34,7 @@ pub view SeatedMember(game: Game, division: Division, place: Place, score: Int) 
     transform="translate({place.spot.x()} {place.spot.y()})"
     role="button"
     tabindex={if seat == attention.chosen { 0 } else { -1 }}
-    aria-label="{member.name}: {vote.label}, owes {favors(member.favors)}{mark?.label else ""}"
+    aria-label="{member.name}: {vote.label}, owes {favors(member.favors)}{spoken(status)}"
     on.click={attention.show_card(seat)}
     on.keydown.enter={attention.choose(seat)}
     on.pointermove={attention.point_at(seat)}
@@ -50,12 +43,12 @@ pub view SeatedMember(game: Game, division: Division, place: Place, score: Int) 
     <circle
       class="halo"
       class.lit={seat == attention.shown}
-      r={if mark is none { 35 } else { 39 }}
+      r={if status is none { 35 } else { 39 }}
     />
     <g class="figure" style.animation-delay="{place.spot.turn / 2.0}s">
       <Portrait member={member} vote={vote}/>
     </g>
-    if mark is some(shown) { <Badge mark={shown}/> }
+    if status is some(shown) { <Badge status={shown}/> }
     <rect class="plate" x="-17" y="20" width="34" height="21" rx="10"/>
     <text class="score" y="36.5">{signed(score)}</text>
     <Coins game={game} place={place}/>
@@ -70,12 +63,17 @@ pub view SeatedMember(game: Game, division: Division, place: Place, score: Int) 
 
 // The badge is square, where coins and hammers are round, and sits below the hammer. The ring can
 // be seen on a phone, where the badge is tiny.
-view Badge(mark: Mark) {
-  <g class="mark mark-{mark.name}">
+view Badge(status: PledgeStatus) {
+  <g
+    class="mark"
+    class.mark-offered={status is :offered(_)}
+    class.mark-holder={status is :holder(_)}
+    class.mark-grudge={status is :grudge}
+  >
     <circle class="ring" r="31" pathLength="24"/>
     <rect class="patch" x="-29" y="1" width="20" height="17.5" rx="2"/>
     <g transform="translate(-26.5 2.2) scale(0.63)">
-      <Icon name={if mark == :grudge { icons.zap } else { icons.scroll }}/>
+      <Icon name={if status is :grudge { icons.zap } else { icons.scroll }}/>
     </g>
   </g>
 }

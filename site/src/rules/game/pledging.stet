@@ -1,4 +1,4 @@
-// Which bills can be pledged to whom, and what the vote in hand would make of a pledge.
+// Which bills can be pledged to whom, who has a pledge, and what the vote in hand would make of it.
 part of game
 
 // Whether the Speaker may pledge this bill to this member, in place of any that's on offer to them.
@@ -32,6 +32,15 @@ fn Game.would_take_pledge(self, seat: Seat, bill: Bill) -> Bool {
     and not @is_work_on_floor
     and @house.can_pledge(@deal, seat, bill)
     and bill != @paper[0].bill
+}
+
+// Where a member stands with the Speaker's word. Only one of these can be true of them at a time.
+pub type PledgeStatus = offered(Bill) | holder(Bill) | grudge
+
+pub fn Game.pledge_status(self, seat: Seat) -> PledgeStatus? {
+  if @house.members[seat].has_grudge { return :grudge }
+  if @house.pledge_to(seat) is some(bill) { return :holder(bill) }
+  if @deal[seat].pledge is some(bill) { :offered(bill) } else { none }
 }
 
 // What would become of today's bills if the vote were called now.

@@ -21,9 +21,13 @@ pub fn favors(count: Int) -> Text { count.with_noun("favor", "favors") }
 
 pub fn crowns(count: Int) -> Text { count.with_noun("crown", "crowns") }
 
-pub fn listed(names: [Text]) -> Text {
+fn listed(names: [Text]) -> Text {
   if names.size < 2 { return names.join("") }
   "{names[..names.size - 1].join(", ")} and {names[names.size - 1]}"
+}
+
+pub fn pledges_to(names: [Text]) -> Text {
+  "{if names.size == 1 { "pledge" } else { "pledges" }} to {listed(names)}"
 }
 
 expect listed(["Ada"]) == "Ada" and listed(["Ada", "Bea", "Cy"]) == "Ada, Bea and Cy"

@@ -5,7 +5,7 @@ import ../rules/election { Defeat }
 import ../rules/game { Game }
 import ../rules/members { Member }
 import ../speaker
-import ../words { constituency, favors, listed }
+import ../words { constituency, favors, pledges_to }
 import ./parts { StepButton }
 import ./portrait { Cameo }
 
@@ -52,12 +52,8 @@ view Handover(defeat: Defeat, successor: Member, voided: Bill?) {
 }
 
 fn void_notice(defeats: [Defeat]) -> Text {
-  names = listed(defeats.map(defeat => defeat.loser.name))
-  if defeats.size == 1 {
-    "Your pledge to {names} is void."
-  } else {
-    "Your pledges to {names} are void."
-  }
+  names = defeats.map(defeat => defeat.loser.name)
+  "Your {pledges_to(names)} {if names.size == 1 { "is" } else { "are" }} void."
 }
 
 table headline(favors_lost: Int) -> Str {

@@ -1,5 +1,5 @@
-import test_tabs { BrowserTab, css, open_tab }
-import ./playing { fortune_of, press_on_page, save_of, take_the_chair }
+import test_tabs { BrowserTab, css, open_tab, role }
+import ./playing { count_of, fortune_of, press_on_page, save_of, take_the_chair }
 import ./rules/samples { after }
 
 with test_tabs
@@ -8,6 +8,26 @@ test "the chamber seats forty members, of whom three owe a favor" {
   tab = take_the_chair()
   expect tab.count(css(".seat")) == 40
   expect tab.count(css(".seat .coin")) == 3
+}
+
+test "the example in README.md plays out as it's shown" {
+  tab = take_the_chair()
+  expect tab.is_visible("The Great Lighthouse") and tab.is_visible("The Sober Regattas Bill")
+  expect count_of(tab) == "20 aye, 17 no, 3 abstaining"
+  tab.click("Call the vote")
+  expect tab.is_visible("The ayes have it. The treasury gains 6 crowns, and you earn 2 favors.")
+
+  tab.click("Next bill")
+  tab.click("Take up the Encyclopedias as Ballast Bill")
+  expect count_of(tab) == "18 aye, 19 no, 3 abstaining"
+  expect tab.has_text(css(".on-floor"), "5 crowns")
+
+  tab.click(role(:tab, "Both 1"))
+  tab.click(css(".lead b", text: "Maud Sallow"))
+  expect tab.is_visible("At stake: 1 favor, 1 of 3 projects, 4 crowns")
+  expect count_of(tab) == "19 aye, 18 no, 3 abstaining"
+  tab.click("Call the vote")
+  expect fortune_of(tab) == ["7", "7"]
 }
 
 test "the Speaker saves for the great work that was chosen" {

@@ -217,7 +217,7 @@ game that it was showing, and the ending's button clears only a finished game.
 
 ### What is only tested
 
-- Tests cover all that the page draws and says, the move that each button makes, the layout and the
+- Only tests check what the page draws and says, the move that each button makes, the layout and the
   saving. That includes older saves, two tabs at once, and that starting a parliament can't replace
   one in progress. Two tests work out all forty votes from nothing but what the page shows.
 - They cover the casting, which is the first House and its debtors, the bills that a number deals,
